@@ -20,6 +20,8 @@ pub fn cell_at(column: Int, row: Int) -> Cell {
   row * columns + column
 }
 
+pub fn in_mm(cells: Int) -> F64 { F64(cells) / cells_per_mm }
+
 // Two cells touch if they share a side. A corner alone holds nothing up.
 pub spec fn touches(a: Cell, b: Cell) -> Bool {
   claim result == ((a % columns - b % columns).abs() + (a / columns - b / columns).abs() == 1)

@@ -14,6 +14,12 @@ pub fn Point.dot(self, other: Point) -> F64 { @x * other.x + @y * other.y }
 pub fn Point.length(self) -> F64 { @dot(self).sqrt() }
 pub fn Point.distance_to(self, other: Point) -> F64 { @minus(other).length() }
 
+// Turns clockwise about the origin, since y runs down the sheet.
+pub fn Point.turned(self, radians: F64) -> Point {
+  (sine, cosine) = (radians.sin(), radians.cos())
+  Point(@x * cosine - @y * sine, @x * sine + @y * cosine)
+}
+
 // A share of 0 gives this point, and 1 gives the other.
 pub fn Point.toward(self, other: Point, share: F64) -> Point {
   Point(@x + (other.x - @x) * share, @y + (other.y - @y) * share)

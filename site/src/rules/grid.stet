@@ -14,6 +14,23 @@ pub type Mask = List<Bool> where it.size == cell_count
 pub fn no_cells() -> Mask { List.filled(cell_count, false) }
 pub fn all_cells() -> Mask { List.filled(cell_count, true) }
 
+pub fn mask_of(cells: [Cell]) -> Mask {
+  claim every cell: Cell { result[cell] == cells.has(cell) }
+
+  var mask = no_cells()
+  for cell in cells { mask[cell] = true }
+  mask
+}
+
+pub fn cells_of(mask: Mask) -> List<Cell> {
+  var cells = List<Cell>()
+  for cell in 0..cell_count {
+    if mask[cell] { cells.push(cell) }
+  }
+
+  cells
+}
+
 pub fn cell_at(column: Int, row: Int) -> Cell {
   require 0 <= column < columns and 0 <= row < rows
 
@@ -21,6 +38,7 @@ pub fn cell_at(column: Int, row: Int) -> Cell {
 }
 
 pub fn in_mm(cells: Int) -> F64 { F64(cells) / cells_per_mm }
+pub fn in_square_mm(cells: Int) -> F64 { in_mm(cells) / cells_per_mm }
 
 // Two cells touch if they share a side. A corner alone holds nothing up.
 pub spec fn touches(a: Cell, b: Cell) -> Bool {

@@ -69,3 +69,24 @@ pub proof fn closed_region_has_all(paper: Mask, starts: [Cell], region: Mask) {
     }
   }
 }
+
+// If other paper has every cell that's joined in this paper, then the same trails join them there.
+pub proof fn trails_carry_over(paper: Mask, other: Mask, starts: [Cell]) {
+  require every cell: Cell {
+    if is_joined(paper, starts, cell) { other[cell] }
+  }
+
+  claim every cell: Cell {
+    if is_joined(paper, starts, cell) { is_joined(other, starts, cell) }
+  } by {
+    prove every trail: Trail {
+      if leads(paper, trail, starts, cell) { is_joined(other, starts, cell) }
+    } by {
+      prove every i in 0..trail.cells.size { is_joined(paper, starts, trail.cells[i]) } by {
+        prove leads(paper, Trail { cells: trail.cells[..i + 1] }, starts, trail.cells[i])
+      }
+
+      prove leads(other, trail, starts, cell)
+    }
+  }
+}

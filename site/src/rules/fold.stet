@@ -1,53 +1,77 @@
 // The ways to fold a sheet into a packet. The packet lies on the part of the sheet that stays
 // still, so a place on it is a cell too.
-import ./grid { Cell, cell_at, columns }
-import ./point { Point }
+import ./grid { Cell, cell_at, columns, in_mm }
+import ./point { Point, sheet_height }
 
-// An upright crease lays what's right of it over the left, and a level one lays what's below it
-// over the top. A slanted one runs down and to the right from a column of the top edge, and lays
-// what's above it over what's below.
-pub type Crease = upright(column: Int) | level(row: Int) | slanted(column: Int)
+// The top of a banner is turned over the string and glued. That's its hem.
+const hem_rows = 24
+pub const hem_depth = in_mm(hem_rows)
 
-// The top of a banner is turned over the string and glued. Folds from the bottom stop short of
-// that.
-pub const hem_depth = 12.0
+// The middle of the part that hangs below the hem.
+const middle_column = columns / 2
+const middle_row = (grid.rows + hem_rows) / 2
 
-pub table Fold | label: Str | creases: [Crease] {
-  flat         | "Flat"     | []
-  half         | "Half"     | [:upright(240)]
-  pleats       | "Pleats"   | [:upright(240), :upright(120)]
-  fan          | "Fan"      | [:upright(240), :upright(120), :upright(60)]
-  quarters     | "Quarters" | [:upright(240), :level(192)]
-  rosette      | "Rosette"  | [:upright(240), :level(192), :slanted(48)]
+// A sheet is first halved, right over left. Its bottom may then be brought up to the hem, and its
+// right edge may then be laid along its bottom edge, which makes a wedge.
+pub table Fold | label: Str | halvings: Int | is_folded_up: Bool | is_wedge: Bool {
+  flat         | "Flat"     | 0             | false              | false
+  half         | "Half"     | 1             | false              | false
+  pleats       | "Pleats"   | 2             | false              | false
+  fan          | "Fan"      | 3             | false              | false
+  quarters     | "Quarters" | 1             | true               | false
+  rosette      | "Rosette"  | 1             | true               | true
 }
 
 // The place on the packet where a cell of the open sheet ends up.
 pub fn Fold.landing(self, cell: Cell) -> Cell {
-  var column = cell % columns, row = cell / columns
-  for crease in @creases {
-    match crease {
-      :upright(at) => column = min(column, 2 * at - 1 - column)
-      :level(at) => row = min(row, 2 * at - 1 - row)
-      :slanted(at) => if column - at > row { (column, row) = (row + at, column - at) }
-    }
-  }
+  claim never panics
 
+  var column = cell % columns, row = cell / columns
+  if @halvings >= 1 { column = folded_back(column, columns / 2) }
+  if @halvings >= 2 { column = folded_back(column, columns / 4) }
+  if @halvings >= 3 { column = folded_back(column, columns / 8) }
+  if @is_folded_up { row = folded_back(row, middle_row) }
+
+  (left, up) = (middle_column - column, middle_row - row)
+  if @is_wedge and up > left { return cell_at(middle_column - up, middle_row - left) }
   cell_at(column, row)
 }
 
+fn folded_back(position: Int, crease: Int) -> Int { min(position, 2 * crease - 1 - position) }
+
+pub data Crease { from: Point, to: Point }
+
+// The lines that the paper is folded along, in order.
+pub fn Fold.creases(self) -> List<Crease> {
+  var creases = List<Crease>()
+  for halving in 1..=@halvings {
+    x = in_mm(columns >> halving)
+    creases.push(Crease { from: Point(x, 0.0), to: Point(x, sheet_height) })
+  }
+
+  middle = Point(in_mm(middle_column), in_mm(middle_row))
+  if @is_folded_up {
+    creases.push(Crease { from: Point(0.0, middle.y), to: middle })
+  }
+
+  if @is_wedge {
+    creases.push(Crease { from: Point(middle.x - middle.y, 0.0), to: middle })
+  }
+
+  creases
+}
+
 // How many layers there are where the packet is thickest.
-pub fn Fold.layer_count(self) -> Int { 1 << @creases.size }
+pub fn Fold.layer_count(self) -> Int { 1 << @creases().size }
+
+// The packet's width and height.
+pub fn Fold.size(self) -> Point {
+  Point(in_mm(columns >> @halvings), if @is_folded_up { in_mm(middle_row) } else { sheet_height })
+}
 
 // The packet's corners, clockwise from the top left.
 pub fn Fold.corners(self) -> List<Point> {
-  var right = point.sheet_width, bottom = point.sheet_height, slant: F64? = none
-  for crease in @creases {
-    match crease {
-      :upright(at) => right = grid.in_mm(at)
-      :level(at) => bottom = grid.in_mm(at)
-      :slanted(at) => slant = grid.in_mm(at)
-    }
-  }
-
-  [Point(0.0, 0.0), Point(slant else right, 0.0), Point(right, bottom), Point(0.0, bottom)]
+  size = @size()
+  top_width = if @is_wedge { size.x - size.y } else { size.x }
+  [Point(0.0, 0.0), Point(top_width, 0.0), size, Point(0.0, size.y)]
 }

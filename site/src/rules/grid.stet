@@ -23,6 +23,8 @@ pub fn mask_of(cells: [Cell]) -> Mask {
 }
 
 pub fn cells_of(mask: Mask) -> List<Cell> {
+  claim every cell: Cell { result.has(cell) == mask[cell] }
+
   var cells = List<Cell>()
   for cell in 0..cell_count {
     if mask[cell] { cells.push(cell) }
@@ -39,6 +41,17 @@ pub fn cell_at(column: Int, row: Int) -> Cell {
 
 pub fn in_mm(cells: Int) -> F64 { F64(cells) / cells_per_mm }
 pub fn in_square_mm(cells: Int) -> F64 { in_mm(cells) / cells_per_mm }
+
+// The cells above, below, left and right. At the sheet's border, a cell stands in for its own.
+pub fn neighbors(cell: Cell) -> [Cell; 4] {
+  (column, row) = (cell % columns, cell / columns)
+  [
+    cell_at(column, max(row - 1, 0)),
+    cell_at(column, min(row + 1, rows - 1)),
+    cell_at(max(column - 1, 0), row),
+    cell_at(min(column + 1, columns - 1), row),
+  ]
+}
 
 // Two cells touch if they share a side. A corner alone holds nothing up.
 pub spec fn touches(a: Cell, b: Cell) -> Bool {

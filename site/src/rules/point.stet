@@ -1,5 +1,5 @@
 // Places on the sheet, in millimeters from its top left corner.
-import ./grid { Cell, cell_at, cells_per_mm, columns, rows }
+import ./grid { Cell, Mask, cell_at, cells_per_mm, columns, rows }
 
 pub const sheet_width = F64(columns) / cells_per_mm
 pub const sheet_height = F64(rows) / cells_per_mm
@@ -34,6 +34,10 @@ pub fn Point.nearest_cell(self) -> Cell {
   column = (@x * cells_per_mm).floor().to_int_clamped(0, columns - 1)
   row = (@y * cells_per_mm).floor().to_int_clamped(0, rows - 1)
   cell_at(column, row)
+}
+
+pub fn Point.is_on(self, paper: Mask) -> Bool {
+  0.0 <= @x < sheet_width and 0.0 <= @y < sheet_height and paper[@nearest_cell()]
 }
 
 expect center_of(cell_at(3, 1)) == Point(1.75, 0.75)

@@ -28,7 +28,7 @@ pub fn random_cuts(seed: u32, count: Size) -> List<Cut> {
   var dice = random.new(seed), cuts = List<Cut>()
   for _ in 0..count {
     way = Fold.all[dice.below(Fold.all.size)]
-    corner = way.corners()[2]
+    corner = way.size()
     tool = Chisel {
       shape: if dice.below(2) == 0 { :crescent } else { Shape.all[dice.below(Shape.all.size)] },
       at: Point(corner.x * dice.float(), corner.y * (0.2 + 0.8 * dice.float())),

@@ -1,0 +1,62 @@
+import ./point { center_of }
+import ./samples { random_cuts, sheet_after, sheet_with_flap, slot }
+
+fn offers(before: Sheet, cut: Cut) -> List<Bridge> {
+  outcome = before.outcome_of(cut)
+  suggest(before, cut, outcome, outcome.pieces(), 4.0)
+}
+
+test "a cut that drops nothing is offered no bridge" {
+  expect offers(Sheet.uncut(), slot(10.0, 40.0, 20.0, 50.0)).is_empty()
+}
+
+test "a bridge goes square across the middle of the cut, as wide as was asked" {
+  [offer] = offers(sheet_with_flap(), slot(38.0, 48.0, 62.0, 50.0)) else panic("expected one offer")
+  expect offer.saves.size == 400 * 4
+  expect offer.gap.size == 4 * 2 * 4
+  expect offer.gap.all(cell => 47.0 < center_of(cell).x < 53.0)
+}
+
+test "one bridge through the packet saves a piece's mirror images too" {
+  flaps = sheet_after([
+    slot(10.0, 160.0, 12.0, 181.0, fold: :pleats),
+    slot(32.0, 160.0, 34.0, 181.0, fold: :pleats),
+  ])
+  found = offers(flaps, slot(10.0, 160.0, 34.0, 162.0, fold: :pleats))
+  expect found.map(offer => offer.saves.size) == [4 * 20 * 18 * 4]
+}
+
+test "pieces that are apart get a bridge each, largest first" {
+  split = sheet_after([slot(50.0, 100.0, 52.0, 181.0)])
+  found = offers(split, slot(-1.0, 168.0, 241.0, 170.0))
+  expect found.map(offer => offer.saves.size / 4) == [1880, 500]
+}
+
+test "a bridge follows a crooked stem that no straight line can" {
+  crooked = sheet_after([
+    slot(38.0, 30.0, 40.0, 72.0), slot(60.0, 30.0, 62.0, 72.0), slot(38.0, 70.0, 62.0, 72.0),
+    slot(40.0, 40.0, 57.0, 42.0), slot(43.0, 45.0, 60.0, 47.0), slot(40.0, 50.0, 57.0, 52.0),
+  ])
+
+  expect offers(crooked, slot(38.0, 38.0, 62.0, 55.0)).map(offer => offer.saves.size / 4) == [300]
+}
+
+test "a bridge saves a sheet whose whole hanging edge would be cut off" {
+  found = offers(Sheet.uncut(), slot(-1.0, -1.0, 241.0, 3.0))
+  expect found.map(offer => offer.saves.size / 4) == [240 * 177]
+}
+
+test "taking the offers saves every piece of a random cut, apart from crumbs" {
+  var current = Sheet.uncut()
+  for cut in random_cuts(u32(each(0..16)), 10) {
+    var bridged = cut
+    while offers(current, bridged).first() is some(offer) {
+      bridged = leave_gap(bridged, offer.gap)
+      kept = current.outcome_of(bridged).kept
+      expect offer.saves.all(cell => kept.paper[cell])
+    }
+
+    expect current.outcome_of(bridged).pieces().all(piece => piece.size < 8 * 4)
+    current = current.outcome_of(cut).kept
+  }
+}

@@ -11,6 +11,7 @@ pub fn Point.plus(self, other: Point) -> Point { Point(@x + other.x, @y + other.
 pub fn Point.minus(self, other: Point) -> Point { Point(@x - other.x, @y - other.y) }
 pub fn Point.times(self, factor: F64) -> Point { Point(@x * factor, @y * factor) }
 pub fn Point.dot(self, other: Point) -> F64 { @x * other.x + @y * other.y }
+pub fn Point.cross(self, other: Point) -> F64 { @x * other.y - @y * other.x }
 pub fn Point.length(self) -> F64 { @dot(self).sqrt() }
 pub fn Point.distance_to(self, other: Point) -> F64 { @minus(other).length() }
 

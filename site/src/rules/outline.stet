@@ -22,7 +22,7 @@ pub fn trace_loops(mask: Mask) -> List<List<Edge>> {
   var loops = List<List<Edge>>(), is_top_traced: Mask = grid.no_cells()
   for cell in 0..cell_count {
     if mask[cell] and (cell < columns or not mask[cell - columns]) and not is_top_traced[cell] {
-      loops.push(smoothed(walk_around(mask, cell, edit is_top_traced)))
+      loops.push(walk_around(mask, cell, edit is_top_traced))
     }
   }
 
@@ -90,7 +90,7 @@ fn averaged(points: [Point]) -> List<Point> {
 }
 
 // Leaves out the points along each straight stretch.
-pub fn to_polygon(edges: [Edge]) -> Polygon {
+fn simplified(edges: [Edge]) -> Polygon {
   var corners: Polygon = [edges[0].at], last = 0
   for i in 2..edges.size {
     ahead = edges[last + 1].at.minus(edges[last].at)
@@ -103,6 +103,8 @@ pub fn to_polygon(edges: [Edge]) -> Polygon {
   corners.push(edges[edges.size - 1].at)
   corners
 }
+
+pub fn to_polygon(edges: [Edge]) -> Polygon { simplified(smoothed(edges)) }
 
 pub fn outlines_of(mask: Mask) -> List<Polygon> {
   trace_loops(mask).map(edges => to_polygon(edges))

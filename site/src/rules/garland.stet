@@ -1,0 +1,62 @@
+// The banners on the string, one of which is chosen to work on.
+import json { Json }
+import ./banner { Banner, Runs, Tissue }
+import ./sheet { Sheet }
+
+pub const most_banners = 12
+
+pub type Garland { pub readonly banners: List<Banner>, pub readonly chosen_at: Int }
+  claim 0 <= @chosen_at < @banners.size <= most_banners
+
+pub Garland is Json
+
+pub fn Garland.new(tissue: Tissue, take runs: Runs) -> Garland {
+  Garland { banners: [Banner { id: 0, tissue, runs: Frozen.of(runs) }], chosen_at: 0 }
+}
+
+pub fn Garland.chosen(self) -> Banner { @banners[@chosen_at] }
+pub fn Garland.is_full(self) -> Bool { @banners.size == most_banners }
+
+pub fn Garland.choose(edit self, id: Int) {
+  @chosen_at = @banners.find_where(other => other.id == id) else return
+}
+
+// Hangs a banner after the chosen one, in the color that there's least of, and chooses it.
+pub fn Garland.add(edit self, take runs: Runs) {
+  if @is_full() { return }
+  added = Banner { id: unused_id(@banners), tissue: rarest_tissue(@banners), runs: Frozen.of(runs) }
+  @chosen_at += 1
+  @banners.insert(@chosen_at, added)
+}
+
+fn unused_id(banners: [Banner]) -> Int {
+  var id = 0
+  while banners.any(other => other.id == id) { id += 1 }
+  id
+}
+
+fn rarest_tissue(banners: [Banner]) -> Tissue {
+  Tissue.all.sorted_by(tissue => banners.count(other => other.tissue == tissue))[0]
+}
+
+// The last banner stays, so that there's always one to work on.
+pub fn Garland.remove_chosen(edit self) {
+  if @banners.size == 1 { return }
+  _ = @banners.remove(@chosen_at)
+  @chosen_at = max(@chosen_at - 1, 0)
+}
+
+// The same banner stays chosen, wherever that leaves it.
+pub fn Garland.move(edit self, id: Int, to: Size) {
+  from = @banners.find_where(other => other.id == id) else return
+  chosen_id = @chosen().id
+  moved = @banners.remove(from)
+  @banners.insert(min(to, @banners.size), moved)
+  @choose(chosen_id)
+}
+
+pub fn Garland.set_tissue(edit self, tissue: Tissue) { @banners[@chosen_at].tissue = tissue }
+
+pub fn Garland.set_sheet(edit self, cut_sheet: Sheet) {
+  @banners[@chosen_at].runs = Frozen.of(banner.to_runs(cut_sheet.paper))
+}

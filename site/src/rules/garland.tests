@@ -1,0 +1,44 @@
+import ./samples { random_cuts, sheet_after }
+
+fn garland_of(count: Int) -> Garland {
+  var made = Garland(:pink, [480 * 360])
+  for _ in 1..count { made.add([480 * 360]) }
+  made
+}
+
+fn ids(of: Garland) -> List<Int> { of.banners.map(hung => hung.id) }
+
+test "a cut sheet comes back from being saved, and the other banner is left alone" {
+  var saved = garland_of(2)
+  cut_sheet = sheet_after(random_cuts(u32(each(0..4)), 5))
+  saved.set_sheet(cut_sheet)
+  loaded = json.decode<Garland>(json.encode(saved))
+  expect loaded.chosen().sheet() == cut_sheet
+  expect loaded.banners[0].sheet() == Sheet.uncut()
+}
+
+test "a damaged garland is refused" {
+  text = json.encode(garland_of(1))
+  expect json.try_decode<Garland>(text.replace("172800", "172801")) is none
+  expect json.try_decode<Garland>(text.replace(`"chosen_at":0`, `"chosen_at":1`)) is none
+}
+
+test "a new banner hangs after the chosen one, in a new color" {
+  var string = garland_of(2)
+  string.choose(0)
+  string.add([480 * 360])
+  expect ids(string) == [0, 2, 1] and string.chosen().tissue == :yellow
+}
+
+test "a string holds from one to twelve banners" {
+  var string = garland_of(14)
+  expect string.banners.size == 12
+  for _ in 0..14 { string.remove_chosen() }
+  expect ids(string) == [0]
+}
+
+test "moving a banner doesn't change which is chosen" {
+  var string = garland_of(3)
+  string.move(0, 2)
+  expect ids(string) == [1, 2, 0] and string.chosen().id == 2
+}

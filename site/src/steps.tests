@@ -1,0 +1,31 @@
+// Steps and questions that the page's tests share.
+import test_tabs { BrowserTab, TestColor, css, open_blank_tab, wait }
+
+pub fn open_page() -> BrowserTab {
+  tab = open_blank_tab()
+  tab.set_frame_rate(10)
+  tab.visit("/")
+  wait(300ms)
+  tab
+}
+
+// Names the tissue that a pixel shows, whatever the shading.
+pub fn tissue_of(pixel: TestColor) -> Text {
+  known = [
+    ("pink", 255, 61, 154), ("orange", 255, 138, 43), ("yellow", 255, 210, 63),
+    ("green", 79, 209, 99), ("blue", 34, 195, 230), ("purple", 181, 123, 255),
+  ]
+  for (name, r, g, b) in known {
+    if pixel.a > 200 and (pixel.r - r).abs() + (pixel.g - g).abs() + (pixel.b - b).abs() < 45 {
+      return name
+    }
+  }
+
+  "none"
+}
+
+// The tissue at the hem of the banner in the middle of the string.
+pub fn middle_of_string(tab: BrowserTab) -> Text {
+  wait(1s)
+  tissue_of(tab.color_at(css("#sky"), tab.bounding_box(css("#sky")).width / 2.0, 33.0))
+}

@@ -1,0 +1,27 @@
+import test_tabs { BrowserTab, css, wait }
+import ../steps { middle_of_string, open_page }
+
+with test_tabs
+
+fn hems(tab: BrowserTab) -> List<Int> {
+  wait(500ms)
+  List.filled_by(12, i => tab.color_at(css("#sky"), 400.0 + 9.0 * F64(i), 130.0).a)
+}
+
+test "clicking a banner slides it to the middle" {
+  tab = open_page()
+  expect middle_of_string(tab) == "pink"
+  tab.point_at(css("#sky"), 450.0, 80.0)
+  tab.pointer_down()
+  tab.pointer_up()
+  expect middle_of_string(tab) == "blue"
+}
+
+test "the banners flutter until the breeze is turned off" {
+  tab = open_page()
+  earlier = hems(tab)
+  expect hems(tab) != earlier
+  tab.click("Breeze")
+  still = hems(tab)
+  expect hems(tab) == still
+}

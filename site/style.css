@@ -13,16 +13,65 @@
   --marigold: #ffc145;
 }
 
-@media screen {
-  body { background: var(--night); color: var(--cream) }
-}
-
 canvas { display: block; width: 100% }
 
-.app { background: linear-gradient(#1d1248, #4a1a63 130px, #7b2559 205px, var(--night) 380px) }
+.app {
+  --background: var(--night);
+  --foreground: var(--cream);
+  --muted-foreground: var(--dim);
+  --card: var(--panel);
+  --popover: #2c1f52;
+  --accent: #3d2d6b;
+  --secondary: #3d2d6b;
+  --muted: #2c1f52;
+  --border: var(--line);
+  min-height: 100dvh;
+  color: var(--cream);
+  background: linear-gradient(#1d1248, #4a1a63 130px, #7b2559 215px, var(--night) 480px);
+}
 
 .masthead { display: flex; align-items: center; gap: 8px; padding: 10px 20px 4px }
 .masthead h1 { margin: 0 auto 0 0; font-size: 1.75rem; font-style: italic; white-space: nowrap }
 .masthead small { margin-left: 14px; color: var(--dim); font: 0.9rem var(--font-sans); letter-spacing: 0 }
 
 #sky { height: 165px; cursor: pointer }
+
+.workshop {
+  display: grid;
+  grid-template:
+    "toolbox bench opened" auto
+    "toolbox bench report" 1fr
+    / 236px minmax(0, 1fr) clamp(300px, 29vw, 480px);
+  gap: 12px;
+  height: clamp(570px, 100dvh - 228px, 860px);
+  max-width: 1720px;
+  margin: 4px auto 0;
+  padding: 0 16px;
+}
+
+.panel { padding: 12px 14px; border: 1px solid var(--line); border-radius: 14px; background: var(--panel) }
+.panel > header { display: flex; align-items: center; gap: 6px }
+.panel h2, .panel legend { margin: 0 auto 0 0; padding: 0; font: 600 1.1rem var(--font-heading) }
+.panel h2 small { margin-left: 6px; color: var(--dim); font: 0.8rem var(--font-sans) }
+
+.toolbox { grid-area: toolbox; display: flex; flex-direction: column; gap: 12px; overflow-y: auto }
+.toolbox fieldset { display: block; min-width: 0; margin: 0; padding: 0; border: 0 }
+.choices { display: grid; grid-template-columns: repeat(3, 1fr); gap: 5px; margin-top: 6px }
+.choices svg { width: 36px; height: 28px; fill: currentColor }
+
+.choices button {
+  display: grid;
+  justify-items: center;
+  gap: 2px;
+  padding: 7px 0 3px;
+  border-radius: 8px;
+  background: #ffffff0d;
+  font-size: 0.75rem;
+}
+
+.choices button:hover { background: var(--accent) }
+.choices button[aria-pressed=true] { background: var(--marigold); color: var(--night) }
+
+.bench { grid-area: bench; display: flex; flex-direction: column; gap: 8px }
+.board { position: relative; flex: 1; border-radius: 8px; background: var(--night) }
+#bench { position: absolute; height: 100%; border-radius: 8px; touch-action: none }

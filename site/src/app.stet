@@ -1,11 +1,13 @@
 import icons { Icon }
 import widgets/tooltips
+import ./views/bench { Bench }
 import ./views/sky { Sky }
+import ./views/toolbox { Toolbox }
 
 view Page() {
   <div class="app dark">
     <header class="masthead">
-      <h1>"Papel Picado" <small>"Cut paper fiesta banners"</small></h1>
+      <h1>"Papel Picado " <small>"Cut paper fiesta banners"</small></h1>
       <button
         class="ghost icon"
         aria-label="Breeze"
@@ -17,6 +19,10 @@ view Page() {
       </button>
     </header>
     <Sky/>
+    <main class="workshop">
+      <Toolbox/>
+      <Bench/>
+    </main>
     <tooltips.Tooltips/>
   </div>
 }

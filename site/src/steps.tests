@@ -29,3 +29,23 @@ pub fn middle_of_string(tab: BrowserTab) -> Text {
   wait(1s)
   tissue_of(tab.color_at(css("#sky"), tab.bounding_box(css("#sky")).width / 2.0, 33.0))
 }
+
+// Where a place on the packet is on the bench's canvas, worked out from the fold that's pressed.
+pub fn on_bench(tab: BrowserTab, x: F64, y: F64) -> (F64, F64) {
+  (width, height) = match tab.texts(css(".choices [aria-pressed=true]"))[0] {
+    "Flat" => (240.0, 180.0)
+    "Half" => (120.0, 180.0)
+    "Pleats" => (60.0, 180.0)
+    "Fan" => (30.0, 180.0)
+    else => (120.0, 96.0)
+  }
+
+  box = tab.bounding_box(css("#bench"))
+  scale = min((box.width - 72.0) / width, (box.height - 72.0) / height)
+  (box.width / 2.0 + (x - width / 2.0) * scale, box.height / 2.0 + (y - height / 2.0) * scale)
+}
+
+pub fn bench_color(tab: BrowserTab, x: F64, y: F64) -> TestColor {
+  (left, top) = on_bench(tab, x, y)
+  tab.color_at(css("#bench"), left, top)
+}

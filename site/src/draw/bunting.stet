@@ -1,7 +1,7 @@
 // Draws a string of banners in the wind.
 import browser
 import ../rules/banner { Banner }
-import ../rules/outline { outlines_of, path_data }
+import ../rules/outline { path_of }
 import ../rules/point { Point, sheet_height, sheet_width }
 import ./canvas { Pen }
 
@@ -23,7 +23,7 @@ pub fn Sprite.new(shows: Banner) -> Sprite {
   pen = surface.get_context("2d") else panic("a new canvas has a 2D context")
   pen.scale(sprite_scale, sprite_scale)
   pen.fill_style = shows.tissue.color
-  pen.fill(Path2D(path_data(outlines_of(shows.sheet().paper))), :nonzero)
+  pen.fill(Path2D(path_of(shows.sheet().paper)), :nonzero)
 
   // Faint bands of light and shade make it look like tissue that has been pleated.
   sheen = pen.create_linear_gradient(0, 0, sheet_width, 0)

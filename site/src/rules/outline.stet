@@ -110,6 +110,8 @@ pub fn outlines_of(mask: Mask) -> List<Polygon> {
   trace_loops(mask).map(edges => to_polygon(edges))
 }
 
+pub fn path_of(mask: Mask) -> Text { path_data(outlines_of(mask)) }
+
 // The outlines in SVG's notation for a path, which a canvas takes too.
 pub fn path_data(polygons: [Polygon]) -> Text {
   var path = ""

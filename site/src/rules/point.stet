@@ -15,6 +15,9 @@ pub fn Point.cross(self, other: Point) -> F64 { @x * other.y - @y * other.x }
 pub fn Point.length(self) -> F64 { @dot(self).sqrt() }
 pub fn Point.distance_to(self, other: Point) -> F64 { @minus(other).length() }
 
+// In radians, clockwise from the right.
+pub fn Point.direction(self) -> F64 { @y.atan2(@x) }
+
 // Turns clockwise about the origin, since y runs down the sheet.
 pub fn Point.turned(self, radians: F64) -> Point {
   (sine, cosine) = (radians.sin(), radians.cos())

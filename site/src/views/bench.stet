@@ -1,0 +1,42 @@
+// The canvas where the folded packet lies.
+import browser
+import ../aim
+import ../draw/canvas
+import ../draw/framing { Framing }
+import ../draw/packet
+import ../rules/point { Point }
+import ../studio
+
+var size = Point(0.0, 0.0)
+live frame = Framing(@size, aim.folding.size(), 36.0)
+
+task repaint {
+  restart on @frame, studio.sheet_path, studio.tissue, aim.folding
+
+  await next_draw()
+  pen = canvas.paper_pen(document.element("canvas#bench"), @frame)
+  packet.draw_paper(pen, aim.folding, Path2D(studio.sheet_path), studio.tissue.color)
+  packet.label_sides(pen, aim.folding, @frame.pixel())
+}
+
+fn follow_size(element: HTMLCanvasElement) {
+  ResizeObserver(_ => @size = canvas.size_of(element)).observe(element)
+}
+
+pub view Bench() {
+  <section class="bench panel">
+    <header>
+      <h2>
+        "On the bench " <small>{aim.folding.layer_count().with_noun("layer", "layers")}</small>
+      </h2>
+    </header>
+    <div class="board">
+      <canvas
+        id="bench"
+        role="img"
+        aria-label="The folded paper"
+        on.mount={follow_size(element)}
+      ></canvas>
+    </div>
+  </section>
+}

@@ -72,6 +72,13 @@ canvas { display: block; width: 100% }
 .choices button:hover { background: var(--accent) }
 .choices button[aria-pressed=true] { background: var(--marigold); color: var(--night) }
 
+.slider { display: grid; grid-template-columns: 2.2rem 1fr 3rem; align-items: center; gap: 4px; margin-top: 8px }
+.slider input { width: 100%; min-width: 0; accent-color: var(--marigold) }
+.slider .reading { color: var(--dim); font-size: 0.8rem; text-align: right }
+
 .bench { grid-area: bench; display: flex; flex-direction: column; gap: 8px }
 .board { position: relative; flex: 1; border-radius: 8px; background: var(--night) }
 #bench { position: absolute; height: 100%; border-radius: 8px; touch-action: none }
+#bench.over-paper { cursor: crosshair }
+#bench.over-blade { cursor: move }
+#bench:is(.over-turn_knob, .over-size_knob) { cursor: grab }

@@ -49,3 +49,14 @@ pub fn bench_color(tab: BrowserTab, x: F64, y: F64) -> TestColor {
   (left, top) = on_bench(tab, x, y)
   tab.color_at(css("#bench"), left, top)
 }
+
+pub fn point_to(tab: BrowserTab, x: F64, y: F64) {
+  (left, top) = on_bench(tab, x, y)
+  tab.point_at(css("#bench"), left, top)
+}
+
+pub fn tap_at(tab: BrowserTab, x: F64, y: F64) {
+  point_to(tab, x, y)
+  tab.pointer_down()
+  tab.pointer_up()
+}

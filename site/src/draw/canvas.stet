@@ -1,5 +1,6 @@
 // What every canvas on the page needs.
 import browser
+import math { tau }
 import ../rules/point { Point }
 import ./framing { Framing }
 
@@ -55,6 +56,12 @@ pub fn stroke(pen: Pen, path: Path2D, color: Str, width: F64, dash: F64 = 0.0) {
 }
 
 pub fn segment(from: Point, to: Point) -> Path2D { Path2D("M{from.x} {from.y}L{to.x} {to.y}") }
+
+pub fn circle(center: Point, radius: F64) -> Path2D {
+  path = Path2D()
+  path.arc(center.x, center.y, radius, 0, tau)
+  path
+}
 
 // Writes words around a point, at the same size on the screen however large a `pixel` is.
 pub fn write(pen: Pen, words: Str, at: Point, color: Str, pixel: F64, radians: F64 = 0.0) {

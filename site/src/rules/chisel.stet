@@ -23,6 +23,18 @@ pub type Angle = Int where 0 <= it < 360
 
 pub data Chisel { shape: Shape, at: Point, length: Length, angle: Angle = 0 }
 
+pub fn Chisel.moved_by(self, right: F64, down: F64) -> Chisel {
+  Chisel { ..self, at: @at.plus(Point(right, down)) }
+}
+
+pub fn Chisel.turned_by(self, degrees: Int) -> Chisel {
+  Chisel { ..self, angle: (@angle + degrees).floor_mod(360) }
+}
+
+pub fn Chisel.grown_by(self, millimeters: Int) -> Chisel {
+  Chisel { ..self, length: (@length + millimeters).clamp(shortest, longest) }
+}
+
 // Even a tip is wider than a cell's diagonal, so that a cut never comes out as a row of dots.
 const tip_half_width = 0.4
 const steps_per_side = 32

@@ -29,6 +29,17 @@ pub fn Point.toward(self, other: Point, share: F64) -> Point {
   Point(@x + (other.x - @x) * share, @y + (other.y - @y) * share)
 }
 
+pub fn Point.clamp(self, low: Point, high: Point) -> Point {
+  Point(max(low.x, min(@x, high.x)), max(low.y, min(@y, high.y)))
+}
+
+// The nearest point on the line between two others.
+pub fn Point.nearest_between(self, from: Point, to: Point) -> Point {
+  if from == to { return from }
+  along = to.minus(from)
+  from.toward(to, (@minus(from).dot(along) / along.dot(along)).clamp(0.0, 1.0))
+}
+
 pub fn center_of(cell: Cell) -> Point {
   Point((F64(cell % columns) + 0.5) / cells_per_mm, (F64(cell / columns) + 0.5) / cells_per_mm)
 }

@@ -4,6 +4,8 @@ import ../aim
 import ../draw/canvas
 import ../draw/framing { Framing }
 import ../draw/packet
+import ../draw/tool { draw_chisel }
+import ../hand
 import ../rules/point { Point }
 import ../studio
 
@@ -11,12 +13,13 @@ var size = Point(0.0, 0.0)
 live frame = Framing(@size, aim.folding.size(), 36.0)
 
 task repaint {
-  restart on @frame, studio.sheet_path, studio.tissue, aim.folding
+  restart on @frame, studio.sheet_path, studio.tissue, aim.folding, aim.tool
 
   await next_draw()
   pen = canvas.paper_pen(document.element("canvas#bench"), @frame)
   packet.draw_paper(pen, aim.folding, Path2D(studio.sheet_path), studio.tissue.color)
   packet.label_sides(pen, aim.folding, @frame.pixel())
+  draw_chisel(pen, aim.tool, @frame)
 }
 
 fn follow_size(element: HTMLCanvasElement) {
@@ -35,7 +38,12 @@ pub view Bench() {
         id="bench"
         role="img"
         aria-label="The folded paper"
+        class="over-{hand.part_under.name}"
         on.mount={follow_size(element)}
+        on.pointerdown={hand.press(event, @frame)}
+        on.pointermove={hand.move(event, @frame)}
+        on.pointerup={hand.lift(event)}
+        on.pointercancel={hand.cancel()}
       ></canvas>
     </div>
   </section>

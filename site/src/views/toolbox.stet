@@ -1,4 +1,6 @@
 import ../aim
+import ../rules/chisel { Chisel, Shape, longest, shortest }
+import ../rules/point { Point }
 import ../rules/fold { Fold }
 import ../rules/outline { path_data }
 
@@ -15,6 +17,37 @@ pub view Toolbox() {
         }
       </div>
     </fieldset>
+    <fieldset>
+      <legend>"Pick a chisel"</legend>
+      <div class="choices">
+        for shape in Shape.all {
+          <button
+            class="plain"
+            aria-pressed={shape == aim.tool.shape}
+            on.click={aim.hold(Chisel { ..aim.tool, shape })}
+          >
+            <ShapePicture shape={shape}/>
+            {shape.label}
+          </button>
+        }
+      </div>
+      <Slider
+        label="Size"
+        unit=" mm"
+        low={shortest}
+        high={longest}
+        now={aim.tool.length}
+        on.slide={aim.hold(Chisel { ..aim.tool, length: value })}
+      />
+      <Slider
+        label="Turn"
+        unit="°"
+        low={0}
+        high={359}
+        now={aim.tool.angle}
+        on.slide={aim.hold(Chisel { ..aim.tool, angle: value })}
+      />
+    </fieldset>
   </section>
 }
 
@@ -23,4 +56,26 @@ view FoldPicture(way: Fold) {
     <rect width="240" height="180" opacity="0.25"/>
     <path d={path_data([way.corners()])}/>
   </svg>
+}
+
+view ShapePicture(shape: Shape) {
+  <svg viewBox="-12 -12 24 24" aria-hidden="true">
+    at = Point(if shape is :crescent { -5.0 } else { 0.0 }, 0.0)
+    <path d={path_data([Chisel { shape, at, length: 21 }.outline()])}/>
+  </svg>
+}
+
+view Slider(label: Str, unit: Str, low: Int, high: Int, now: Int, on.slide: Int) {
+  <label class="slider">
+    <span>{label}</span>
+    <input
+      type="range"
+      aria-label={label}
+      min={low}
+      max={high}
+      value={now}
+      on.input={on.slide(value)}
+    />
+    <span class="reading">"{now}{unit}"</span>
+  </label>
 }

@@ -1,0 +1,72 @@
+// How a pointer holds the chisel, and where a drag takes it. Points are in millimeters.
+import ./draw/framing { Framing }
+import ./rules/chisel { Chisel }
+import ./rules/fold { Fold }
+import ./rules/point { Point }
+import ./rules/polygon { cells_inside }
+
+// These are in pixels.
+const knob_reach = 18.0
+const knob_clearance = 30.0
+const hub_reach = 14.0
+const blade_reach = 5.0
+const crease_pull = 5.0
+
+const degrees_per_notch = 5.0
+
+// The blade includes the hub at the chisel's middle. A press on the paper brings the chisel there.
+pub type Part = blade | turn_knob | size_knob | paper
+
+// `before` is the chisel as it was when the pointer went down.
+pub data Grip { part: Part, pressed_at: Point, before: Chisel }
+
+pub fn Grip.new(tool: Chisel, at: Point, frame: Framing) -> Grip {
+  Grip { part: part_at(tool, at, frame), pressed_at: at, before: tool }
+}
+
+pub fn turn_knob(tool: Chisel, frame: Framing) -> Point { knob(tool, frame, -1.0) }
+pub fn size_knob(tool: Chisel, frame: Framing) -> Point { knob(tool, frame, 1.0) }
+
+// A knob is just past one end of the blade, but never leaves the canvas.
+fn knob(tool: Chisel, frame: Framing, end: F64) -> Point {
+  reach = F64(tool.length) / 2.0 + knob_clearance * frame.pixel()
+  at = tool.at.plus(Point(0.0, end * reach).turned(F64(tool.angle).to_radians()))
+  inset = Point(hub_reach, hub_reach)
+  at.clamp(frame.to_paper(inset), frame.to_paper(frame.canvas_size.minus(inset)))
+}
+
+pub fn part_at(tool: Chisel, at: Point, frame: Framing) -> Part {
+  if at.distance_to(tool.at) * frame.scale < hub_reach { return :blade }
+  if at.distance_to(turn_knob(tool, frame)) * frame.scale < knob_reach { return :turn_knob }
+  if at.distance_to(size_knob(tool, frame)) * frame.scale < knob_reach { return :size_knob }
+  edge = tool.outline()
+  is_near = (edge + cells_inside(edge).map(point.center_of)).any(
+    steel => at.distance_to(steel) * frame.scale < blade_reach
+  )
+  if is_near { :blade } else { :paper }
+}
+
+pub fn Grip.dragged_to(self, to: Point, way: Fold, frame: Framing) -> Chisel {
+  (was, now) = (@pressed_at.minus(@before.at), to.minus(@before.at))
+  match @part {
+    :paper => Chisel { ..@before, at: snapped(to, way, frame) }
+    :blade => Chisel { ..@before, at: snapped(to.minus(was), way, frame) }
+    :size_knob => @before.grown_by((2.0 * (now.length() - was.length())).round().to_int_clamped())
+    :turn_knob => {
+      degrees = F64(@before.angle) + (now.direction() - was.direction()).to_degrees()
+      notched = (degrees / degrees_per_notch).round() * degrees_per_notch
+      Chisel { ..@before, angle: notched.to_int_clamped().floor_mod(360) }
+    }
+  }
+}
+
+// The packet's corners and sides pull the chisel onto them, since a shape that's centered on a fold
+// opens out whole.
+fn snapped(at: Point, way: Fold, frame: Framing) -> Point {
+  corners = way.corners()
+  on_sides = List.filled_by(4, i => at.nearest_between(corners[i], corners[(i + 1) % 4]))
+  pulled = (corners + on_sides).first_where(
+    near => at.distance_to(near) * frame.scale < crease_pull
+  ) else at
+  Point((pulled.x * 2.0).round() / 2.0, (pulled.y * 2.0).round() / 2.0)
+}

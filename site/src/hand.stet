@@ -1,0 +1,50 @@
+// Follows a pointer on the bench. Only one holds the chisel at a time.
+import ./aim
+import ./draw/framing { Framing }
+import ./grip { Grip, Part }
+import ./rules/point { Point }
+
+// A press that strays fewer pixels than this is still a tap.
+const tap_slack = 4.0
+
+data Hold { pointer: Int, grasp: Grip, is_drag: Bool }
+
+var held: Hold? = none
+pub var part_under = Part.paper
+
+fn place_of(event: PointerEvent, frame: Framing) -> Point {
+  frame.to_paper(Point(event.x, event.y))
+}
+
+pub fn press(event: PointerEvent, frame: Framing) {
+  if event.button != 0 or (@held is some(other) and other.pointer != event.id) { return }
+  grasp = Grip(aim.tool, place_of(event, frame), frame)
+  @held = Hold { pointer: event.id, grasp, is_drag: grasp.part is :paper }
+  move(event, frame)
+}
+
+pub fn move(event: PointerEvent, frame: Framing) {
+  at = place_of(event, frame)
+  hold = @held else {
+    @part_under = grip.part_at(aim.tool, at, frame)
+    return
+  }
+
+  if hold.pointer != event.id { return }
+  if hold.is_drag or at.distance_to(hold.grasp.pressed_at) * frame.scale > tap_slack {
+    @held = Hold { ..hold, is_drag: true }
+    aim.hold(hold.grasp.dragged_to(at, aim.folding, frame))
+  }
+}
+
+pub fn lift(event: PointerEvent) {
+  hold = @held else return
+  if hold.pointer != event.id { return }
+  @held = none
+}
+
+// Puts the chisel back where it was picked up.
+pub fn cancel() {
+  if @held is some(hold) { aim.hold(hold.grasp.before) }
+  @held = none
+}

@@ -1,0 +1,60 @@
+import test_tabs { BrowserTab, css, role }
+import ./steps { on_bench, open_page, point_to, tap_at }
+
+with test_tabs
+
+// An upright straight chisel, 20 mm long, at (50, 70).
+fn with_straight_chisel() -> BrowserTab {
+  tab = open_page()
+  tab.click("Straight")
+  tab.type(role(:field, "Size"), "20")
+  tab.type(role(:field, "Turn"), "0")
+  tap_at(tab, 50.0, 70.0)
+  tab
+}
+
+fn is_blade_at(tab: BrowserTab, x: F64, y: F64) -> Bool {
+  point_to(tab, x, y)
+  tab.attribute(css("#bench"), "class") == "over-blade"
+}
+
+fn drag(tab: BrowserTab, from: (F64, F64), to: (F64, F64)) {
+  point_to(tab, from.0, from.1)
+  tab.pointer_down()
+  point_to(tab, to.0, to.1)
+  tab.pointer_up()
+}
+
+test "a chisel is dragged by wherever it's held, and stays when it's let go" {
+  tab = with_straight_chisel()
+  drag(tab, (50.0, 78.0), (30.0, 58.0))
+  expect not is_blade_at(tab, 50.0, 70.0) and not is_blade_at(tab, 30.0, 74.0)
+  expect is_blade_at(tab, 30.0, 42.0)
+}
+
+test "one knob turns the chisel, and the other sizes it" {
+  tab = with_straight_chisel()
+  drag(tab, (50.0, 53.0), (70.0, 70.0))
+  drag(tab, (33.0, 70.0), (28.0, 70.0))
+  expect tab.texts(css(".reading")) == ["30 mm", "90°"]
+}
+
+test "a chisel that's dragged off the bench stops at the packet's side" {
+  tab = with_straight_chisel()
+  drag(tab, (50.0, 70.0), (-40.0, 70.0))
+  expect is_blade_at(tab, 0.0, 70.0)
+}
+
+test "a second finger is ignored, and an interrupted drag puts the chisel back" {
+  tab = with_straight_chisel()
+  (x, y) = on_bench(tab, 50.0, 53.0)
+  tab.finger_down(css("#bench"), x, y)
+  tab.finger_down(css("#bench"), x - 90.0, y, finger: 2)
+  tab.finger_move(css("#bench"), x - 90.0, y + 60.0, finger: 2)
+  tab.finger_up(finger: 2)
+  expect tab.texts(css(".reading")) == ["20 mm", "0°"]
+  tab.finger_move(css("#bench"), x + 80.0, on_bench(tab, 50.0, 70.0).1)
+  expect tab.texts(css(".reading")) == ["20 mm", "90°"]
+  tab.cancel_touch()
+  expect tab.texts(css(".reading")) == ["20 mm", "0°"]
+}

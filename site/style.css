@@ -82,3 +82,22 @@ canvas { display: block; width: 100% }
 #bench.over-paper { cursor: crosshair }
 #bench.over-blade { cursor: move }
 #bench:is(.over-turn_knob, .over-size_knob) { cursor: grab }
+
+.hint { margin: 0; color: var(--dim); font-size: 0.85rem; text-align: center }
+
+.opened { grid-area: opened }
+#opened { margin-top: 8px; aspect-ratio: 4 / 3; max-height: 36dvh; border-radius: 8px; background: var(--night) }
+
+.report { grid-area: report; display: flex; flex-direction: column; gap: 8px; min-height: 0 }
+.report > button { flex: none; min-height: 42px; font-size: 1rem }
+.app button.primary { border: 0; background: var(--marigold); color: var(--night); font-weight: 600 }
+.findings { flex: 1; display: grid; align-content: start; gap: 7px; margin: -4px; padding: 4px; overflow-y: auto }
+
+/* Each finding begins with a swatch of the mark that stands for it on the paper. */
+.finding { display: flex; align-items: center; gap: 9px; margin: 0; line-height: 1.25 }
+.finding::before { content: ""; flex: none; width: 20px; height: 20px; border-radius: 5px; text-align: center; line-height: 20px }
+.finding.idle { color: var(--dim) }
+.finding.idle::before { display: none }
+.finding.safe::before { content: "✓" / ""; background: #dfe6f5; color: var(--night) }
+.finding.drop::before { background: repeating-linear-gradient(135deg, #5c0a1c 0 4px, #ff9d8f 4px 6px) }
+.finding.drop strong { color: #ff9d8f }

@@ -1,11 +1,29 @@
-// The cut that's being lined up.
+// The cut that's being lined up, and what it would do.
 import ./rules/chisel { Chisel }
 import ./rules/fold { Fold }
+import ./rules/outline { path_of }
 import ./rules/point { Point }
+import ./rules/sheet { Cut }
+import ./studio
 
 // At a first visit, this would drop the whole daisy, which shows at once what bridges are for.
 pub var folding = Fold.rosette
 pub var tool = Chisel { shape: :crescent, at: Point(89.0, 83.0), length: 40, angle: 203 }
+
+live cut = Cut(@folding, @tool.outline())
+
+// Every warning comes from this one value, and so does the cut itself.
+live outcome = studio.sheet.outcome_of(@cut)
+
+pub live pieces = @outcome.pieces()
+pub live chips_path = path_of(@outcome.chips)
+pub live loose_path = path_of(@outcome.loose)
+pub live is_over_paper = not @chips_path.is_empty()
+
+pub fn strike() {
+  if not @is_over_paper { return }
+  studio.set_sheet(@outcome.kept)
+}
 
 // The chisel's middle is kept within the packet's width and height, so that it can't be lost.
 pub fn hold(placed: Chisel) {

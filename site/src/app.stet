@@ -1,6 +1,8 @@
 import icons { Icon }
 import widgets/tooltips
 import ./views/bench { Bench }
+import ./views/opened { Opened }
+import ./views/report { Report }
 import ./views/sky { Sky }
 import ./views/toolbox { Toolbox }
 
@@ -22,6 +24,8 @@ view Page() {
     <main class="workshop">
       <Toolbox/>
       <Bench/>
+      <Opened/>
+      <Report/>
     </main>
     <tooltips.Tooltips/>
   </div>

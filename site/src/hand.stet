@@ -41,6 +41,7 @@ pub fn lift(event: PointerEvent) {
   hold = @held else return
   if hold.pointer != event.id { return }
   @held = none
+  if hold.grasp.part is :blade and not hold.is_drag { aim.strike() }
 }
 
 // Puts the chisel back where it was picked up.

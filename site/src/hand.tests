@@ -1,14 +1,12 @@
-import test_tabs { BrowserTab, css, role }
-import ./steps { on_bench, open_page, point_to, tap_at }
+import test_tabs { BrowserTab, css }
+import ./steps { on_bench, open_page, point_to, take_chisel, tap_at }
 
 with test_tabs
 
 // An upright straight chisel, 20 mm long, at (50, 70).
 fn with_straight_chisel() -> BrowserTab {
   tab = open_page()
-  tab.click("Straight")
-  tab.type(role(:field, "Size"), "20")
-  tab.type(role(:field, "Turn"), "0")
+  take_chisel(tab, "Straight", 20)
   tap_at(tab, 50.0, 70.0)
   tab
 }

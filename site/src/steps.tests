@@ -1,5 +1,5 @@
 // Steps and questions that the page's tests share.
-import test_tabs { BrowserTab, TestColor, css, open_blank_tab, wait }
+import test_tabs { BrowserTab, TestColor, css, open_blank_tab, role, wait }
 
 pub fn open_page() -> BrowserTab {
   tab = open_blank_tab()
@@ -60,3 +60,32 @@ pub fn tap_at(tab: BrowserTab, x: F64, y: F64) {
   tab.pointer_down()
   tab.pointer_up()
 }
+
+pub fn opened_color(tab: BrowserTab, x: F64, y: F64) -> TestColor {
+  box = tab.bounding_box(css("#opened"))
+  scale = min((box.width - 24.0) / 240.0, (box.height - 24.0) / 180.0)
+  tab.color_at(
+    css("#opened"),
+    box.width / 2.0 + (x - 120.0) * scale,
+    box.height / 2.0 + (y - 90.0) * scale,
+  )
+}
+
+// What the open sheet shows at a place: "hole", "blade", "dropping" or the name of its tissue.
+pub fn opened_at(tab: BrowserTab, x: F64, y: F64) -> Text { mark_of(opened_color(tab, x, y)) }
+
+pub fn mark_of(pixel: TestColor) -> Text {
+  if pixel.a == 0 { return "hole" }
+  if (pixel.r, pixel.g, pixel.b) == (223, 230, 245) { return "blade" }
+
+  // Both colors of the stripes, and so any blend of them, have about 90 more red than green.
+  if 78 <= pixel.r - pixel.g <= 102 { "dropping" } else { tissue_of(pixel) }
+}
+
+pub fn take_chisel(tab: BrowserTab, shape: Str, length: Int, angle: Int = 0) {
+  tab.click(shape)
+  tab.type(role(:field, "Size"), "{length}")
+  tab.type(role(:field, "Turn"), "{angle}")
+}
+
+pub fn findings(tab: BrowserTab) -> List<Text> { tab.texts(css(".finding")) }

@@ -59,6 +59,11 @@ pub fn draw_hanging_edge(pen: Pen, width: F64, pixel: F64) {
   )
 }
 
+// Shows where the packet is on the open sheet.
+pub fn draw_border(pen: Pen, way: Fold, pixel: F64) {
+  stroke(pen, Path2D(path_data([way.corners()])), "#170f2e88", pixel, dash: 4.0 * pixel)
+}
+
 // Says which of the packet's sides is the hanging edge, and which are folds.
 pub fn label_sides(pen: Pen, way: Fold, pixel: F64) {
   corners = way.corners()

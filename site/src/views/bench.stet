@@ -1,8 +1,9 @@
 // The canvas where the folded packet lies.
 import browser
 import ../aim
-import ../draw/canvas
+import ../draw/canvas { Pen }
 import ../draw/framing { Framing }
+import ../draw/marks
 import ../draw/packet
 import ../draw/tool { draw_chisel }
 import ../hand
@@ -13,12 +14,21 @@ var size = Point(0.0, 0.0)
 live frame = Framing(@size, aim.folding.size(), 36.0)
 
 task repaint {
-  restart on @frame, studio.sheet_path, studio.tissue, aim.folding, aim.tool
+  restart on @frame, studio.sheet_path, studio.tissue, aim.folding, aim.tool, aim.chips_path
 
   await next_draw()
-  pen = canvas.paper_pen(document.element("canvas#bench"), @frame)
+  draw(canvas.paper_pen(document.element("canvas#bench"), @frame), @frame.pixel())
+}
+
+fn draw(pen: Pen, pixel: F64) {
   packet.draw_paper(pen, aim.folding, Path2D(studio.sheet_path), studio.tissue.color)
-  packet.label_sides(pen, aim.folding, @frame.pixel())
+  packet.label_sides(pen, aim.folding, pixel)
+  (loose, chips) = (Path2D(aim.loose_path), Path2D(aim.chips_path))
+  packet.in_each_layer(pen, aim.folding, () => {
+    marks.draw_loose(pen, loose, pixel)
+    marks.draw_chips(pen, chips, pixel)
+  })
+
   draw_chisel(pen, aim.tool, @frame)
 }
 
@@ -46,5 +56,6 @@ pub view Bench() {
         on.pointercancel={hand.cancel()}
       ></canvas>
     </div>
+    <p class="hint">"Drag the chisel, turn and size it by its knobs, then tap it to cut."</p>
   </section>
 }

@@ -1,0 +1,27 @@
+// The marks that show what a cut would do. They're drawn in the open sheet's millimeters.
+import browser
+import ../rules/point { sheet_height, sheet_width }
+import ./canvas { Pen, fill, ink, stroke }
+
+pub fn draw_chips(pen: Pen, chips: Path2D, pixel: F64) {
+  fill(pen, chips, "#dfe6f5")
+  stroke(pen, chips, ink, pixel)
+}
+
+// Paper that would drop is dark with pale stripes, which stands out on every color of tissue.
+pub fn draw_loose(pen: Pen, loose: Path2D, pixel: F64) {
+  stripes = Path2D()
+  var x = 0.0
+  while x < sheet_width + sheet_height {
+    stripes.move_to(x, 0)
+    stripes.line_to(x - sheet_height, sheet_height)
+    x += 8.0 * pixel
+  }
+
+  fill(pen, loose, "#5c0a1c")
+  pen.save()
+  pen.clip(loose, :nonzero)
+  stroke(pen, stripes, "#ff9d8f", 1.6 * pixel)
+  pen.restore()
+  stroke(pen, loose, "#ff9d8f", pixel)
+}

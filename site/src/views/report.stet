@@ -1,0 +1,40 @@
+// Says in words what the cut would do, and has the button that makes it.
+import icons { Icon }
+import ../aim
+import ../rules/grid { in_square_mm }
+
+pub view Report() {
+  <section class="report panel" aria-label="What this cut would do">
+    <div class="findings" role="status">
+      <Drops/>
+    </div>
+    <button class="primary" disabled={not aim.is_over_paper} on.click={aim.strike()}>
+      <Icon name={icons.hammer}/>
+      if aim.pieces.is_empty() { "Cut" } else { "Cut and let it drop" }
+    </button>
+  </section>
+}
+
+view Drops() {
+  if not aim.is_over_paper {
+    <p class="finding idle">
+      "There's no paper under the blade. Move the chisel for your next cut."
+    </p>
+  } else if aim.pieces.is_empty() {
+    <p class="finding safe">"Nothing will drop."</p>
+  } else {
+    <p class="finding drop">
+      <span>
+        <strong>"{aim.pieces.size.with_noun("piece", "pieces")} will drop"</strong>
+        " ({area_of(aim.pieces.sum(piece => piece.size))})."
+      </span>
+    </p>
+  }
+}
+
+fn area_of(cells: Int) -> Text {
+  area = in_square_mm(cells)
+  if area < 100.0 { "{area.ceil().to_fixed(0)} mm²" } else { "{(area / 100.0).to_fixed(1)} cm²" }
+}
+
+expect area_of(1) == "1 mm²" and area_of(1000) == "2.5 cm²"

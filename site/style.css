@@ -72,7 +72,8 @@ canvas { display: block; width: 100% }
 .choices button:hover { background: var(--accent) }
 .choices button[aria-pressed=true] { background: var(--marigold); color: var(--night) }
 
-.slider { display: grid; grid-template-columns: 2.2rem 1fr 3rem; align-items: center; gap: 4px; margin-top: 8px }
+.slider { --primary: var(--marigold); display: flex; align-items: center; gap: 4px; margin-top: 4px }
+.slider span { flex: 0 0 2.7rem; white-space: nowrap }
 .slider input { width: 100%; min-width: 0; accent-color: var(--marigold) }
 .slider .reading { color: var(--dim); font-size: 0.8rem; text-align: right }
 
@@ -101,3 +102,5 @@ canvas { display: block; width: 100% }
 .finding.safe::before { content: "✓" / ""; background: #dfe6f5; color: var(--night) }
 .finding.drop::before { background: repeating-linear-gradient(135deg, #5c0a1c 0 4px, #ff9d8f 4px 6px) }
 .finding.drop strong { color: #ff9d8f }
+.finding.neck::before { border-radius: 50%; box-shadow: inset 0 0 0 2px #fff78a }
+.finding.neck strong { color: #fff78a }

@@ -1,5 +1,7 @@
-import test_tabs { BrowserTab, css, wait }
-import ./steps { bench_color, findings, mark_of, open_page, opened_at, take_chisel, tap_at }
+import test_tabs { css, role, wait }
+import ./steps {
+  bench_color, findings, mark_of, open_page, opened_at, opened_color, take_chisel, tap_at,
+}
 
 with test_tabs
 
@@ -36,4 +38,23 @@ test "the preview follows a change of fold" {
   tab.click("Flat")
   expect tab.texts(css(".safe")) == ["Nothing will drop."]
   expect opened_at(tab, 143.0, 105.5) == "pink"
+}
+
+test "a thin neck is ringed and measured before the cut, and still is after it" {
+  tab = open_page()
+  tab.click("Quarters")
+  take_chisel(tab, "Round", 20)
+  tap_at(tab, 13.0, 70.0)
+  expect findings(tab) == ["Nothing will drop."]
+
+  // The hole comes within 3 mm of the sheet's side, in each of four layers. The daisy's eight
+  // petals are 3.5 mm from its eye, and so are the eight scallops' dots from their rims.
+  tab.type(role(:field, "Under"), "4")
+  expect findings(tab)[1..] == [
+    "This cut leaves 4 thin necks, down to 3 mm.",
+    "The paper already has 16 thin necks, down to 3.5 mm.",
+  ]
+  expect opened_color(tab, 238.5, 122.0).g > 200 and bench_color(tab, 1.5, 70.0).g > 200
+  tab.click("Cut")
+  expect findings(tab)[1..] == ["The paper already has 20 thin necks, down to 3 mm."]
 }

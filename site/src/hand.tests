@@ -34,7 +34,7 @@ test "one knob turns the chisel, and the other sizes it" {
   tab = with_straight_chisel()
   drag(tab, (50.0, 53.0), (70.0, 70.0))
   drag(tab, (33.0, 70.0), (28.0, 70.0))
-  expect tab.texts(css(".reading")) == ["30 mm", "90°"]
+  expect tab.texts(css(".reading"))[..2] == ["30 mm", "90°"]
 }
 
 test "a chisel that's dragged off the bench stops at the packet's side" {
@@ -50,9 +50,9 @@ test "a second finger is ignored, and an interrupted drag puts the chisel back" 
   tab.finger_down(css("#bench"), x - 90.0, y, finger: 2)
   tab.finger_move(css("#bench"), x - 90.0, y + 60.0, finger: 2)
   tab.finger_up(finger: 2)
-  expect tab.texts(css(".reading")) == ["20 mm", "0°"]
+  expect tab.texts(css(".reading"))[..2] == ["20 mm", "0°"]
   tab.finger_move(css("#bench"), x + 80.0, on_bench(tab, 50.0, 70.0).1)
-  expect tab.texts(css(".reading")) == ["20 mm", "90°"]
+  expect tab.texts(css(".reading"))[..2] == ["20 mm", "90°"]
   tab.cancel_touch()
-  expect tab.texts(css(".reading")) == ["20 mm", "0°"]
+  expect tab.texts(css(".reading"))[..2] == ["20 mm", "0°"]
 }

@@ -1,7 +1,8 @@
 // The marks that show what a cut would do. They're drawn in the open sheet's millimeters.
 import browser
+import ../rules/necks { Neck }
 import ../rules/point { sheet_height, sheet_width }
-import ./canvas { Pen, fill, ink, stroke }
+import ./canvas { Pen, circle, fill, ink, stroke }
 
 pub fn draw_chips(pen: Pen, chips: Path2D, pixel: F64) {
   fill(pen, chips, "#dfe6f5")
@@ -24,4 +25,20 @@ pub fn draw_loose(pen: Pen, loose: Path2D, pixel: F64) {
   stroke(pen, stripes, "#ff9d8f", 1.6 * pixel)
   pen.restore()
   stroke(pen, loose, "#ff9d8f", pixel)
+}
+
+// Thin paper is painted yellow, and its narrowest place is ringed.
+pub fn draw_necks(pen: Pen, thin: [Neck], pixel: F64) {
+  (tears, rings) = (Path2D(), Path2D())
+  for neck in thin {
+    rings.add_path(circle(neck.narrowest.middle(), 2.0 + 4.0 * pixel))
+    for tear in neck.tears {
+      tears.move_to(tear.from.at.x, tear.from.at.y)
+      tears.line_to(tear.to.at.x, tear.to.at.y)
+    }
+  }
+
+  stroke(pen, tears, "#fff78a", 0.7)
+  stroke(pen, rings, ink, 4.0 * pixel)
+  stroke(pen, rings, "#fff78a", 2.0 * pixel)
 }

@@ -23,6 +23,11 @@ pub fn Neck.width(self) -> F64 {
   max((@narrowest.length() * cells_per_mm).round(), 1.0) / cells_per_mm
 }
 
+// Whether a cut that punches out these chips has a hand in this neck.
+pub fn Neck.is_beside(self, chips: Mask) -> Bool {
+  @tears.any(tear => [tear.from, tear.to].any(end => grid.neighbors(end.cell).any(cell => chips[cell])))
+}
+
 // An edge, with running totals from the start of its loop: the area that the outline has swept, and
 // how many of its edges are on the hanging edge. Their differences describe what a tear cuts off.
 data Post { edge: Edge, loop_number: Int, swept: F64, hung: Int }

@@ -14,7 +14,7 @@ var size = Point(0.0, 0.0)
 live frame = Framing(@size, aim.folding.size(), 36.0)
 
 task repaint {
-  restart on @frame, studio.sheet_path, studio.tissue, aim.folding, aim.tool, aim.chips_path
+  restart on @frame, studio.sheet_path, studio.tissue, aim.folding, aim.tool, aim.chips_path, aim.neck_limit
 
   await next_draw()
   draw(canvas.paper_pen(document.element("canvas#bench"), @frame), @frame.pixel())
@@ -29,6 +29,7 @@ fn draw(pen: Pen, pixel: F64) {
     marks.draw_chips(pen, chips, pixel)
   })
 
+  packet.in_each_layer(pen, aim.folding, () => marks.draw_necks(pen, aim.thin_necks, pixel))
   draw_chisel(pen, aim.tool, @frame)
 }
 

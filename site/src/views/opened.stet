@@ -12,7 +12,7 @@ var size = Point(0.0, 0.0)
 live frame = Framing(@size, Point(sheet_width, sheet_height), 12.0)
 
 task repaint {
-  restart on @frame, studio.sheet_path, studio.tissue, aim.folding, aim.chips_path, aim.loose_path
+  restart on @frame, studio.sheet_path, studio.tissue, aim.folding, aim.chips_path, aim.neck_limit
 
   await next_draw()
   draw(canvas.paper_pen(document.element("canvas#opened"), @frame), @frame.pixel())
@@ -24,6 +24,7 @@ fn draw(pen: Pen, pixel: F64) {
   packet.draw_border(pen, aim.folding, pixel)
   marks.draw_loose(pen, Path2D(aim.loose_path), pixel)
   marks.draw_chips(pen, Path2D(aim.chips_path), pixel)
+  marks.draw_necks(pen, aim.thin_necks, pixel)
 }
 
 fn follow_size(element: HTMLCanvasElement) {

@@ -2,11 +2,14 @@
 import icons { Icon }
 import ../aim
 import ../rules/grid { in_square_mm }
+import ../rules/necks { Neck }
 
 pub view Report() {
   <section class="report panel" aria-label="What this cut would do">
     <div class="findings" role="status">
       <Drops/>
+      <Necks lead="This cut leaves" thin={aim.new_necks}/>
+      <Necks lead="The paper already has" thin={aim.old_necks}/>
     </div>
     <button class="primary" disabled={not aim.is_over_paper} on.click={aim.strike()}>
       <Icon name={icons.hammer}/>
@@ -30,6 +33,17 @@ view Drops() {
       </span>
     </p>
   }
+}
+
+view Necks(lead: Str, thin: [Neck]) {
+  narrowest = thin.min_by(neck => neck.width()) else return
+
+  <p class="finding neck">
+    <span>
+      "{lead} " <strong>{thin.size.with_noun("thin neck", "thin necks")}</strong>
+      ", down to {narrowest.width()} mm."
+    </span>
+  </p>
 }
 
 fn area_of(cells: Int) -> Text {

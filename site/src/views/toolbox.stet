@@ -48,6 +48,10 @@ pub view Toolbox() {
         on.slide={aim.hold(Chisel { ..aim.tool, angle: value })}
       />
     </fieldset>
+    <fieldset>
+      <legend>"Warn of thin paper"</legend>
+      <Slider label="Under" unit=" mm" low={2} high={5} now={aim.neck_limit} on.slide={aim.set_neck_limit(value)}/>
+    </fieldset>
   </section>
 }
 

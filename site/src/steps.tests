@@ -1,9 +1,11 @@
 // Steps and questions that the page's tests share.
 import test_tabs { BrowserTab, TestColor, css, open_blank_tab, role, wait }
 
+// The air is still, which saves drawing a frame at every step.
 pub fn open_page() -> BrowserTab {
   tab = open_blank_tab()
   tab.set_frame_rate(10)
+  tab.set_reduced_motion(true)
   tab.visit("/")
   wait(300ms)
   tab

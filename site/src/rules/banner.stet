@@ -22,8 +22,8 @@ pub fn Banner.sheet(self) -> Sheet { Sheet(from_runs(@runs.value)) }
 
 pub fn to_runs(paper: Mask) -> Runs {
   var runs: List<u32> = [0]
-  for is_paper in paper {
-    if is_paper != (runs.size % 2 == 1) { runs.push(0) }
+  for cell in 0..cell_count {
+    if paper.has(cell) != (runs.size % 2 == 1) { runs.push(0) }
     runs[runs.size - 1] += 1
   }
 
@@ -31,7 +31,14 @@ pub fn to_runs(paper: Mask) -> Runs {
 }
 
 fn from_runs(runs: Runs) -> Mask {
-  var paper = List<Bool>()
-  for i, run in runs { paper.grow_by(run, i % 2 == 0) }
+  var paper = Mask.empty(), start = 0
+  for i, run in runs {
+    if i % 2 == 0 {
+      for cell in start..start + run { paper.add(cell) }
+    }
+
+    start += run
+  }
+
   paper
 }

@@ -18,18 +18,18 @@ pub data Bridge { gap: List<Cell>, saves: List<Cell> }
 pub fn leave_gap(take cut: Cut, gap: [Cell]) -> Cut {
   claim result.fold == cut.fold
   claim every cell: Cell {
-    result.blade[cell] == (cut.blade[cell] and not gap.has(cell))
+    result.blade.has(cell) == (cut.blade.has(cell) and not gap.has(cell))
   }
 
   var blade = cut.blade
-  for cell in gap { blade[cell] = false }
+  for cell in gap { blade.remove(cell) }
   Cut { fold: cut.fold, blade }
 }
 
 // All that the bridge is offered for would fall without it, and hangs with it.
 pub spec fn reattaches(bridge: Bridge, sheet: Sheet, cut: Cut, outcome: Outcome) -> Bool {
   every cell in bridge.saves {
-    outcome.loose[cell] and hangs(sheet.pierced(leave_gap(cut, bridge.gap)), cell)
+    outcome.loose.has(cell) and hangs(sheet.pierced(leave_gap(cut, bridge.gap)), cell)
   }
 }
 
@@ -40,8 +40,8 @@ fn try_gap(sheet: Sheet, cut: Cut, outcome: Outcome, piece: [Cell], gap: [Cell])
   }
 
   kept = Sheet(sheet.pierced(leave_gap(cut, gap))).paper
-  if not piece.all(cell => outcome.loose[cell] and kept[cell]) { return none }
-  Bridge { gap, saves: grid.cells_of(outcome.loose).filter(cell => kept[cell]) }
+  if not piece.all(cell => outcome.loose.has(cell) and kept.has(cell)) { return none }
+  Bridge { gap, saves: outcome.loose.cells().filter(cell => kept.has(cell)) }
 }
 
 // A bridge for one piece, `width` millimeters wide where there's that much paper.
@@ -65,7 +65,7 @@ pub fn bridge_for(sheet: Sheet, cut: Cut, outcome: Outcome, piece: [Cell], width
 
 // The part of the blade that lies over these cells of the open sheet.
 fn gap_at(cut: Cut, site: [Cell]) -> List<Cell> {
-  site.map(cell => cut.fold.landing(cell)).filter(place => cut.blade[place])
+  site.map(cell => cut.fold.landing(cell)).filter(place => cut.blade.has(place))
 }
 
 // Bridges for the first few pieces. One that's saved along with an earlier piece, as its mirror

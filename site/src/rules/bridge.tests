@@ -53,7 +53,7 @@ test "taking the offers saves every piece of a random cut, apart from crumbs" {
     while offers(current, bridged).first() is some(offer) {
       bridged = leave_gap(bridged, offer.gap)
       kept = current.outcome_of(bridged).kept
-      expect offer.saves.all(cell => kept.paper[cell])
+      expect offer.saves.all(cell => kept.paper.has(cell))
     }
 
     expect current.outcome_of(bridged).pieces().all(piece => piece.size < 8 * 4)

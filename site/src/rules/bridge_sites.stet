@@ -2,7 +2,7 @@
 // since bridge.stet tries each site before it's offered.
 import math { tau }
 import ./flood { flood }
-import ./grid { Cell, columns, neighbors }
+import ./grid { Cell, Mask, columns, neighbors }
 import ./point { Point, center_of }
 import ./polygon { Polygon, cells_inside }
 import ./sheet { Outcome, Sheet }
@@ -22,7 +22,7 @@ const cost_per_mm_down = 0.02
 // A short, straight strip from the piece to paper that stays. It's best if it's clear of older
 // holes, and near the middle of the cut, so that the piece hangs level.
 pub fn straight(sheet: Sheet, outcome: Outcome, piece: [Cell], width: F64) -> List<Cell>? {
-  shore = piece.filter(cell => neighbors(cell).any(next => outcome.chips[next])).map(center_of)
+  shore = piece.filter(cell => neighbors(cell).any(next => outcome.chips.has(next))).map(center_of)
   middle = try most_central(shore)
   var best: List<Cell>? = none, lowest_cost = F64.infinity()
   for i in 0..shore.size by shore.size.ceil_div(most_starts) {
@@ -30,7 +30,7 @@ pub fn straight(sheet: Sheet, outcome: Outcome, piece: [Cell], width: F64) -> Li
     to = shortest_crossing(sheet, outcome, from) else continue
     site = cells_inside(strip(from, to, width))
     cost = from.distance_to(to)
-      + cost_of_missing_cell * F64(site.count(cell => not sheet.paper[cell]))
+      + cost_of_missing_cell * F64(site.count(cell => not sheet.paper.has(cell)))
       + cost_per_mm_off_center * from.distance_to(middle)
       + cost_per_mm_down * from.y
     if cost < lowest_cost {
@@ -77,15 +77,15 @@ pub fn winding(sheet: Sheet, outcome: Outcome, piece: [Cell], width: F64) -> Lis
   // A flood lists cells in the order that it reaches them, so the way back runs through earlier
   // ones.
   reached = flood(sheet.paper, piece).cells
-  end = reached.find_where(cell => outcome.kept.paper[cell] or cell < columns) else return []
-  var site = grid.no_cells(), last = reached[end]
+  end = reached.find_where(cell => outcome.kept.paper.has(cell) or cell < columns) else return []
+  var site = Mask.empty(), last = reached[end]
   for i in reverse piece.size..=end {
     if reached[i] != last and not neighbors(last).has(reached[i]) { continue }
     last = reached[i]
-    for cell in square_around(center_of(last), width / 2.0) { site[cell] = true }
+    for cell in square_around(center_of(last), width / 2.0) { site.add(cell) }
   }
 
-  grid.cells_of(site)
+  site.cells()
 }
 
 fn square_around(at: Point, reach: F64) -> List<Cell> {

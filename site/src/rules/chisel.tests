@@ -1,5 +1,5 @@
 import ./flood { flood }
-import ./grid
+import ./grid { Mask }
 import ./polygon { cells_inside }
 
 const middle = Point(120.0, 90.0)
@@ -39,12 +39,12 @@ test "every blade cuts one unbroken hole" (shape: Shape, length: Length, angle: 
   cells = cells_inside(Chisel { shape, at, length, angle }.outline())
 
   // Cells that meet at a corner are one hole, so each is given a neighbor to join them by.
-  var hole = grid.no_cells()
+  var hole = Mask.empty()
   for cell in cells {
-    hole[cell] = true
-    hole[cell + 1] = true
+    hole.add(cell)
+    hole.add(cell + 1)
   }
 
   reached = flood(hole, [cells[0]])
-  expect cells.all(cell => reached.mask[cell])
+  expect cells.all(cell => reached.mask.has(cell))
 }

@@ -3,7 +3,7 @@ import ./banner { Runs, to_runs }
 import ./chisel { Angle, Chisel, Length, Shape }
 import ./fold { Fold }
 import ./garland { Garland }
-import ./grid
+import ./grid { Mask }
 import ./point { Point }
 import ./polygon { cells_inside }
 import ./sheet { Cut, Sheet }
@@ -44,7 +44,7 @@ fn Design.cut_out(self) -> Sheet {
 }
 
 fn struck(before: Sheet, fold: Fold, chisels: [Chisel]) -> Sheet {
-  blade = grid.mask_of(chisels.flat_map(tool => cells_inside(tool.outline())))
+  blade = Mask.of(chisels.flat_map(tool => cells_inside(tool.outline())))
   Sheet(before.pierced(Cut { fold, blade }))
 }
 

@@ -1,21 +1,21 @@
 // The flood fill, which decides what is connected to what.
-import ./grid { Cell, Mask, cell_count, columns, no_cells }
+import ./grid { Cell, Mask, cell_count, columns }
 import ./trails { is_joined, surrounds }
 
 // A set of cells, kept both to look up and to loop over.
 pub type Region { pub readonly mask: Mask, pub readonly cells: List<Cell> }
-  claim every cell: Cell { @mask[cell] == @cells.has(cell) }
+  claim every cell: Cell { @mask.has(cell) == @cells.has(cell) }
 
 fn Region.spread_to(edit self, cell: Cell, paper: Mask) {
-  if paper[cell] and not @mask[cell] {
-    @mask[cell] = true
+  if paper.has(cell) and not @mask.has(cell) {
+    @mask.add(cell)
     @cells.push(cell)
   }
 }
 
 fn Region.spread_around(edit self, cell: Cell, paper: Mask) {
   claim every other: Cell {
-    @mask[other] == ((old @mask)[other] or (paper[other] and grid.touches(cell, other)))
+    @mask.has(other) == ((old @mask).has(other) or (paper.has(other) and grid.touches(cell, other)))
   }
 
   claim (old @cells).is_prefix_of(@cells)
@@ -28,16 +28,16 @@ fn Region.spread_around(edit self, cell: Cell, paper: Mask) {
 
 // All the paper that can be reached from the starts, and nothing else.
 pub fn flood(paper: Mask, starts: [Cell]) -> Region {
-  claim every cell: Cell { result.mask[cell] == is_joined(paper, starts, cell) }
+  claim every cell: Cell { result.mask.has(cell) == is_joined(paper, starts, cell) }
 
-  var region = Region { mask: no_cells(), cells: [] }
+  var region = Region { mask: Mask.empty(), cells: [] }
   for at, start in starts {
     invariant every cell: Cell {
-      if region.mask[cell] { is_joined(paper, starts, cell) }
+      if region.mask.has(cell) { is_joined(paper, starts, cell) }
     }
 
     invariant every i in 0..at {
-      if paper[starts[i]] { region.mask[starts[i]] }
+      if paper.has(starts[i]) { region.mask.has(starts[i]) }
     }
 
     proof trails.start_is_joined(paper, starts, start)
@@ -48,11 +48,11 @@ pub fn flood(paper: Mask, starts: [Cell]) -> Region {
   while done < region.cells.size {
     invariant 0 <= done <= region.cells.size
     invariant every cell: Cell {
-      if region.mask[cell] { is_joined(paper, starts, cell) }
+      if region.mask.has(cell) { is_joined(paper, starts, cell) }
     }
 
     invariant every start in starts {
-      if paper[start] { region.mask[start] }
+      if paper.has(start) { region.mask.has(start) }
     }
 
     invariant every i in 0..done { surrounds(paper, region.mask, region.cells[i]) }

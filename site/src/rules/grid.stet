@@ -8,26 +8,42 @@ pub const cell_count = columns * rows
 
 pub type Cell = Int where 0 <= it < cell_count
 
-// Says of each cell whether it's in some set, such as the paper that's left.
-pub type Mask = List<Bool> where it.size == cell_count
+// A set of cells, such as the paper that's left. It has a byte for each, since a browser keeps
+// those in a typed array, which is quicker to make than an array of Bools.
+pub type Mask { flags: List<u8> }
+  claim @flags.size == cell_count
 
-pub fn no_cells() -> Mask { List.filled(cell_count, false) }
-pub fn all_cells() -> Mask { List.filled(cell_count, true) }
+pub fn Mask.empty() -> Mask { Mask { flags: List.filled(cell_count, u8(0)) } }
+pub fn Mask.full() -> Mask { Mask { flags: List.filled(cell_count, u8(1)) } }
+pub fn Mask.has(self, cell: Cell) -> Bool { @flags[cell] != 0 }
+pub fn Mask.add(edit self, cell: Cell) { @flags[cell] = 1 }
+pub fn Mask.remove(edit self, cell: Cell) { @flags[cell] = 0 }
 
-pub fn mask_of(cells: [Cell]) -> Mask {
-  claim every cell: Cell { result[cell] == cells.has(cell) }
+pub fn Mask.of(cells: [Cell]) -> Mask {
+  claim every cell: Cell { result.has(cell) == cells.has(cell) }
 
-  var mask = no_cells()
-  for cell in cells { mask[cell] = true }
+  var mask = Mask.empty()
+  for cell in cells { mask.add(cell) }
   mask
 }
 
-pub fn cells_of(mask: Mask) -> List<Cell> {
-  claim every cell: Cell { result.has(cell) == mask[cell] }
+pub fn Mask.without(self, other: Mask) -> Mask {
+  claim every cell: Cell { result.has(cell) == (@has(cell) and not other.has(cell)) }
+
+  var rest = Mask.empty()
+  for cell in 0..cell_count {
+    if @has(cell) and not other.has(cell) { rest.add(cell) }
+  }
+
+  rest
+}
+
+pub fn Mask.cells(self) -> List<Cell> {
+  claim every cell: Cell { result.has(cell) == @has(cell) }
 
   var cells = List<Cell>()
   for cell in 0..cell_count {
-    if mask[cell] { cells.push(cell) }
+    if @has(cell) { cells.push(cell) }
   }
 
   cells

@@ -25,7 +25,9 @@ pub fn Neck.width(self) -> F64 {
 
 // Whether a cut that punches out these chips has a hand in this neck.
 pub fn Neck.is_beside(self, chips: Mask) -> Bool {
-  @tears.any(tear => [tear.from, tear.to].any(end => grid.neighbors(end.cell).any(cell => chips[cell])))
+  @tears.any(
+    tear => [tear.from, tear.to].any(end => grid.neighbors(end.cell).any(cell => chips.has(cell)))
+  )
 }
 
 // An edge, with running totals from the start of its loop: the area that the outline has swept, and
@@ -153,7 +155,7 @@ fn is_paper_between(paper: Mask, from: Cell, to: Cell) -> Bool {
       down += 1
     }
 
-    if not paper[cell] { return false }
+    if not paper.has(cell) { return false }
   }
 
   true

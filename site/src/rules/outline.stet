@@ -19,9 +19,11 @@ const headings = [(1, 0), (0, 1), (-1, 0), (0, -1)]
 
 // One loop for each piece, which runs clockwise, and one for each hole, which runs the other way.
 pub fn trace_loops(mask: Mask) -> List<List<Edge>> {
-  var loops = List<List<Edge>>(), is_top_traced: Mask = grid.no_cells()
+  var loops = List<List<Edge>>(), is_top_traced = Mask.empty()
   for cell in 0..cell_count {
-    if mask[cell] and (cell < columns or not mask[cell - columns]) and not is_top_traced[cell] {
+    if mask.has(cell)
+        and (cell < columns or not mask.has(cell - columns))
+        and not is_top_traced.has(cell) {
       loops.push(walk_around(mask, cell, edit is_top_traced))
     }
   }
@@ -34,7 +36,7 @@ fn walk_around(mask: Mask, start: Cell, edit is_top_traced: Mask) -> List<Edge> 
   var edges = List<Edge>(), cell = start, heading = 0
   loop {
     (dx, dy) = headings[heading]
-    if heading == 0 { is_top_traced[cell] = true }
+    if heading == 0 { is_top_traced.add(cell) }
     outward = Point(F64(dy), F64(-dx))
     edges.push(Edge { cell, at: center_of(cell).plus(outward.times(0.5 / cells_per_mm)), outward })
 
@@ -53,7 +55,7 @@ fn walk_around(mask: Mask, start: Cell, edit is_top_traced: Mask) -> List<Edge> 
 }
 
 fn is_in(mask: Mask, column: Int, row: Int) -> Bool {
-  0 <= column < columns and 0 <= row < rows and mask[cell_at(column, row)]
+  0 <= column < columns and 0 <= row < rows and mask.has(cell_at(column, row))
 }
 
 // Slides each point toward a smooth curve through its neighbors.

@@ -52,7 +52,7 @@ pub fn Point.nearest_cell(self) -> Cell {
 }
 
 pub fn Point.is_on(self, paper: Mask) -> Bool {
-  0.0 <= @x < sheet_width and 0.0 <= @y < sheet_height and paper[@nearest_cell()]
+  0.0 <= @x < sheet_width and 0.0 <= @y < sheet_height and paper.has(@nearest_cell())
 }
 
 expect center_of(cell_at(3, 1)) == Point(1.75, 0.75)

@@ -1,6 +1,6 @@
 import ./samples { random_cuts, sheet_after, sheet_with_flap, slot }
 
-fn area(mask: Mask) -> F64 { F64(mask.count(has => has)) / 4.0 }
+fn area(mask: Mask) -> F64 { F64(mask.cells().size) / 4.0 }
 
 test "a hole drops nothing, and is cut once in each layer" {
   (way, layers) = each((Fold.flat, 1.0), (Fold.pleats, 4.0), (Fold.fan, 8.0), (Fold.quarters, 4.0))
@@ -39,19 +39,19 @@ test "pieces are listed largest first" {
 
 // The slow way: sweep down and up the sheet, holding whatever is beside held paper, until done.
 fn held_by_sweeping(paper: Mask) -> Mask {
-  var held = grid.no_cells(), has_grown = true
+  var held = Mask.empty(), has_grown = true
   while has_grown {
     has_grown = false
     for step in 0..2 * cell_count {
       cell = min(step, 2 * cell_count - 1 - step)
-      if held[cell] or not paper[cell] { continue }
+      if held.has(cell) or not paper.has(cell) { continue }
       (x, y) = (cell % 480, cell / 480)
       if y == 0
-          or held[cell - 480]
-          or (y < 359 and held[cell + 480])
-          or (x > 0 and held[cell - 1])
-          or (x < 479 and held[cell + 1]) {
-        held[cell] = true
+          or held.has(cell - 480)
+          or (y < 359 and held.has(cell + 480))
+          or (x > 0 and held.has(cell - 1))
+          or (x < 479 and held.has(cell + 1)) {
+        held.add(cell)
         has_grown = true
       }
     }
@@ -65,7 +65,7 @@ test "random cuts and refolds agree with the slow way, and their pieces add up" 
   for cut in random_cuts(u32(each(0..10)), 8) {
     outcome = current.outcome_of(cut)
     expect outcome.kept.paper == held_by_sweeping(current.pierced(cut))
-    expect outcome.pieces().flat_map(piece => piece).sorted() == grid.cells_of(outcome.loose)
+    expect outcome.pieces().flat_map(piece => piece).sorted() == outcome.loose.cells()
     current = outcome.kept
   }
 }

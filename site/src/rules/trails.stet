@@ -10,14 +10,14 @@ pub spec fn leads(paper: Mask, trail: Trail, starts: [Cell], end: Cell) -> Bool 
   cells.size > 0
     and starts.has(cells[0])
     and cells[cells.size - 1] == end
-    and (every i in 0..cells.size { paper[cells[i]] })
+    and (every i in 0..cells.size { paper.has(cells[i]) })
     and (every i in 1..cells.size { touches(cells[i - 1], cells[i]) })
 }
 
 pub spec fn is_joined(paper: Mask, starts: [Cell], cell: Cell) -> Bool {
   opaque
 
-  claim if result { paper[cell] }
+  claim if result { paper.has(cell) }
 
   any trail: Trail { leads(paper, trail, starts, cell) }
 }
@@ -25,21 +25,21 @@ pub spec fn is_joined(paper: Mask, starts: [Cell], cell: Cell) -> Bool {
 // The region has all the paper that touches this cell.
 pub spec fn surrounds(paper: Mask, region: Mask, cell: Cell) -> Bool {
   every next: Cell {
-    if paper[next] and touches(cell, next) { region[next] }
+    if paper.has(next) and touches(cell, next) { region.has(next) }
   }
 }
 
 pub proof fn start_is_joined(paper: Mask, starts: [Cell], cell: Cell) {
   require starts.has(cell)
-  claim if paper[cell] { is_joined(paper, starts, cell) }
+  claim if paper.has(cell) { is_joined(paper, starts, cell) }
 
-  prove if paper[cell] { leads(paper, Trail { cells: [cell] }, starts, cell) }
+  prove if paper.has(cell) { leads(paper, Trail { cells: [cell] }, starts, cell) }
 }
 
 pub proof fn neighbors_are_joined(paper: Mask, starts: [Cell], cell: Cell) {
   require is_joined(paper, starts, cell)
   claim every next: Cell {
-    if paper[next] and touches(cell, next) { is_joined(paper, starts, next) }
+    if paper.has(next) and touches(cell, next) { is_joined(paper, starts, next) }
   } by {
     prove every trail: Trail {
       if leads(paper, trail, starts, cell) { is_joined(paper, starts, next) }
@@ -52,20 +52,20 @@ pub proof fn neighbors_are_joined(paper: Mask, starts: [Cell], cell: Cell) {
 // No trail can leave a region that surrounds each of its own cells.
 pub proof fn closed_region_has_all(paper: Mask, starts: [Cell], region: Mask) {
   require every start in starts {
-    if paper[start] { region[start] }
+    if paper.has(start) { region.has(start) }
   }
 
   require every cell: Cell {
-    if region[cell] { surrounds(paper, region, cell) }
+    if region.has(cell) { surrounds(paper, region, cell) }
   }
 
   claim every cell: Cell {
-    if is_joined(paper, starts, cell) { region[cell] }
+    if is_joined(paper, starts, cell) { region.has(cell) }
   } by {
     prove every trail: Trail {
-      if leads(paper, trail, starts, cell) { region[cell] }
+      if leads(paper, trail, starts, cell) { region.has(cell) }
     } by {
-      prove every i in 0..trail.cells.size { region[trail.cells[i]] }
+      prove every i in 0..trail.cells.size { region.has(trail.cells[i]) }
     }
   }
 }
@@ -73,7 +73,7 @@ pub proof fn closed_region_has_all(paper: Mask, starts: [Cell], region: Mask) {
 // If other paper has every cell that's joined in this paper, then the same trails join them there.
 pub proof fn trails_carry_over(paper: Mask, other: Mask, starts: [Cell]) {
   require every cell: Cell {
-    if is_joined(paper, starts, cell) { other[cell] }
+    if is_joined(paper, starts, cell) { other.has(cell) }
   }
 
   claim every cell: Cell {

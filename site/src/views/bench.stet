@@ -14,7 +14,13 @@ var size = Point(0.0, 0.0)
 live frame = Framing(@size, aim.folding.size(), 36.0)
 
 task repaint {
-  restart on @frame, studio.sheet_path, studio.tissue, aim.folding, aim.tool, aim.chips_path, aim.neck_limit
+  restart on @frame,
+    studio.sheet_path,
+    studio.tissue,
+    aim.folding,
+    aim.tool,
+    aim.chips_path,
+    aim.neck_limit
 
   await next_draw()
   draw(canvas.paper_pen(document.element("canvas#bench"), @frame), @frame.pixel())

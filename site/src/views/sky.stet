@@ -2,6 +2,7 @@
 import browser
 import ../draw/bunting { Line, Sprite }
 import ../draw/canvas
+import ../rules/banner { Banner }
 import ../rules/point { Point }
 import ../studio
 
@@ -36,6 +37,7 @@ fn line_across(size: Point) -> Line {
 
 fn animate(element: HTMLCanvasElement) {
   var last_frame = await Window.next_frame(), middle = F64(studio.garland.chosen_at)
+  var last_scene: (Line, List<Banner>, F64, F64)? = none
   loop {
     now = await Window.next_frame()
     seconds = seconds_between(last_frame, now)
@@ -43,6 +45,9 @@ fn animate(element: HTMLCanvasElement) {
     if @is_breezy { @wind_seconds += seconds }
     middle = slid_toward_chosen(middle, if @is_breezy { 7.0 * seconds } else { 1.0 })
     line = line_across(canvas.size_of(element))
+    scene = (line, @sprites.map(sprite => sprite.shows), middle, @wind_seconds)
+    if last_scene == scene { continue }
+    last_scene = scene
     bunting.draw_string(canvas.fresh_pen(element), line, @sprites, middle, @wind_seconds)
   }
 }
@@ -63,11 +68,12 @@ fn choose_under(click: PointerEvent) {
 }
 
 pub view Sky() {
-  <canvas
-    id="sky"
-    role="img"
-    aria-label="A string of {studio.garland.banners.size.with_noun("banner", "banners")}"
-    on.click={choose_under(event)}
-    on.mount={await animate(element)}
-  ></canvas>
+  <div role="presentation" on.click={choose_under(event)}>
+    <canvas
+      id="sky"
+      role="img"
+      aria-label="A string of {studio.garland.banners.size.with_noun("banner", "banners")}"
+      on.mount={await animate(element)}
+    ></canvas>
+  </div>
 }

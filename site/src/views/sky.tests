@@ -10,6 +10,7 @@ fn hems(tab: BrowserTab) -> List<Int> {
 
 test "clicking a banner slides it to the middle" {
   tab = open_page()
+  tab.click("Breeze")
   expect middle_of_string(tab) == "pink"
   tab.point_at(css("#sky"), 450.0, 80.0)
   tab.pointer_down()
@@ -19,6 +20,7 @@ test "clicking a banner slides it to the middle" {
 
 test "the banners flutter until the breeze is turned off" {
   tab = open_page()
+  tab.click("Breeze")
   earlier = hems(tab)
   expect hems(tab) != earlier
   tab.click("Breeze")

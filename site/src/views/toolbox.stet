@@ -50,7 +50,14 @@ pub view Toolbox() {
     </fieldset>
     <fieldset>
       <legend>"Warn of thin paper"</legend>
-      <Slider label="Under" unit=" mm" low={2} high={5} now={aim.neck_limit} on.slide={aim.set_neck_limit(value)}/>
+      <Slider
+        label="Under"
+        unit=" mm"
+        low={2}
+        high={5}
+        now={aim.neck_limit}
+        on.slide={aim.set_neck_limit(value)}
+      />
     </fieldset>
   </section>
 }

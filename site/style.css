@@ -72,9 +72,9 @@ canvas { display: block; width: 100% }
 .choices button:hover { background: var(--accent) }
 .choices button[aria-pressed=true] { background: var(--marigold); color: var(--night) }
 
-.slider { --primary: var(--marigold); display: flex; align-items: center; gap: 4px; margin-top: 4px }
-.slider span { flex: 0 0 2.7rem; white-space: nowrap }
-.slider input { width: 100%; min-width: 0; accent-color: var(--marigold) }
+.slider { display: flex; align-items: center; gap: 4px; margin-top: 4px }
+.slider span { margin: 0; flex: 0 0 2.7rem; white-space: nowrap }
+.slider input { width: 100%; min-width: 0 }
 .slider .reading { color: var(--dim); font-size: 0.8rem; text-align: right }
 
 .bench { grid-area: bench; display: flex; flex-direction: column; gap: 8px }
@@ -104,3 +104,6 @@ canvas { display: block; width: 100% }
 .finding.drop strong { color: #ff9d8f }
 .finding.neck::before { border-radius: 50%; box-shadow: inset 0 0 0 2px #fff78a }
 .finding.neck strong { color: #fff78a }
+.finding.offer::before { content: attr(data-number); border-radius: 50%; background: #12e0a5; color: var(--night); font-weight: 600 }
+.finding button { flex: none; margin-left: auto }
+.finding button:not(.ghost) { border: 0; background: #12e0a5; color: var(--night); font-weight: 600 }

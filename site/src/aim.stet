@@ -1,4 +1,6 @@
 // The cut that's being lined up, and what it would do.
+import ./rules/bridge { Bridge, leave_gap }
+import ./rules/grid { Cell, Mask }
 import ./rules/chisel { Chisel }
 import ./rules/fold { Fold }
 import ./rules/necks { find_necks }
@@ -14,7 +16,14 @@ pub var tool = Chisel { shape: :crescent, at: Point(89.0, 83.0), length: 40, ang
 // Paper that's narrower than this many millimeters gets a warning.
 pub var neck_limit = 2
 
-live cut = Cut(@folding, @tool.outline())
+// The bridges that have been left in this cut. They stay after it's made, so that a second blow
+// doesn't cut through them, and go when the chisel moves.
+var gaps = List<Cell>()
+
+// No bridges are looked for during a drag, which keeps it quick.
+var is_resting = true
+
+live cut = leave_gap(Cut(@folding, @tool.outline()), @gaps)
 
 // Every warning comes from this one value, and so does the cut itself.
 live outcome = studio.sheet.outcome_of(@cut)
@@ -30,6 +39,27 @@ pub live thin_necks =
 pub live new_necks = @thin_necks.filter(neck => neck.is_beside(@outcome.chips))
 pub live old_necks = @thin_necks.filter(neck => not neck.is_beside(@outcome.chips))
 
+// A bridge is wider than the limit, so that it isn't a thin neck itself.
+live bridge_width = F64(@neck_limit) + 2.0
+
+pub live offers = if @is_resting {
+  bridge.suggest(studio.sheet, @cut, @outcome, @pieces, @bridge_width)
+} else {
+  List<Bridge>()
+}
+
+pub live offers_path = if @offers.is_empty() { "" } else { path_of(spared_by(@offers)) }
+pub live has_bridges = not @gaps.is_empty()
+
+// The paper that these bridges would be made of, in every layer.
+fn spared_by(bridges: [Bridge]) -> Mask {
+  places = Mask.of(bridges.flat_map(offer => offer.gap))
+  Mask.of(@outcome.chips.cells().filter(cell => places.has(@folding.landing(cell))))
+}
+
+pub fn leave_bridges(bridges: [Bridge]) { @gaps += bridges.flat_map(offer => offer.gap) }
+pub fn clear_bridges() { @gaps = [] }
+pub fn set_resting(rests: Bool) { @is_resting = rests }
 pub fn set_neck_limit(limit: Int) { @neck_limit = limit }
 
 pub fn strike() {
@@ -39,10 +69,15 @@ pub fn strike() {
 
 // The chisel's middle is kept within the packet's width and height, so that it can't be lost.
 pub fn hold(placed: Chisel) {
-  @tool = Chisel { ..placed, at: placed.at.clamp(Point(0.0, 0.0), @folding.size()) }
+  on_packet = Chisel { ..placed, at: placed.at.clamp(Point(0.0, 0.0), @folding.size()) }
+  if on_packet == @tool { return }
+  @tool = on_packet
+  clear_bridges()
 }
 
 pub fn refold(way: Fold) {
+  if way == @folding { return }
   @folding = way
+  clear_bridges()
   hold(@tool)
 }

@@ -1,4 +1,4 @@
-import test_tabs { css, role, wait }
+import test_tabs { TestColor, css, role, wait }
 import ./steps {
   bench_color, findings, mark_of, open_page, opened_at, opened_color, take_chisel, tap_at,
 }
@@ -57,4 +57,31 @@ test "a thin neck is ringed and measured before the cut, and still is after it" 
   expect opened_color(tab, 238.5, 122.0).g > 200 and bench_color(tab, 1.5, 70.0).g > 200
   tab.click("Cut")
   expect findings(tab)[1..] == ["The paper already has 20 thin necks, down to 3 mm."]
+}
+
+test "a bridge that's left keeps the daisy on, even if the chisel is struck twice" {
+  tab = open_page()
+  tab.click("Leave bridge 1")
+  expect tab.texts(css(".safe")) == ["Nothing will drop."]
+  tap_at(tab, 89.0, 83.0)
+  tap_at(tab, 89.0, 83.0)
+  expect opened_at(tab, 143.0, 105.5) == "pink" and opened_at(tab, 70.0, 90.0) == "hole"
+}
+
+test "tapping a suggested bridge leaves it, and doesn't cut" {
+  tab = open_page()
+  expect opened_color(tab, 169.5, 116.5) == TestColor { r: 18, g: 224, b: 165, a: 255 }
+  tap_at(tab, 70.5, 75.5)
+  expect opened_at(tab, 169.5, 116.5) == "pink" and opened_at(tab, 70.0, 90.0) == "blade"
+}
+
+test "bridges go when they're taken back, or the chisel changes" {
+  tab = open_page()
+  tab.click("Leave bridge 1")
+  tab.click("Take back")
+  tab.click("Leave bridge 1")
+  tab.click("Rosette")
+  expect tab.is_visible("Take back")
+  tab.type(role(:field, "Size"), "41")
+  expect tab.is_visible("Cut and let it drop") and not tab.is_visible("Take back")
 }

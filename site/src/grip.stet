@@ -1,5 +1,6 @@
 // How a pointer holds the chisel, and where a drag takes it. Points are in millimeters.
 import ./draw/framing { Framing }
+import ./rules/bridge { Bridge }
 import ./rules/chisel { Chisel }
 import ./rules/fold { Fold }
 import ./rules/point { Point }
@@ -15,13 +16,13 @@ const crease_pull = 5.0
 const degrees_per_notch = 5.0
 
 // The blade includes the hub at the chisel's middle. A press on the paper brings the chisel there.
-pub type Part = blade | turn_knob | size_knob | paper
+pub type Part = blade | turn_knob | size_knob | bridge | paper
 
 // `before` is the chisel as it was when the pointer went down.
 pub data Grip { part: Part, pressed_at: Point, before: Chisel }
 
-pub fn Grip.new(tool: Chisel, at: Point, frame: Framing) -> Grip {
-  Grip { part: part_at(tool, at, frame), pressed_at: at, before: tool }
+pub fn Grip.new(tool: Chisel, offers: [Bridge], at: Point, frame: Framing) -> Grip {
+  Grip { part: part_at(tool, offers, at, frame), pressed_at: at, before: tool }
 }
 
 pub fn turn_knob(tool: Chisel, frame: Framing) -> Point { knob(tool, frame, -1.0) }
@@ -35,7 +36,13 @@ fn knob(tool: Chisel, frame: Framing, end: F64) -> Point {
   at.clamp(frame.to_paper(inset), frame.to_paper(frame.canvas_size.minus(inset)))
 }
 
-pub fn part_at(tool: Chisel, at: Point, frame: Framing) -> Part {
+pub fn offer_at(offers: [Bridge], at: Point, frame: Framing) -> Bridge? {
+  nearest = try offers.min_by(offer => at.distance_to(offer.middle()))
+  if at.distance_to(nearest.middle()) * frame.scale < hub_reach { nearest } else { none }
+}
+
+pub fn part_at(tool: Chisel, offers: [Bridge], at: Point, frame: Framing) -> Part {
+  if offer_at(offers, at, frame) is not none { return :bridge }
   if at.distance_to(tool.at) * frame.scale < hub_reach { return :blade }
   if at.distance_to(turn_knob(tool, frame)) * frame.scale < knob_reach { return :turn_knob }
   if at.distance_to(size_knob(tool, frame)) * frame.scale < knob_reach { return :size_knob }
@@ -50,7 +57,7 @@ pub fn Grip.dragged_to(self, to: Point, way: Fold, frame: Framing) -> Chisel {
   (was, now) = (@pressed_at.minus(@before.at), to.minus(@before.at))
   match @part {
     :paper => Chisel { ..@before, at: snapped(to, way, frame) }
-    :blade => Chisel { ..@before, at: snapped(to.minus(was), way, frame) }
+    :blade | :bridge => Chisel { ..@before, at: snapped(to.minus(was), way, frame) }
     :size_knob => @before.grown_by((2.0 * (now.length() - was.length())).round().to_int_clamped())
     :turn_knob => {
       degrees = F64(@before.angle) + (now.direction() - was.direction()).to_degrees()

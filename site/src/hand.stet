@@ -18,7 +18,7 @@ fn place_of(event: PointerEvent, frame: Framing) -> Point {
 
 pub fn press(event: PointerEvent, frame: Framing) {
   if event.button != 0 or (@held is some(other) and other.pointer != event.id) { return }
-  grasp = Grip(aim.tool, place_of(event, frame), frame)
+  grasp = Grip(aim.tool, aim.offers, place_of(event, frame), frame)
   @held = Hold { pointer: event.id, grasp, is_drag: grasp.part is :paper }
   move(event, frame)
 }
@@ -26,26 +26,37 @@ pub fn press(event: PointerEvent, frame: Framing) {
 pub fn move(event: PointerEvent, frame: Framing) {
   at = place_of(event, frame)
   hold = @held else {
-    @part_under = grip.part_at(aim.tool, at, frame)
+    @part_under = grip.part_at(aim.tool, aim.offers, at, frame)
     return
   }
 
   if hold.pointer != event.id { return }
   if hold.is_drag or at.distance_to(hold.grasp.pressed_at) * frame.scale > tap_slack {
     @held = Hold { ..hold, is_drag: true }
+    aim.set_resting(false)
     aim.hold(hold.grasp.dragged_to(at, aim.folding, frame))
   }
 }
 
-pub fn lift(event: PointerEvent) {
+pub fn lift(event: PointerEvent, frame: Framing) {
   hold = @held else return
   if hold.pointer != event.id { return }
-  @held = none
-  if hold.grasp.part is :blade and not hold.is_drag { aim.strike() }
+  let_go()
+  if hold.is_drag { return }
+  if grip.offer_at(aim.offers, hold.grasp.pressed_at, frame) is some(offer) {
+    aim.leave_bridges([offer])
+  } else if hold.grasp.part is :blade {
+    aim.strike()
+  }
 }
 
 // Puts the chisel back where it was picked up.
 pub fn cancel() {
   if @held is some(hold) { aim.hold(hold.grasp.before) }
+  let_go()
+}
+
+fn let_go() {
   @held = none
+  aim.set_resting(true)
 }

@@ -1,11 +1,19 @@
 // The marks that show what a cut would do. They're drawn in the open sheet's millimeters.
 import browser
+import ../rules/bridge { Bridge }
 import ../rules/necks { Neck }
 import ../rules/point { sheet_height, sheet_width }
 import ./canvas { Pen, circle, fill, ink, stroke }
 
+// The report's swatches, in style.css, have the same colors.
+const steel = "#dfe6f5"
+const dark_red = "#5c0a1c"
+const salmon = "#ff9d8f"
+const yellow = "#fff78a"
+const mint = "#12e0a5"
+
 pub fn draw_chips(pen: Pen, chips: Path2D, pixel: F64) {
-  fill(pen, chips, "#dfe6f5")
+  fill(pen, chips, steel)
   stroke(pen, chips, ink, pixel)
 }
 
@@ -19,12 +27,12 @@ pub fn draw_loose(pen: Pen, loose: Path2D, pixel: F64) {
     x += 8.0 * pixel
   }
 
-  fill(pen, loose, "#5c0a1c")
+  fill(pen, loose, dark_red)
   pen.save()
   pen.clip(loose, :nonzero)
-  stroke(pen, stripes, "#ff9d8f", 1.6 * pixel)
+  stroke(pen, stripes, salmon, 1.6 * pixel)
   pen.restore()
-  stroke(pen, loose, "#ff9d8f", pixel)
+  stroke(pen, loose, salmon, pixel)
 }
 
 // Thin paper is painted yellow, and its narrowest place is ringed.
@@ -38,7 +46,21 @@ pub fn draw_necks(pen: Pen, thin: [Neck], pixel: F64) {
     }
   }
 
-  stroke(pen, tears, "#fff78a", 0.7)
+  stroke(pen, tears, yellow, 0.7)
   stroke(pen, rings, ink, 4.0 * pixel)
-  stroke(pen, rings, "#fff78a", 2.0 * pixel)
+  stroke(pen, rings, yellow, 2.0 * pixel)
+}
+
+pub fn draw_offers(pen: Pen, spared: Path2D, pixel: F64) {
+  stroke(pen, spared, ink, 2.0 * pixel)
+  fill(pen, spared, mint)
+}
+
+// Unlike the other marks, these go on the packet.
+pub fn number_offers(pen: Pen, offers: [Bridge], pixel: F64) {
+  for i, offer in offers {
+    fill(pen, circle(offer.middle(), 10.0 * pixel), ink)
+    fill(pen, circle(offer.middle(), 8.5 * pixel), mint)
+    canvas.write(pen, "{i + 1}", offer.middle(), ink, pixel)
+  }
 }

@@ -2,6 +2,7 @@
 // bridge_sites.stet proposes gaps, and this file decides which of them may be offered.
 import ./bridge_sites
 import ./grid { Cell }
+import ./point { Point }
 import ./sheet { Cut, Outcome, Sheet, hanging_edge, hangs }
 import ./trails
 
@@ -14,6 +15,11 @@ const most_offers = 4
 // `gap` has places on the packet, so a bridge is left in every layer, like any other part of a cut.
 // `saves` has the cells of the open sheet that it's offered for.
 pub data Bridge { gap: List<Cell>, saves: List<Cell> }
+
+// A place near the middle of the gap, on the packet.
+pub fn Bridge.middle(self) -> Point {
+  point.most_central(@gap.map(point.center_of)) else panic("a bridge that saves paper has a gap")
+}
 
 pub fn leave_gap(take cut: Cut, gap: [Cell]) -> Cut {
   claim result.fold == cut.fold
@@ -50,7 +56,7 @@ pub fn bridge_for(sheet: Sheet, cut: Cut, outcome: Outcome, piece: [Cell], width
     reattaches(bridge, sheet, cut, outcome) and (every cell in piece { bridge.saves.has(cell) })
   }
 
-  if bridge_sites.straight(sheet, outcome, piece, width) is some(site) {
+  if bridge_sites.straight(sheet, cut.fold, outcome, piece, width) is some(site) {
     if try_gap(sheet, cut, outcome, piece, gap_at(cut, site)) is some(bridge) { return bridge }
   }
 

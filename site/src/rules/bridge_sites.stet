@@ -2,8 +2,9 @@
 // since bridge.stet tries each site before it's offered.
 import math { tau }
 import ./flood { flood }
+import ./fold { Fold }
 import ./grid { Cell, Mask, columns, neighbors }
-import ./point { Point, center_of }
+import ./point { Point, center_of, most_central }
 import ./polygon { Polygon, cells_inside }
 import ./sheet { Outcome, Sheet }
 
@@ -16,22 +17,28 @@ const overlap = 2.0
 
 // These weigh a site's faults against a millimeter of its length.
 const cost_of_missing_cell = 0.5
-const cost_per_mm_off_center = 0.25
+const cost_per_mm_off_center = 0.5
 const cost_per_mm_down = 0.02
 
 // A short, straight strip from the piece to paper that stays. It's best if it's clear of older
 // holes, and near the middle of the cut, so that the piece hangs level.
-pub fn straight(sheet: Sheet, outcome: Outcome, piece: [Cell], width: F64) -> List<Cell>? {
-  shore = piece.filter(cell => neighbors(cell).any(next => outcome.chips.has(next))).map(center_of)
-  middle = try most_central(shore)
+pub fn straight(
+  sheet: Sheet,
+  way: Fold,
+  outcome: Outcome,
+  piece: [Cell],
+  width: F64,
+) -> List<Cell>? {
+  shore = piece.filter(cell => neighbors(cell).any(next => outcome.chips.has(next)))
+  middle = try most_central(shore.map(cell => center_of(way.landing(cell))))
   var best: List<Cell>? = none, lowest_cost = F64.infinity()
   for i in 0..shore.size by shore.size.ceil_div(most_starts) {
-    from = shore[i]
+    from = center_of(shore[i])
     to = shortest_crossing(sheet, outcome, from) else continue
     site = cells_inside(strip(from, to, width))
     cost = from.distance_to(to)
       + cost_of_missing_cell * F64(site.count(cell => not sheet.paper.has(cell)))
-      + cost_per_mm_off_center * from.distance_to(middle)
+      + cost_per_mm_off_center * center_of(way.landing(shore[i])).distance_to(middle)
       + cost_per_mm_down * from.y
     if cost < lowest_cost {
       lowest_cost = cost
@@ -40,10 +47,6 @@ pub fn straight(sheet: Sheet, outcome: Outcome, piece: [Cell], width: F64) -> Li
   }
 
   best
-}
-
-fn most_central(points: [Point]) -> Point? {
-  points.min_by(point => points.sum(other => point.distance_to(other)))
 }
 
 // The nearest place that stays and that a straight line reaches without crossing an older hole.

@@ -40,6 +40,12 @@ pub fn Point.nearest_between(self, from: Point, to: Point) -> Point {
   from.toward(to, (@minus(from).dot(along) / along.dot(along)).clamp(0.0, 1.0))
 }
 
+// The one that's nearest to their average.
+pub fn most_central(points: [Point]) -> Point? {
+  total = Point(points.sum(one => one.x), points.sum(one => one.y))
+  points.min_by(one => one.distance_to(total.times(1.0 / F64(points.size))))
+}
+
 pub fn center_of(cell: Cell) -> Point {
   Point((F64(cell % columns) + 0.5) / cells_per_mm, (F64(cell / columns) + 0.5) / cells_per_mm)
 }

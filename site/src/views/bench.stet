@@ -20,7 +20,8 @@ task repaint {
     aim.folding,
     aim.tool,
     aim.chips_path,
-    aim.neck_limit
+    aim.neck_limit,
+    aim.offers_path
 
   await next_draw()
   draw(canvas.paper_pen(document.element("canvas#bench"), @frame), @frame.pixel())
@@ -29,14 +30,16 @@ task repaint {
 fn draw(pen: Pen, pixel: F64) {
   packet.draw_paper(pen, aim.folding, Path2D(studio.sheet_path), studio.tissue.color)
   packet.label_sides(pen, aim.folding, pixel)
-  (loose, chips) = (Path2D(aim.loose_path), Path2D(aim.chips_path))
+  (loose, chips, spared) = (Path2D(aim.loose_path), Path2D(aim.chips_path), Path2D(aim.offers_path))
   packet.in_each_layer(pen, aim.folding, () => {
     marks.draw_loose(pen, loose, pixel)
     marks.draw_chips(pen, chips, pixel)
+    marks.draw_offers(pen, spared, pixel)
   })
 
   packet.in_each_layer(pen, aim.folding, () => marks.draw_necks(pen, aim.thin_necks, pixel))
   draw_chisel(pen, aim.tool, @frame)
+  marks.number_offers(pen, aim.offers, pixel)
 }
 
 fn follow_size(element: HTMLCanvasElement) {
@@ -59,7 +62,7 @@ pub view Bench() {
         on.mount={follow_size(element)}
         on.pointerdown={hand.press(event, @frame)}
         on.pointermove={hand.move(event, @frame)}
-        on.pointerup={hand.lift(event)}
+        on.pointerup={hand.lift(event, @frame)}
         on.pointercancel={hand.cancel()}
       ></canvas>
     </div>

@@ -12,7 +12,13 @@ var size = Point(0.0, 0.0)
 live frame = Framing(@size, Point(sheet_width, sheet_height), 12.0)
 
 task repaint {
-  restart on @frame, studio.sheet_path, studio.tissue, aim.folding, aim.chips_path, aim.neck_limit
+  restart on @frame,
+    studio.sheet_path,
+    studio.tissue,
+    aim.folding,
+    aim.chips_path,
+    aim.neck_limit,
+    aim.offers_path
 
   await next_draw()
   draw(canvas.paper_pen(document.element("canvas#opened"), @frame), @frame.pixel())
@@ -24,6 +30,7 @@ fn draw(pen: Pen, pixel: F64) {
   packet.draw_border(pen, aim.folding, pixel)
   marks.draw_loose(pen, Path2D(aim.loose_path), pixel)
   marks.draw_chips(pen, Path2D(aim.chips_path), pixel)
+  marks.draw_offers(pen, Path2D(aim.offers_path), pixel)
   marks.draw_necks(pen, aim.thin_necks, pixel)
 }
 

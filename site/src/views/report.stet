@@ -8,6 +8,7 @@ pub view Report() {
   <section class="report panel" aria-label="What this cut would do">
     <div class="findings" role="status">
       <Drops/>
+      <Bridges/>
       <Necks lead="This cut leaves" thin={aim.new_necks}/>
       <Necks lead="The paper already has" thin={aim.old_necks}/>
     </div>
@@ -32,6 +33,24 @@ view Drops() {
         " ({area_of(aim.pieces.sum(piece => piece.size))})."
       </span>
     </p>
+  }
+}
+
+view Bridges() {
+  for i, offer in aim.offers key i {
+    <div class="finding offer" data-number="{i + 1}">
+      <span>"A bridge here saves {area_of(offer.saves.size)}."</span>
+      <button class="small" aria-label="Leave bridge {i + 1}" on.click={aim.leave_bridges([offer])}>
+        "Leave bridge"
+      </button>
+    </div>
+  }
+
+  if aim.has_bridges and aim.is_over_paper {
+    <div class="finding offer" data-number="✓">
+      <span>"The cut will skip your bridges."</span>
+      <button class="small ghost" on.click={aim.clear_bridges()}>"Take back"</button>
+    </div>
   }
 }
 

@@ -72,6 +72,10 @@ canvas { display: block; width: 100% }
 .choices button:hover { background: var(--accent) }
 .choices button[aria-pressed=true] { background: var(--marigold); color: var(--night) }
 
+.swatches { display: flex; justify-content: space-between; max-width: 260px; margin-top: 8px; padding: 0 3px }
+.swatches button { width: 26px; height: 26px; min-height: 0; border-radius: 50% }
+.swatches button[aria-pressed=true] { box-shadow: 0 0 0 2px var(--panel), 0 0 0 4px var(--cream) }
+
 .slider { display: flex; align-items: center; gap: 4px; margin-top: 4px }
 .slider span { margin: 0; flex: 0 0 2.7rem; white-space: nowrap }
 .slider input { width: 100%; min-width: 0 }

@@ -1,5 +1,6 @@
-import icons { Icon }
+import icons
 import widgets/tooltips
+import ./views/icon_button { IconButton }
 import ./views/bench { Bench }
 import ./views/opened { Opened }
 import ./views/report { Report }
@@ -10,15 +11,12 @@ view Page() {
   <div class="app dark">
     <header class="masthead">
       <h1>"Papel Picado " <small>"Cut paper fiesta banners"</small></h1>
-      <button
-        class="ghost icon"
-        aria-label="Breeze"
-        data-tip="Breeze"
+      <IconButton
+        label="Breeze"
+        icon={icons.wind}
         aria-pressed={sky.is_breezy}
         on.click={sky.toggle_breeze()}
-      >
-        <Icon name={icons.wind}/>
-      </button>
+      />
     </header>
     <Sky/>
     <main class="workshop">

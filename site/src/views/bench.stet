@@ -1,5 +1,7 @@
 // The canvas where the folded packet lies.
 import browser
+import icons
+import ./icon_button { IconButton }
 import ../aim
 import ../draw/canvas { Pen }
 import ../draw/framing { Framing }
@@ -52,6 +54,18 @@ pub view Bench() {
       <h2>
         "On the bench " <small>{aim.folding.layer_count().with_noun("layer", "layers")}</small>
       </h2>
+      <IconButton
+        label="Undo"
+        icon={icons.undo_2}
+        disabled={not studio.can_undo}
+        on.click={studio.undo()}
+      />
+      <IconButton
+        label="Redo"
+        icon={icons.redo_2}
+        disabled={not studio.can_redo}
+        on.click={studio.redo()}
+      />
     </header>
     <div class="board">
       <canvas

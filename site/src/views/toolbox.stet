@@ -1,4 +1,6 @@
 import ../aim
+import ../studio
+import ../rules/banner { Tissue }
 import ../rules/chisel { Chisel, Shape, longest, shortest }
 import ../rules/point { Point }
 import ../rules/fold { Fold }
@@ -47,6 +49,20 @@ pub view Toolbox() {
         now={aim.tool.angle}
         on.slide={aim.hold(Chisel { ..aim.tool, angle: value })}
       />
+    </fieldset>
+    <fieldset>
+      <legend>"Color the tissue"</legend>
+      <div class="swatches">
+        for tissue in Tissue.all {
+          <button
+            class="plain"
+            aria-label={tissue.label}
+            aria-pressed={tissue == studio.tissue}
+            style.background-color={tissue.color}
+            on.click={studio.set_tissue(tissue)}
+          ></button>
+        }
+      </div>
     </fieldset>
     <fieldset>
       <legend>"Warn of thin paper"</legend>

@@ -111,3 +111,9 @@ canvas { display: block; width: 100% }
 .finding.offer::before { content: attr(data-number); border-radius: 50%; background: #12e0a5; color: var(--night); font-weight: 600 }
 .finding button { flex: none; margin-left: auto }
 .finding button:not(.ghost) { border: 0; background: #12e0a5; color: var(--night); font-weight: 600 }
+
+.help { width: min(40rem, 100vw - 24px); background: var(--panel) }
+.help h2 { outline: 0 }
+.help ol { margin-block: 8px; padding-left: 1.3em }
+.help li { margin-block: 6px }
+.help dl.shortcuts { margin-block: 8px 16px }

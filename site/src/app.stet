@@ -1,6 +1,8 @@
 import icons
 import widgets/tooltips
 import ./views/icon_button { IconButton }
+import ./keys
+import ./views/help { Help }
 import ./views/bench { Bench }
 import ./views/opened { Opened }
 import ./views/report { Report }
@@ -8,7 +10,9 @@ import ./views/sky { Sky }
 import ./views/toolbox { Toolbox }
 
 view Page() {
-  <div class="app dark">
+  var shows_help = false
+
+  <div class="app dark" on.keydown={keys.press(event, keys.page_commands)}>
     <header class="masthead">
       <h1>"Papel Picado " <small>"Cut paper fiesta banners"</small></h1>
       <IconButton
@@ -17,6 +21,7 @@ view Page() {
         aria-pressed={sky.is_breezy}
         on.click={sky.toggle_breeze()}
       />
+      <IconButton label="Help" icon={icons.circle_question_mark} on.click={@shows_help = true}/>
     </header>
     <Sky/>
     <main class="workshop">
@@ -25,6 +30,7 @@ view Page() {
       <Opened/>
       <Report/>
     </main>
+    if @shows_help { <Help on.close={@shows_help = false}/> }
     <tooltips.Tooltips/>
   </div>
 }

@@ -53,16 +53,20 @@ pub fn part_at(tool: Chisel, offers: [Bridge], at: Point, frame: Framing) -> Par
   if is_near { :blade } else { :paper }
 }
 
-pub fn Grip.dragged_to(self, to: Point, way: Fold, frame: Framing) -> Chisel {
+// A drag changes one thing about the chisel, so the keys or the wheel can change another meanwhile.
+pub fn Grip.dragged_to(self, tool: Chisel, to: Point, way: Fold, frame: Framing) -> Chisel {
   (was, now) = (@pressed_at.minus(@before.at), to.minus(@before.at))
   match @part {
-    :paper => Chisel { ..@before, at: snapped(to, way, frame) }
-    :blade | :bridge => Chisel { ..@before, at: snapped(to.minus(was), way, frame) }
-    :size_knob => @before.grown_by((2.0 * (now.length() - was.length())).round().to_int_clamped())
+    :paper => Chisel { ..tool, at: snapped(to, way, frame) }
+    :blade | :bridge => Chisel { ..tool, at: snapped(to.minus(was), way, frame) }
+    :size_knob => {
+      growth = (2.0 * (now.length() - was.length())).round().to_int_clamped()
+      Chisel { ..tool, length: @before.grown_by(growth).length }
+    }
     :turn_knob => {
       degrees = F64(@before.angle) + (now.direction() - was.direction()).to_degrees()
       notched = (degrees / degrees_per_notch).round() * degrees_per_notch
-      Chisel { ..@before, angle: notched.to_int_clamped().floor_mod(360) }
+      Chisel { ..tool, angle: notched.to_int_clamped().floor_mod(360) }
     }
   }
 }

@@ -7,6 +7,9 @@ import ./rules/point { Point }
 // A press that strays fewer pixels than this is still a tap.
 const tap_slack = 4.0
 
+const wheel_reach = 45.0
+const wheel_pixels_per_degree = 20.0
+
 data Hold { pointer: Int, grasp: Grip, is_drag: Bool }
 
 var held: Hold? = none
@@ -34,7 +37,7 @@ pub fn move(event: PointerEvent, frame: Framing) {
   if hold.is_drag or at.distance_to(hold.grasp.pressed_at) * frame.scale > tap_slack {
     @held = Hold { ..hold, is_drag: true }
     aim.set_resting(false)
-    aim.hold(hold.grasp.dragged_to(at, aim.folding, frame))
+    aim.hold(hold.grasp.dragged_to(aim.tool, at, aim.folding, frame))
   }
 }
 
@@ -48,6 +51,15 @@ pub fn lift(event: PointerEvent, frame: Framing) {
   } else if hold.grasp.part is :blade {
     aim.strike()
   }
+}
+
+// The wheel turns the chisel if the pointer is near it, and otherwise scrolls the page.
+pub fn roll(event: PointerEvent, frame: Framing) {
+  beyond_tip = place_of(event, frame).distance_to(aim.tool.at) - F64(aim.tool.length) / 2.0
+  if event.ctrl or beyond_tip * frame.scale > wheel_reach { return }
+  event.prevent_default()
+  degrees = (event.dy.abs() / wheel_pixels_per_degree).ceil().copysign(event.dy)
+  aim.hold(aim.tool.turned_by(degrees.to_int_clamped(-45, 45)))
 }
 
 // Puts the chisel back where it was picked up.

@@ -56,3 +56,25 @@ test "a second finger is ignored, and an interrupted drag puts the chisel back" 
   tab.cancel_touch()
   expect tab.texts(css(".reading"))[..2] == ["20 mm", "0°"]
 }
+
+test "a key turns a chisel that's being dragged, and Escape puts it back" {
+  tab = with_straight_chisel()
+  point_to(tab, 50.0, 70.0)
+  tab.pointer_down()
+  point_to(tab, 40.0, 70.0)
+  tab.press("r")
+  point_to(tab, 30.0, 70.0)
+  expect tab.texts(css(".reading"))[1] == "15°"
+  tab.press("escape")
+  tab.pointer_up()
+  expect is_blade_at(tab, 50.0, 78.0) and tab.is_disabled("Undo")
+}
+
+test "the wheel turns the chisel only when it's near" {
+  tab = with_straight_chisel()
+  tap_at(tab, 20.0, 85.0)
+  tab.scroll_by(css("#bench"), 0.0, -100.0)
+  tap_at(tab, 60.0, 50.0)
+  tab.scroll_by(css("#bench"), 0.0, -100.0)
+  expect tab.texts(css(".reading"))[1] == "355°"
+}

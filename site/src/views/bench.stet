@@ -9,6 +9,7 @@ import ../draw/marks
 import ../draw/packet
 import ../draw/tool { draw_chisel }
 import ../hand
+import ../keys
 import ../rules/point { Point }
 import ../studio
 
@@ -70,13 +71,16 @@ pub view Bench() {
     <div class="board">
       <canvas
         id="bench"
-        role="img"
-        aria-label="The folded paper"
+        role="application"
+        tabindex="0"
+        aria-label="The folded paper. The arrows move the chisel, R turns it, and Enter cuts."
         class="over-{hand.part_under.name}"
         on.mount={follow_size(element)}
         on.pointerdown={hand.press(event, @frame)}
         on.pointermove={hand.move(event, @frame)}
         on.pointerup={hand.lift(event, @frame)}
+        on.wheel={hand.roll(event, @frame)}
+        on.keydown={keys.press(event, keys.bench_commands)}
         on.pointercancel={hand.cancel()}
       ></canvas>
     </div>

@@ -36,6 +36,8 @@ canvas { display: block; width: 100% }
 
 #sky { height: 165px; cursor: pointer }
 
+main { max-width: 1720px; margin: 0 auto; padding: 4px 16px 16px }
+
 .workshop {
   display: grid;
   grid-template:
@@ -44,9 +46,6 @@ canvas { display: block; width: 100% }
     / 236px minmax(0, 1fr) clamp(300px, 29vw, 480px);
   gap: 12px;
   height: clamp(570px, 100dvh - 228px, 860px);
-  max-width: 1720px;
-  margin: 4px auto 0;
-  padding: 0 16px;
 }
 
 .panel { padding: 12px 14px; border: 1px solid var(--line); border-radius: 14px; background: var(--panel) }
@@ -111,6 +110,12 @@ canvas { display: block; width: 100% }
 .finding.offer::before { content: attr(data-number); border-radius: 50%; background: #12e0a5; color: var(--night); font-weight: 600 }
 .finding button { flex: none; margin-left: auto }
 .finding button:not(.ghost) { border: 0; background: #12e0a5; color: var(--night); font-weight: 600 }
+
+.rack { margin-top: 12px }
+.rack ul { margin-top: 10px }
+.thumbnail { padding: 6px; border-radius: 8px; background: var(--night) }
+.thumbnail[aria-pressed=true] { box-shadow: 0 0 0 2px var(--marigold) }
+.thumbnail svg { display: block; width: clamp(80px, 10vw, 128px); height: auto }
 
 .help { width: min(40rem, 100vw - 24px); background: var(--panel) }
 .help h2 { outline: 0 }

@@ -1,6 +1,7 @@
 import test_tabs { TestColor, css, role, wait }
 import ./steps {
-  bench_color, findings, mark_of, open_page, opened_at, opened_color, take_chisel, tap_at,
+  bench_color, findings, mark_of, new_banner, open_page, opened_at, opened_color, take_chisel,
+  tap_at,
 }
 
 with test_tabs
@@ -84,4 +85,26 @@ test "bridges go when they're taken back, or the chisel changes" {
   expect tab.is_visible("Take back")
   tab.type(role(:field, "Size"), "41")
   expect tab.is_visible("Cut and let it drop") and not tab.is_visible("Take back")
+}
+
+test "the report counts and measures what will drop" {
+  tab = open_page()
+  new_banner(tab, "Blank sheet")
+  tab.click("Pleats")
+
+  // Four slits come up from the bottom, and a level cut then crosses the whole sheet at 160 mm.
+  take_chisel(tab, "Straight", 80)
+  tap_at(tab, 30.0, 180.0)
+  tab.click("Cut")
+  tab.type(role(:field, "Turn"), "90")
+  tap_at(tab, 30.0, 159.0)
+
+  // That's (240 - 4 * 2) by 20 mm. A bridge on one side of the packet's slit saves half of it.
+  expect tab.texts(css(".finding span")) == [
+    "5 pieces will drop (46.4 cm²).",
+    "A bridge here saves 23.2 cm².",
+    "A bridge here saves 23.2 cm².",
+  ]
+  tab.click("Leave bridge 2")
+  expect findings(tab)[0] == "2 pieces will drop (23.2 cm²)."
 }

@@ -1,5 +1,7 @@
 import icons
+import widgets/toasts
 import widgets/tooltips
+import ./views/rack { NewBanner, Rack }
 import ./views/icon_button { IconButton }
 import ./keys
 import ./views/help { Help }
@@ -15,6 +17,7 @@ view Page() {
   <div class="app dark" on.keydown={keys.press(event, keys.page_commands)}>
     <header class="masthead">
       <h1>"Papel Picado " <small>"Cut paper fiesta banners"</small></h1>
+      <NewBanner/>
       <IconButton
         label="Breeze"
         icon={icons.wind}
@@ -24,13 +27,17 @@ view Page() {
       <IconButton label="Help" icon={icons.circle_question_mark} on.click={@shows_help = true}/>
     </header>
     <Sky/>
-    <main class="workshop">
-      <Toolbox/>
-      <Bench/>
-      <Opened/>
-      <Report/>
+    <main>
+      <div class="workshop">
+        <Toolbox/>
+        <Bench/>
+        <Opened/>
+        <Report/>
+      </div>
+      <Rack/>
     </main>
     if @shows_help { <Help on.close={@shows_help = false}/> }
+    <toasts.ToastList/>
     <tooltips.Tooltips/>
   </div>
 }

@@ -91,3 +91,8 @@ pub fn take_chisel(tab: BrowserTab, shape: Str, length: Int, angle: Int = 0) {
 }
 
 pub fn findings(tab: BrowserTab) -> List<Text> { tab.texts(css(".finding")) }
+
+pub fn new_banner(tab: BrowserTab, design: Str) {
+  tab.click("New banner")
+  tab.click(design)
+}

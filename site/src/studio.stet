@@ -1,7 +1,7 @@
 // The banners that the person has. Every change is saved in the browser, and can be undone.
 import storage
 import extra/undo { History }
-import ./rules/banner { Tissue }
+import ./rules/banner { Runs, Tissue }
 import ./rules/designs { first_garland }
 import ./rules/garland { Garland }
 import ./rules/outline
@@ -45,3 +45,6 @@ pub fn choose(id: Int) {
 
 pub fn set_sheet(cut_sheet: Sheet) { change(it => it.set_sheet(cut_sheet)) }
 pub fn set_tissue(color: Tissue) { change(it => it.set_tissue(color)) }
+pub fn add(runs: Runs) { change(it => it.add(runs)) }
+pub fn remove_chosen() { change(it => it.remove_chosen()) }
+pub fn move(id: Int, to: Size) { change(it => it.move(id, to)) }

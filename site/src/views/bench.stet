@@ -1,6 +1,7 @@
 // The canvas where the folded packet lies.
 import browser
 import icons
+import widgets/toasts
 import ./icon_button { IconButton }
 import ../aim
 import ../draw/canvas { Pen }
@@ -49,6 +50,11 @@ fn follow_size(element: HTMLCanvasElement) {
   ResizeObserver(_ => @size = canvas.size_of(element)).observe(element)
 }
 
+fn take_down() {
+  studio.remove_chosen()
+  toasts.show("The banner is off the string. Undo brings it back.")
+}
+
 pub view Bench() {
   <section class="bench panel">
     <header>
@@ -66,6 +72,12 @@ pub view Bench() {
         icon={icons.redo_2}
         disabled={not studio.can_redo}
         on.click={studio.redo()}
+      />
+      <IconButton
+        label="Take this banner down"
+        icon={icons.trash_2}
+        disabled={studio.garland.banners.size == 1}
+        on.click={take_down()}
       />
     </header>
     <div class="board">

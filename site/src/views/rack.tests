@@ -1,0 +1,36 @@
+import test_tabs { BrowserTab, css }
+import ../steps { middle_of_string, new_banner, open_page, opened_at }
+
+with test_tabs
+
+fn order(tab: BrowserTab) -> Text {
+  names = List.filled_by(
+    tab.count(css(".thumbnail")),
+    i => tab.name_of(css(".rack li:nth-of-type({i + 1}) .thumbnail")),
+  )
+  names.join(" ").replace(" banner", "")
+}
+
+test "a copy hangs next to its original, and is cut by itself" {
+  tab = open_page()
+  new_banner(tab, "Copy of this banner")
+  expect order(tab) == "Pink Purple Orange Yellow Green Blue"
+  expect middle_of_string(tab) == "purple"
+  tab.click("Cut and let it drop")
+  tab.click("Pink banner")
+  expect opened_at(tab, 143.0, 105.5) == "dropping"
+}
+
+test "all but one banner can be taken down, and Undo hangs one up again" {
+  tab = open_page()
+  for _ in 0..4 { tab.click("Take this banner down") }
+  expect order(tab) == "Blue" and tab.is_disabled("Take this banner down")
+  tab.click("Undo")
+  expect order(tab) == "Green Blue" and middle_of_string(tab) == "green"
+}
+
+test "a banner is moved along the string" {
+  tab = open_page()
+  tab.drag("Pink banner", "Yellow banner")
+  expect order(tab) == "Orange Yellow Pink Green Blue" and middle_of_string(tab) == "pink"
+}

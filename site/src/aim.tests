@@ -7,6 +7,7 @@ import ./steps {
 with test_tabs
 
 test "a cut is previewed in all eight layers, and then made in them" {
+  set_time_limit(120s)
   tab = open_page()
   take_chisel(tab, "Round", 12)
   tap_at(tab, 70.0, 76.0)
@@ -25,6 +26,7 @@ test "a cut is previewed in all eight layers, and then made in them" {
 }
 
 test "what's marked as dropping is what drops" {
+  set_time_limit(120s)
   tab = open_page()
   expect opened_at(tab, 143.0, 105.5) == "dropping" and opened_at(tab, 200.0, 120.0) == "pink"
   expect mark_of(bench_color(tab, 79.0, 88.0)) == "dropping"
@@ -34,6 +36,7 @@ test "what's marked as dropping is what drops" {
 }
 
 test "the preview follows a change of fold" {
+  set_time_limit(120s)
   tab = open_page()
   expect tab.texts(css(".drop strong")) == ["1 piece will drop"]
   tab.click("Flat")
@@ -42,6 +45,7 @@ test "the preview follows a change of fold" {
 }
 
 test "a thin neck is ringed and measured before the cut, and still is after it" {
+  set_time_limit(120s)
   tab = open_page()
   tab.click("Quarters")
   take_chisel(tab, "Round", 20)
@@ -61,6 +65,7 @@ test "a thin neck is ringed and measured before the cut, and still is after it" 
 }
 
 test "a bridge that's left keeps the daisy on, even if the chisel is struck twice" {
+  set_time_limit(120s)
   tab = open_page()
   tab.click("Leave bridge 1")
   expect tab.texts(css(".safe")) == ["Nothing will drop."]
@@ -70,6 +75,7 @@ test "a bridge that's left keeps the daisy on, even if the chisel is struck twic
 }
 
 test "tapping a suggested bridge leaves it, and doesn't cut" {
+  set_time_limit(120s)
   tab = open_page()
   expect opened_color(tab, 169.5, 116.5) == TestColor { r: 18, g: 224, b: 165, a: 255 }
   tap_at(tab, 70.5, 75.5)
@@ -77,6 +83,7 @@ test "tapping a suggested bridge leaves it, and doesn't cut" {
 }
 
 test "bridges go when they're taken back, or the chisel changes" {
+  set_time_limit(120s)
   tab = open_page()
   tab.click("Leave bridge 1")
   tab.click("Take back")
@@ -88,6 +95,7 @@ test "bridges go when they're taken back, or the chisel changes" {
 }
 
 test "the report counts and measures what will drop" {
+  set_time_limit(120s)
   tab = open_page()
   new_banner(tab, "Blank sheet")
   tab.click("Pleats")

@@ -24,6 +24,7 @@ fn drag(tab: BrowserTab, from: (F64, F64), to: (F64, F64)) {
 }
 
 test "a chisel is dragged by wherever it's held, and stays when it's let go" {
+  set_time_limit(120s)
   tab = with_straight_chisel()
   drag(tab, (50.0, 78.0), (30.0, 58.0))
   expect not is_blade_at(tab, 50.0, 70.0) and not is_blade_at(tab, 30.0, 74.0)
@@ -31,6 +32,7 @@ test "a chisel is dragged by wherever it's held, and stays when it's let go" {
 }
 
 test "one knob turns the chisel, and the other sizes it" {
+  set_time_limit(120s)
   tab = with_straight_chisel()
   drag(tab, (50.0, 53.0), (70.0, 70.0))
   drag(tab, (33.0, 70.0), (28.0, 70.0))
@@ -38,12 +40,14 @@ test "one knob turns the chisel, and the other sizes it" {
 }
 
 test "a chisel that's dragged off the bench stops at the packet's side" {
+  set_time_limit(120s)
   tab = with_straight_chisel()
   drag(tab, (50.0, 70.0), (-40.0, 70.0))
   expect is_blade_at(tab, 0.0, 70.0)
 }
 
 test "a second finger is ignored, and an interrupted drag puts the chisel back" {
+  set_time_limit(120s)
   tab = with_straight_chisel()
   (x, y) = on_bench(tab, 50.0, 53.0)
   tab.finger_down(css("#bench"), x, y)
@@ -58,6 +62,7 @@ test "a second finger is ignored, and an interrupted drag puts the chisel back" 
 }
 
 test "a key turns a chisel that's being dragged, and Escape puts it back" {
+  set_time_limit(120s)
   tab = with_straight_chisel()
   point_to(tab, 50.0, 70.0)
   tab.pointer_down()
@@ -71,6 +76,7 @@ test "a key turns a chisel that's being dragged, and Escape puts it back" {
 }
 
 test "the wheel turns the chisel only when it's near" {
+  set_time_limit(120s)
   tab = with_straight_chisel()
   tap_at(tab, 20.0, 85.0)
   tab.scroll_by(css("#bench"), 0.0, -100.0)

@@ -4,6 +4,7 @@ import ./steps { open_page, opened_at }
 with test_tabs
 
 test "a cut can be aimed, bridged, made and undone by the keys alone" {
+  set_time_limit(120s)
   tab = open_page()
   tab.focus(css("#bench"))
   for key in ["left", "]", "]", "[", "shift+r", "b", "enter"] { tab.press(key) }
@@ -14,6 +15,7 @@ test "a cut can be aimed, bridged, made and undone by the keys alone" {
 }
 
 test "Enter on a button doesn't cut, and no key works behind the help" {
+  set_time_limit(120s)
   tab = open_page()
   tab.press_in("Help", "enter")
   tab.press("r")

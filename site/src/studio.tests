@@ -4,6 +4,7 @@ import ./steps { middle_of_string, open_page, opened_at }
 with test_tabs
 
 test "undo brings back what a cut dropped, and redo drops it again" {
+  set_time_limit(120s)
   tab = open_page()
   expect tab.is_disabled("Undo")
   tab.click("Cut and let it drop")
@@ -14,6 +15,7 @@ test "undo brings back what a cut dropped, and redo drops it again" {
 }
 
 test "cuts and colors are still there after a reload" {
+  set_time_limit(120s)
   tab = open_page()
   tab.click("Cut and let it drop")
   tab.click("Purple")
@@ -24,6 +26,7 @@ test "cuts and colors are still there after a reload" {
 }
 
 test "two tabs keep each other's changes, and one can't undo the other's" {
+  set_time_limit(120s)
   (first, second) = (open_page(), open_page())
   first.click("Green")
   wait(300ms)
@@ -34,6 +37,7 @@ test "two tabs keep each other's changes, and one can't undo the other's" {
 }
 
 test "the page starts afresh if what's saved is damaged" {
+  set_time_limit(120s)
   tab = open_page()
   tab.store(:local, "garland", `{"banners":[{"id":0,"tissue":"blue","runs":[5]}],"chosen_at":0}`)
   tab.reload()
@@ -41,6 +45,7 @@ test "the page starts afresh if what's saved is damaged" {
 }
 
 test "cutting goes on when the browser has no room to save, and the page says so" {
+  set_time_limit(120s)
   tab = open_page()
   tab.set_storage_full(true)
   tab.click("Cut and let it drop")

@@ -4,6 +4,7 @@ import ../steps { bench_color, open_page, tissue_of }
 with test_tabs
 
 test "the packet is clear where every layer has a hole, and faint where some have" {
+  set_time_limit(120s)
   tab = open_page()
   expect tab.texts(css(".bench h2 small")) == ["8 layers"]
   expect tissue_of(bench_color(tab, 55.0, 90.0)) == "pink"

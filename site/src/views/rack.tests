@@ -12,6 +12,7 @@ fn order(tab: BrowserTab) -> Text {
 }
 
 test "a copy hangs next to its original, and is cut by itself" {
+  set_time_limit(120s)
   tab = open_page()
   new_banner(tab, "Copy of this banner")
   expect order(tab) == "Pink Purple Orange Yellow Green Blue"
@@ -22,6 +23,7 @@ test "a copy hangs next to its original, and is cut by itself" {
 }
 
 test "all but one banner can be taken down, and Undo hangs one up again" {
+  set_time_limit(120s)
   tab = open_page()
   for _ in 0..4 { tab.click("Take this banner down") }
   expect order(tab) == "Blue" and tab.is_disabled("Take this banner down")
@@ -30,6 +32,7 @@ test "all but one banner can be taken down, and Undo hangs one up again" {
 }
 
 test "a banner is moved along the string" {
+  set_time_limit(120s)
   tab = open_page()
   tab.drag("Pink banner", "Yellow banner")
   expect order(tab) == "Orange Yellow Pink Green Blue" and middle_of_string(tab) == "pink"

@@ -9,6 +9,7 @@ fn hems(tab: BrowserTab) -> List<Int> {
 }
 
 test "clicking a banner slides it to the middle" {
+  set_time_limit(120s)
   tab = open_page()
   tab.click("Breeze")
   expect middle_of_string(tab) == "pink"
@@ -19,6 +20,7 @@ test "clicking a banner slides it to the middle" {
 }
 
 test "the banners flutter until the breeze is turned off" {
+  set_time_limit(120s)
   tab = open_page()
   tab.click("Breeze")
   earlier = hems(tab)

@@ -122,3 +122,16 @@ main { max-width: 1720px; margin: 0 auto; padding: 4px 16px 16px }
 .help ol { margin-block: 8px; padding-left: 1.3em }
 .help li { margin-block: 6px }
 .help dl.shortcuts { margin-block: 8px 16px }
+
+.patterns { display: none }
+
+@page { size: landscape; margin: 8mm }
+
+@media print {
+  .app { min-height: 0; background: none; color: black }
+  .app > :not(.patterns) { display: none }
+  .patterns { display: block }
+  .patterns figure { width: 240mm; margin: 0 auto; padding-top: 1mm; break-inside: avoid }
+  .patterns svg { display: block; max-width: none; overflow: visible }
+  .patterns figcaption { margin-top: 2mm; color: black; font-size: 9pt }
+}

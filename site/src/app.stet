@@ -1,4 +1,5 @@
 import icons
+import ./views/patterns { Patterns, PrintMenu }
 import widgets/toasts
 import widgets/tooltips
 import ./views/rack { NewBanner, Rack }
@@ -18,6 +19,7 @@ view Page() {
     <header class="masthead">
       <h1>"Papel Picado " <small>"Cut paper fiesta banners"</small></h1>
       <NewBanner/>
+      <PrintMenu/>
       <IconButton
         label="Breeze"
         icon={icons.wind}
@@ -37,6 +39,7 @@ view Page() {
       <Rack/>
     </main>
     if @shows_help { <Help on.close={@shows_help = false}/> }
+    <Patterns/>
     <toasts.ToastList/>
     <tooltips.Tooltips/>
   </div>

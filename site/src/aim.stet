@@ -1,4 +1,5 @@
 // The cut that's being lined up, and what it would do.
+import ./falling
 import ./rules/bridge { Bridge, leave_gap }
 import ./rules/grid { Cell, Mask }
 import ./rules/chisel { Chisel }
@@ -64,6 +65,7 @@ pub fn set_neck_limit(limit: Int) { @neck_limit = limit }
 
 pub fn strike() {
   if not @is_over_paper { return }
+  falling.release(@outcome.chips, @pieces, studio.tissue)
   studio.set_sheet(@outcome.kept)
 }
 

@@ -1,4 +1,4 @@
-import test_tabs { TestColor, css, role, wait }
+import test_tabs { TestColor, becomes_true, css, role, wait }
 import ./steps {
   bench_color, findings, mark_of, new_banner, open_page, opened_at, opened_color, take_chisel,
   tap_at,
@@ -115,4 +115,14 @@ test "the report counts and measures what will drop" {
   ]
   tab.click("Leave bridge 2")
   expect findings(tab)[0] == "2 pieces will drop (23.2 cm²)."
+}
+
+test "a piece that drops is seen to fall, and is then gone" {
+  set_time_limit(120s)
+  tab = open_page()
+  tab.set_reduced_motion(false)
+  tab.click("Cut and let it drop")
+  expect becomes_true(1s, () => opened_at(tab, 130.0, 135.0) == "pink")
+  wait(2s)
+  expect opened_at(tab, 130.0, 135.0) == "hole"
 }

@@ -5,6 +5,8 @@ import ../draw/canvas { Pen }
 import ../draw/framing { Framing }
 import ../draw/marks
 import ../draw/packet
+import ../draw/scraps { draw_falling }
+import ../falling
 import ../rules/point { Point, sheet_height, sheet_width }
 import ../studio
 
@@ -12,7 +14,7 @@ var size = Point(0.0, 0.0)
 live frame = Framing(@size, Point(sheet_width, sheet_height), 12.0)
 
 task repaint {
-  restart on @frame,
+  restart on @frame, falling.fall,
     studio.sheet_path,
     studio.tissue,
     aim.folding,
@@ -32,6 +34,7 @@ fn draw(pen: Pen, pixel: F64) {
   marks.draw_chips(pen, Path2D(aim.chips_path), pixel)
   marks.draw_offers(pen, Path2D(aim.offers_path), pixel)
   marks.draw_necks(pen, aim.thin_necks, pixel)
+  if falling.fall is some(fall) { draw_falling(pen, fall.freed, fall.tissue.color, fall.seconds, pixel) }
 }
 
 fn follow_size(element: HTMLCanvasElement) {

@@ -123,6 +123,20 @@ main { max-width: 1720px; margin: 0 auto; padding: 4px 16px 16px }
 .help li { margin-block: 6px }
 .help dl.shortcuts { margin-block: 8px 16px }
 
+.fiesta {
+  width: 100vw;
+  max-width: none;
+  height: 100dvh;
+  max-height: none;
+  margin: 0;
+  border: 0;
+  border-radius: 0;
+  background: linear-gradient(#120c38, #35176a 40%, #8c2a6e 68%, #e8604c 86%, #ffb45c);
+}
+
+.fiesta canvas { position: absolute; inset: 0; height: 100%; margin: 0 }
+.fiesta button { position: absolute; bottom: 14px; left: 14px; background: var(--panel) }
+
 .patterns { display: none }
 
 @page { size: landscape; margin: 8mm }

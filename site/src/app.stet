@@ -1,4 +1,5 @@
-import icons
+import icons { Icon }
+import ./views/fiesta { Fiesta }
 import ./views/patterns { Patterns, PrintMenu }
 import widgets/toasts
 import widgets/tooltips
@@ -14,12 +15,14 @@ import ./views/toolbox { Toolbox }
 
 view Page() {
   var shows_help = false
+  var shows_fiesta = false
 
   <div class="app dark" on.keydown={keys.press(event, keys.page_commands)}>
     <header class="masthead">
       <h1>"Papel Picado " <small>"Cut paper fiesta banners"</small></h1>
       <NewBanner/>
       <PrintMenu/>
+      <button on.click={@shows_fiesta = true}><Icon name={icons.party_popper}/>"Fiesta"</button>
       <IconButton
         label="Breeze"
         icon={icons.wind}
@@ -39,6 +42,7 @@ view Page() {
       <Rack/>
     </main>
     if @shows_help { <Help on.close={@shows_help = false}/> }
+    if @shows_fiesta { <Fiesta on.close={@shows_fiesta = false}/> }
     <Patterns/>
     <toasts.ToastList/>
     <tooltips.Tooltips/>

@@ -126,3 +126,23 @@ test "a piece that drops is seen to fall, and is then gone" {
   wait(2s)
   expect opened_at(tab, 130.0, 135.0) == "hole"
 }
+
+test "a double click on an offer doesn't take the bridge back" {
+  set_time_limit(120s)
+  tab = open_page()
+  tab.double_click("Leave bridge 1")
+  expect tab.is_visible("Take back")
+}
+
+test "a crumb is reported too, though it's offered no bridge" {
+  set_time_limit(120s)
+  tab = open_page()
+  new_banner(tab, "Blank sheet")
+  tab.click("Flat")
+  take_chisel(tab, "Straight", 20, angle: 135)
+  tap_at(tab, 0.0, 180.0)
+  for key in ["right", "right", "up", "up"] { tab.press(key) }
+
+  // The corner is a triangle whose short sides are 4 - √2 mm, which makes 3.3 mm².
+  expect findings(tab) == ["1 piece will drop (4 mm²).", "Crumbs this small aren't worth a bridge."]
+}

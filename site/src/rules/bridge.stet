@@ -1,7 +1,7 @@
 // A bridge is a gap left in a cut, so that the paper there stays whole and holds a piece on.
 // bridge_sites.stet proposes gaps, and this file decides which of them may be offered.
 import ./bridge_sites
-import ./grid { Cell }
+import ./grid { Cell, Mask }
 import ./point { Point }
 import ./sheet { Cut, Outcome, Sheet, hanging_edge, hangs }
 import ./trails
@@ -85,15 +85,23 @@ pub fn suggest(
 ) -> List<Bridge> {
   claim every bridge in result { reattaches(bridge, sheet, cut, outcome) }
 
-  var bridges = List<Bridge>()
+  var bridges = List<Bridge>(), searches = 0
   for piece in pieces {
-    if bridges.size == most_offers or grid.in_square_mm(piece.size) < crumb_area { continue }
+    if searches == most_offers or is_crumb(piece) { continue }
     if bridges.any(bridge => bridge.saves.has(piece[0])) { continue }
-    if bridge_for(sheet, cut, outcome, piece, width) is some(bridge) { bridges.push(bridge) }
+    searches += 1
+    found = bridge_for(sheet, cut, outcome, piece, width) else continue
+
+    // An earlier bridge is needless if this one saves all that it does.
+    saved = Mask.of(found.saves)
+    bridges.retain(earlier => not earlier.saves.all(cell => saved.has(cell)))
+    bridges.push(found)
   }
 
   bridges
 }
+
+pub fn is_crumb(piece: [Cell]) -> Bool { grid.in_square_mm(piece.size) < crumb_area }
 
 // Leaving another bridge never drops paper, so bridges can be taken in any combination.
 pub proof fn a_bridge_does_no_harm(sheet: Sheet, cut: Cut, gap: [Cell], cell: Cell) {

@@ -1,3 +1,6 @@
+import ./banner { Banner }
+import ./chisel { Chisel }
+import ./designs { Design }
 import ./point { center_of }
 import ./samples { random_cuts, sheet_after, sheet_with_flap, slot }
 
@@ -59,4 +62,12 @@ test "taking the offers saves every piece of a random cut, apart from crumbs" {
     expect current.outcome_of(bridged).pieces().all(piece => piece.size < 8 * 4)
     current = current.outcome_of(cut).kept
   }
+}
+
+test "a bridge isn't offered if another saves all that it would" {
+  flower = Banner { id: 0, tissue: :pink, runs: Frozen.of(Design.marigold.runs()) }.sheet()
+  tool = Chisel { shape: :crescent, at: Point(89.0, 83.0), length: 40, angle: 203 }
+
+  // The middle and two sets of tips would drop, and either set's bridge holds the middle too.
+  expect offers(flower, Cut(:rosette, tool.outline())).size == 2
 }

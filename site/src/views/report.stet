@@ -1,6 +1,7 @@
 // Says in words what the cut would do, and has the button that makes it.
 import icons { Icon }
 import ../aim
+import ../rules/bridge { is_crumb }
 import ../rules/grid { in_square_mm }
 import ../rules/necks { Neck }
 
@@ -14,7 +15,7 @@ pub view Report() {
     </div>
     <button class="primary" disabled={not aim.is_over_paper} on.click={aim.strike()}>
       <Icon name={icons.hammer}/>
-      if aim.pieces.is_empty() { "Cut" } else { "Cut and let it drop" }
+      if aim.pieces.is_empty() { "Cut" } else { "Cut and let {if aim.pieces.size == 1 { "it" } else { "them" }} drop" }
     </button>
   </section>
 }
@@ -46,10 +47,15 @@ view Bridges() {
     </div>
   }
 
+  if aim.pieces.first() is some(largest) and is_crumb(largest) {
+    <p class="finding idle">"Crumbs this small aren't worth a bridge."</p>
+  }
+
+  // This row takes an offer's place, so the second click of a double click is ignored.
   if aim.has_bridges and aim.is_over_paper {
     <div class="finding offer" data-number="✓">
       <span>"The cut will skip your bridges."</span>
-      <button class="small ghost" on.click={aim.clear_bridges()}>"Take back"</button>
+      <button class="small ghost" on.click={if event.click_count < 2 { aim.clear_bridges() }}>"Take back"</button>
     </div>
   }
 }

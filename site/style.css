@@ -49,7 +49,7 @@ main { max-width: 1720px; margin: 0 auto; padding: 4px 16px 16px }
 }
 
 .panel { padding: 12px 14px; border: 1px solid var(--line); border-radius: 14px; background: var(--panel) }
-.panel > header { display: flex; align-items: center; gap: 6px }
+.panel > header { display: flex; align-items: center; gap: 6px; margin-block: -5px }
 .panel h2, .panel legend { margin: 0 auto 0 0; padding: 0; font: 600 1.1rem var(--font-heading) }
 .panel h2 small { margin-left: 6px; color: var(--dim); font: 0.8rem var(--font-sans) }
 
@@ -113,6 +113,7 @@ main { max-width: 1720px; margin: 0 auto; padding: 4px 16px 16px }
 
 .rack { margin-top: 12px }
 .rack ul { margin-top: 10px }
+.rack li { gap: 0; padding: 4px 4px 4px 0 }
 .thumbnail { padding: 6px; border-radius: 8px; background: var(--night) }
 .thumbnail[aria-pressed=true] { box-shadow: 0 0 0 2px var(--marigold) }
 .thumbnail svg { display: block; width: clamp(80px, 10vw, 128px); height: auto }
@@ -121,7 +122,7 @@ main { max-width: 1720px; margin: 0 auto; padding: 4px 16px 16px }
 .help h2 { outline: 0 }
 .help ol { margin-block: 8px; padding-left: 1.3em }
 .help li { margin-block: 6px }
-.help dl.shortcuts { margin-block: 8px 16px }
+.help dl.shortcuts { display: grid; grid-template-columns: repeat(auto-fit, minmax(15rem, 1fr)); column-gap: 28px; margin-block: 8px 16px }
 
 .fiesta {
   width: 100vw;
@@ -135,7 +136,34 @@ main { max-width: 1720px; margin: 0 auto; padding: 4px 16px 16px }
 }
 
 .fiesta canvas { position: absolute; inset: 0; height: 100%; margin: 0 }
-.fiesta button { position: absolute; bottom: 14px; left: 14px; background: var(--panel) }
+.fiesta button { position: absolute; bottom: 14px; left: 14px }
+
+@media (max-height: 760px) {
+  #sky { height: 112px }
+  .workshop { height: max(530px, 100dvh - 175px) }
+}
+
+/* The report keeps one height, so that nothing shifts under a finger as its findings change. */
+@media (max-width: 980px) {
+  .masthead small { display: none }
+  .workshop { grid-template: "bench opened" auto "bench report" 230px "toolbox toolbox" auto / minmax(0, 1fr) 300px; height: auto }
+  .toolbox { display: grid; grid-template-columns: repeat(auto-fit, minmax(min(290px, 100%), 1fr)); gap: 12px 24px }
+  .choices { grid-template-columns: repeat(6, minmax(0, 1fr)) }
+}
+
+@media (max-width: 680px) {
+  .masthead { flex-wrap: wrap; justify-content: center; gap: 4px; padding-inline: 4px }
+  .masthead h1 { flex-basis: 100%; text-align: center }
+  #sky { height: 104px }
+  main { padding-inline: 8px }
+  .panel { padding: 10px }
+  .workshop { grid-template: "opened" auto "bench" 380px "report" 164px "toolbox" auto / minmax(0, 1fr); gap: 8px }
+  .opened { display: grid; grid-template-columns: 1fr 190px; align-items: center; padding-block: 6px }
+  .opened h2 small, .rack h2 small { display: block; margin: 0 }
+  #opened { margin: 0 }
+  .choices button { font-size: 0.7rem }
+  .thumbnail svg { width: 15vw }
+}
 
 .patterns { display: none }
 

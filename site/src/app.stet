@@ -1,8 +1,8 @@
 import icons { Icon }
-import ./views/fiesta { Fiesta }
-import ./views/patterns { Patterns, PrintMenu }
 import widgets/toasts
 import widgets/tooltips
+import ./views/fiesta { Fiesta }
+import ./views/patterns { Patterns, PrintMenu }
 import ./views/rack { NewBanner, Rack }
 import ./views/icon_button { IconButton }
 import ./keys

@@ -34,6 +34,8 @@ pub const page_commands: List<Command<Deed>> = [
   Command { id: :redo, label: "Redo", keys: "mod+shift+z" },
 ]
 
+pub const all_commands = bench_commands + page_commands
+
 var listener = Listener()
 
 pub fn press(event: KeyEvent, commands: [Command<Deed>]) {

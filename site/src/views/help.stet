@@ -21,7 +21,7 @@ pub view Help(on.close) {
       <li><strong>"Cut."</strong> " Tap the chisel, or press Cut."</li>
     </ol>
     <h3>"Keys, while the bench has the focus"</h3>
-    <shortcuts.Sheet commands={keys.bench_commands + keys.page_commands}/>
+    <shortcuts.Sheet commands={keys.all_commands}/>
     <button class="primary" on.click={on.close()}>"Back to the bench"</button>
   </Dialog>
 }

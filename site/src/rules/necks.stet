@@ -36,30 +36,37 @@ data Post { edge: Edge, loop_number: Int, swept: F64, hung: Int }
 
 // The necks that are narrower than `limit` millimeters. `loops` are this paper's outlines.
 pub fn find_necks(paper: Mask, loops: [List<Edge>], limit: F64) -> List<Neck> {
-  survey = Survey(loops, limit - 0.5 / cells_per_mm)
+  // A width is rounded to whole cells, and this is the most that rounds to less than the limit.
+  survey = Survey(loops, limit - 0.501 / cells_per_mm)
   var necks = List<Neck>()
   for index in 0..survey.posts.size {
-    if survey.shortest_tear(paper, index) is some(tear) { add_tear(edit necks, tear) }
+    for tear in survey.shortest_tears(paper, index) { add_tear(edit necks, tear) }
   }
 
   necks
 }
 
+// A tear that's near several necks makes them one, so the order of the tears doesn't matter.
 fn add_tear(edit necks: List<Neck>, tear: Tear) {
-  index = necks.find_last_where(neck => {
-    tear.is_beside(neck.tears[neck.tears.size - 1]) or tear.is_beside(neck.tears[0])
-  }) else {
-    necks.push(Neck { tears: [tear], narrowest: tear })
-    return
+  var joined = Neck { tears: [tear], narrowest: tear }
+  for i in reverse 0..necks.size {
+    if not necks[i].is_near(tear) { continue }
+    smaller = replace(edit joined, necks.remove(i))
+    joined.tears.extend(smaller.tears)
+    if smaller.narrowest.length() < joined.narrowest.length() {
+      joined.narrowest = smaller.narrowest
+    }
   }
 
-  edit neck = necks[index]
-  neck.tears.push(tear)
-  if tear.length() < neck.narrowest.length() { neck.narrowest = tear }
+  necks.push(joined)
 }
 
-fn Tear.is_beside(self, other: Tear) -> Bool {
-  @loops == other.loops and @middle().distance_to(other.middle()) < same_neck_distance
+// The search goes backward, since the latest tear is the likeliest to be near.
+fn Neck.is_near(self, tear: Tear) -> Bool {
+  if @narrowest.loops != tear.loops { return false }
+  middle = tear.middle()
+  @tears.find_last_where(other => middle.distance_to(other.middle()) < same_neck_distance)
+    is not none
 }
 
 // The posts of every loop, sorted into squares as wide as `reach`. A tear that's shorter than that
@@ -105,23 +112,21 @@ fn Survey.square_of(self, at: Point) -> Int {
   square_at(at.y, @reach) * @across + square_at(at.x, @reach)
 }
 
-// Only later posts are tried, so that a neck is found from just one of its sides.
-fn Survey.shortest_tear(self, paper: Mask, index: Int) -> Tear? {
-  from = @posts[index]
-  home = @square_of(from.edge.at)
-  var best: Tear? = none, shortest = @reach
+// The shortest harmful tear from a post. If several tie, it gives them all, so that no side is
+// favored.
+fn Survey.shortest_tears(self, paper: Mask, index: Int) -> List<Tear> {
+  home = @square_of(@posts[index].edge.at)
+  var best = List<Tear>(), shortest = @reach
   for around in 0..9 {
     for other in @squares[home + (around / 3 - 1) * @across + around % 3 - 1] {
-      if other <= index { continue }
-      to = @posts[other]
+      from = @posts[min(index, other)]
+      to = @posts[max(index, other)]
       if not @would_do_harm(from, to) { continue }
       length = from.edge.at.distance_to(to.edge.at)
-      if length >= shortest or not is_paper_between(paper, from.edge.cell, to.edge.cell) {
-        continue
-      }
-
+      if length > shortest or not is_paper_between(paper, from.edge.cell, to.edge.cell) { continue }
+      if length < shortest { best.clear() }
       shortest = length
-      best = Tear { from: from.edge, to: to.edge, loops: (from.loop_number, to.loop_number) }
+      best.push(Tear { from: from.edge, to: to.edge, loops: (from.loop_number, to.loop_number) })
     }
   }
 
@@ -142,8 +147,10 @@ fn Survey.would_do_harm(self, from: Post, to: Post) -> Bool {
 
 fn is_scrap(area: F64, hung: Int) -> Bool { hung == 0 and area.abs() < least_loss }
 
-// Walks from one cell to the other, as near to a straight line as steps between neighbors can.
-fn is_paper_between(paper: Mask, from: Cell, to: Cell) -> Bool {
+// Walks from the upper cell to the lower, as near to a straight line as steps between neighbors
+// can.
+fn is_paper_between(paper: Mask, a: Cell, b: Cell) -> Bool {
+  (from, to) = (min(a, b), max(a, b))
   (dx, dy) = (to % columns - from % columns, to / columns - from / columns)
   var cell = from, across = 0, down = 0
   while cell != to {

@@ -1,5 +1,5 @@
-import ./chisel { Angle, Chisel }
-import ./samples { sheet_after, sheet_with_flap, slot }
+import ./chisel { Chisel }
+import ./samples { random_cuts, sheet_after, sheet_with_flap, slot }
 import ./sheet { Cut, Sheet }
 
 fn necks_of(cut_sheet: Sheet, limit: F64 = 2.0) -> List<Neck> {
@@ -55,4 +55,12 @@ test "the neck between two round holes is measured at any angle" {
   found = widths([Cut(:flat, first.outline()), Cut(:flat, second.outline())], limit: 3.0)
   expect found.size == if gap < 3.0 { 1 } else { 0 }
   expect found.all(width => (width - gap).abs() <= 0.5)
+}
+
+test "a sheet that was folded in half has as many necks on its left as on its right" {
+  cuts = random_cuts(u32(each(0..20)), 10).filter(cut => cut.fold is not :flat)
+  found = necks_of(sheet_after(cuts), limit: each(2.0, 5.0))
+  on_left = found.count(neck => neck.tears.all(tear => tear.middle().x < 120.0))
+  on_right = found.count(neck => neck.tears.all(tear => tear.middle().x > 120.0))
+  expect on_left == on_right
 }

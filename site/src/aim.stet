@@ -21,7 +21,7 @@ pub var neck_limit = 2
 // doesn't cut through them, and go when the chisel moves.
 var gaps = List<Cell>()
 
-// No bridges are looked for during a drag, which keeps it quick.
+// To keep a drag quick, bridges aren't looked for and older necks aren't marked until it ends.
 var is_resting = true
 
 live cut = leave_gap(Cut(@folding, @tool.outline()), @gaps)
@@ -34,11 +34,12 @@ pub live chips_path = path_of(@outcome.chips)
 pub live loose_path = path_of(@outcome.loose)
 pub live is_over_paper = not @chips_path.is_empty()
 
-pub live thin_necks =
+live thin_necks =
   find_necks(@outcome.kept.paper, trace_loops(@outcome.kept.paper), F64(@neck_limit))
 
 pub live new_necks = @thin_necks.filter(neck => neck.is_beside(@outcome.chips))
 pub live old_necks = @thin_necks.filter(neck => not neck.is_beside(@outcome.chips))
+pub live marked_necks = if @is_resting { @thin_necks } else { @new_necks }
 
 // A bridge is wider than the limit, so that it isn't a thin neck itself.
 live bridge_width = F64(@neck_limit) + 2.0

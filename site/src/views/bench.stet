@@ -24,7 +24,7 @@ task repaint {
     aim.folding,
     aim.tool,
     aim.chips_path,
-    aim.neck_limit,
+    aim.marked_necks,
     aim.offers_path
 
   await next_draw()
@@ -41,7 +41,7 @@ fn draw(pen: Pen, pixel: F64) {
     marks.draw_offers(pen, spared, pixel)
   })
 
-  packet.in_each_layer(pen, aim.folding, () => marks.draw_necks(pen, aim.thin_necks, pixel))
+  packet.in_each_layer(pen, aim.folding, () => marks.draw_necks(pen, aim.marked_necks, pixel))
   draw_chisel(pen, aim.tool, @frame)
   marks.number_offers(pen, aim.offers, pixel)
 }

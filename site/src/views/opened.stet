@@ -19,7 +19,7 @@ task repaint {
     studio.tissue,
     aim.folding,
     aim.chips_path,
-    aim.neck_limit,
+    aim.marked_necks,
     aim.offers_path
 
   await next_draw()
@@ -33,7 +33,7 @@ fn draw(pen: Pen, pixel: F64) {
   marks.draw_loose(pen, Path2D(aim.loose_path), pixel)
   marks.draw_chips(pen, Path2D(aim.chips_path), pixel)
   marks.draw_offers(pen, Path2D(aim.offers_path), pixel)
-  marks.draw_necks(pen, aim.thin_necks, pixel)
+  marks.draw_necks(pen, aim.marked_necks, pixel)
   if falling.fall is some(fall) { draw_falling(pen, fall.freed, fall.tissue.color, fall.seconds, pixel) }
 }
 

@@ -82,7 +82,7 @@ test "tapping a suggested bridge leaves it, and doesn't cut" {
   expect opened_at(tab, 169.5, 116.5) == "pink" and opened_at(tab, 70.0, 90.0) == "blade"
 }
 
-test "bridges go when they're taken back, or the chisel changes" {
+test "bridges go when they're taken back, or the fold or the chisel changes" {
   set_time_limit(120s)
   tab = open_page()
   tab.click("Leave bridge 1")
@@ -90,6 +90,9 @@ test "bridges go when they're taken back, or the chisel changes" {
   tab.click("Leave bridge 1")
   tab.click("Rosette")
   expect tab.is_visible("Take back")
+  tab.click("Half")
+  tab.click("Rosette")
+  tab.click("Leave bridge 1")
   tab.type(role(:field, "Size"), "41")
   expect tab.is_visible("Cut and let it drop") and not tab.is_visible("Take back")
 }

@@ -29,6 +29,7 @@ test "a chisel is dragged by wherever it's held, and stays when it's let go" {
   drag(tab, (50.0, 78.0), (30.0, 58.0))
   expect not is_blade_at(tab, 50.0, 70.0) and not is_blade_at(tab, 30.0, 74.0)
   expect is_blade_at(tab, 30.0, 42.0)
+  expect tab.is_disabled("Undo")  // Letting go doesn't cut.
 }
 
 test "one knob turns the chisel, and the other sizes it" {

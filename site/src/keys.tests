@@ -1,5 +1,5 @@
 import test_tabs { css }
-import ./steps { open_page, opened_at }
+import ./steps { open_page, opened_at, take_chisel, tap_at }
 
 with test_tabs
 
@@ -21,4 +21,17 @@ test "Enter on a button doesn't cut, and no key works behind the help" {
   tab.press("r")
   tab.click("Back to the bench")
   expect tab.is_disabled("Undo") and tab.texts(css(".reading"))[1] == "203°"
+}
+
+test "each arrow moves the chisel a millimeter its own way" {
+  set_time_limit(120s)
+  tab = open_page()
+  take_chisel(tab, "Round", 3)
+  tap_at(tab, 60.0, 80.0)
+  for (key, x, y) in [
+    ("left", 56.0, 80.0), ("up", 56.0, 76.0), ("right", 60.0, 76.0), ("down", 60.0, 80.0),
+  ] {
+    for _ in 0..4 { tab.press(key) }
+    expect opened_at(tab, x, y) == "blade"
+  }
 }

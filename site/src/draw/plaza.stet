@@ -25,12 +25,16 @@ pub fn draw_town(pen: Pen, size: Point) {
   pen.translate(size.x / 2.0, size.y)
   pen.scale(size.y * 0.0027, size.y * 0.0027)
   fill(pen, Path2D(church), wall)
-  for (x, y, width) in [(0, 0, 12), (0, -32, 5), (-24, -61, 6), (24, -61, 6), (-24, -34, 4), (24, -34, 4)] {
+  for (x, y, width) in [
+    (0, 0, 12), (0, -32, 5), (-24, -61, 6), (24, -61, 6), (-24, -34, 4), (24, -34, 4),
+  ] {
     draw_arch(pen, x, y, width)
   }
 
   for house in 0..16 {
-    for side in [-1, 1] { draw_house(pen, side * (51 + 36 * house), 22 + dice.below(20), dice.below(8)) }
+    for side in [-1, 1] {
+      draw_house(pen, side * (51 + 36 * house), 22 + dice.below(20), dice.below(8))
+    }
   }
 }
 
@@ -44,7 +48,11 @@ fn draw_house(pen: Pen, x: Int, height: Int, lamps: Int) {
 
 fn draw_arch(pen: Pen, x: Int, bottom: Int, width: Int) {
   radius = F64(width) / 2.0
-  fill(pen, Path2D("M{x} {bottom}h{-radius}v{-width}a{radius} {radius} 0 0 1 {width} 0v{width}Z"), lamplight)
+  fill(
+    pen,
+    Path2D("M{x} {bottom}h{-radius}v{-width}a{radius} {radius} 0 0 1 {width} 0v{width}Z"),
+    lamplight,
+  )
 }
 
 // The strings from the farthest to the nearest: the height of each end, and the width of a banner,

@@ -18,11 +18,16 @@ pub data Scrap { path: Text, center: Point }
 
 pub fn scraps_of(chips: Mask, pieces: [List<Cell>]) -> List<Scrap> {
   outlines_of(chips).filter_map(corners => scrap_of([corners]))
-    + pieces[..min(pieces.size, most_pieces)].filter_map(piece => scrap_of(outlines_of(Mask.of(piece))))
+    + pieces[..min(pieces.size, most_pieces)].filter_map(
+      piece => scrap_of(outlines_of(Mask.of(piece)))
+    )
 }
 
 fn scrap_of(outlines: [Polygon]) -> Scrap? {
-  Scrap { path: path_data(outlines), center: try most_central(outlines.flat_map(corners => corners)) }
+  Scrap {
+    path: path_data(outlines),
+    center: try most_central(outlines.flat_map(corners => corners)),
+  }
 }
 
 pub fn draw_falling(pen: Pen, falling: [Scrap], color: Str, seconds: F64, pixel: F64) {
@@ -31,7 +36,10 @@ pub fn draw_falling(pen: Pen, falling: [Scrap], color: Str, seconds: F64, pixel:
     whim = (F64(i) * 2.4 + 1.0).sin()
     drop = gravity * (1.0 + 0.25 * whim) * seconds * seconds / 2.0
     pen.save()
-    pen.translate(scrap.center.x + 14.0 * whim * seconds * (5.0 * seconds).sin(), scrap.center.y + drop)
+    pen.translate(
+      scrap.center.x + 14.0 * whim * seconds * (5.0 * seconds).sin(),
+      scrap.center.y + drop,
+    )
     pen.rotate(1.2 * whim * seconds)
     pen.scale((seconds * (2.0 + whim)).cos(), 1)
     pen.translate(-scrap.center.x, -scrap.center.y)

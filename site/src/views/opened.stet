@@ -14,7 +14,8 @@ var size = Point(0.0, 0.0)
 live frame = Framing(@size, Point(sheet_width, sheet_height), 12.0)
 
 task repaint {
-  restart on @frame, falling.fall,
+  restart on @frame,
+    falling.fall,
     studio.sheet_path,
     studio.tissue,
     aim.folding,
@@ -34,7 +35,9 @@ fn draw(pen: Pen, pixel: F64) {
   marks.draw_chips(pen, Path2D(aim.chips_path), pixel)
   marks.draw_offers(pen, Path2D(aim.offers_path), pixel)
   marks.draw_necks(pen, aim.marked_necks, pixel)
-  if falling.fall is some(fall) { draw_falling(pen, fall.freed, fall.tissue.color, fall.seconds, pixel) }
+  if falling.fall is some(fall) {
+    draw_falling(pen, fall.freed, fall.tissue.color, fall.seconds, pixel)
+  }
 }
 
 fn follow_size(element: HTMLCanvasElement) {

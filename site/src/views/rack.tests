@@ -11,13 +11,19 @@ fn order(tab: BrowserTab) -> Text {
   names.join(" ").replace(" banner", "")
 }
 
+fn picture_of(tab: BrowserTab, color: Str) -> Text? {
+  tab.attribute(css("[aria-label='{color} banner'] path"), "d")
+}
+
 test "a copy hangs next to its original, and is cut by itself" {
   set_time_limit(120s)
   tab = open_page()
   new_banner(tab, "Copy of this banner")
   expect order(tab) == "Pink Purple Orange Yellow Green Blue"
   expect middle_of_string(tab) == "purple"
+  expect picture_of(tab, "Purple") == picture_of(tab, "Pink")
   tab.click("Cut and let it drop")
+  expect picture_of(tab, "Purple") != picture_of(tab, "Pink")
   tab.click("Pink banner")
   expect opened_at(tab, 143.0, 105.5) == "dropping"
 }

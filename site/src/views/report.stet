@@ -15,7 +15,11 @@ pub view Report() {
     </div>
     <button class="primary" disabled={not aim.is_over_paper} on.click={aim.strike()}>
       <Icon name={icons.hammer}/>
-      if aim.pieces.is_empty() { "Cut" } else { "Cut and let {if aim.pieces.size == 1 { "it" } else { "them" }} drop" }
+      if aim.pieces.is_empty() {
+        "Cut"
+      } else {
+        "Cut and let {if aim.pieces.size == 1 { "it" } else { "them" }} drop"
+      }
     </button>
   </section>
 }
@@ -55,7 +59,9 @@ view Bridges() {
   if aim.has_bridges and aim.is_over_paper {
     <div class="finding offer" data-number="✓">
       <span>"The cut will skip your bridges."</span>
-      <button class="small ghost" on.click={if event.click_count < 2 { aim.clear_bridges() }}>"Take back"</button>
+      <button class="small ghost" on.click={if event.click_count < 2 { aim.clear_bridges() }}>
+        "Take back"
+      </button>
     </div>
   }
 }

@@ -29,3 +29,14 @@ test "the banners flutter until the breeze is turned off" {
   still = hems(tab)
   expect hems(tab) == still
 }
+
+test "a cut shows on the string once it's made" {
+  set_time_limit(120s)
+  tab = open_page()
+
+  // This is between two of the daisy's petals.
+  expect tab.color_at(css("#sky"), 657.0, 104.0).a == 255
+  tab.click("Cut and let it drop")
+  wait(300ms)
+  expect tab.color_at(css("#sky"), 657.0, 104.0).a == 0
+}

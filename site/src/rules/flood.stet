@@ -32,10 +32,6 @@ pub fn flood(paper: Mask, starts: [Cell]) -> Region {
 
   var region = Region { mask: Mask.empty(), cells: [] }
   for at, start in starts {
-    invariant every cell: Cell {
-      if region.mask.has(cell) { is_joined(paper, starts, cell) }
-    }
-
     invariant every i in 0..at {
       if paper.has(starts[i]) { region.mask.has(starts[i]) }
     }
@@ -46,13 +42,9 @@ pub fn flood(paper: Mask, starts: [Cell]) -> Region {
 
   var done = 0
   while done < region.cells.size {
-    invariant 0 <= done <= region.cells.size
+    // The region has only joined paper, and has all the neighbors of the cells that are done.
     invariant every cell: Cell {
       if region.mask.has(cell) { is_joined(paper, starts, cell) }
-    }
-
-    invariant every start in starts {
-      if paper.has(start) { region.mask.has(start) }
     }
 
     invariant every i in 0..done { surrounds(paper, region.mask, region.cells[i]) }

@@ -85,8 +85,6 @@ pub proof fn trails_carry_over(paper: Mask, other: Mask, starts: [Cell]) {
       prove every i in 0..trail.cells.size { is_joined(paper, starts, trail.cells[i]) } by {
         prove leads(paper, Trail { cells: trail.cells[..i + 1] }, starts, trail.cells[i])
       }
-
-      prove leads(other, trail, starts, cell)
     }
   }
 }

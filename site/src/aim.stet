@@ -1,9 +1,9 @@
 // The cut that's being lined up, and what it would do.
 import ./falling
 import ./rules/bridge { Bridge, leave_gap }
-import ./rules/grid { Cell, Mask }
 import ./rules/chisel { Chisel }
 import ./rules/fold { Fold }
+import ./rules/grid { Cell, Mask }
 import ./rules/necks { find_necks }
 import ./rules/outline { path_of, trace_loops }
 import ./rules/point { Point }

@@ -1,14 +1,14 @@
 import icons { Icon }
 import widgets/toasts
 import widgets/tooltips
+import ./keys
+import ./views/bench { Bench }
 import ./views/fiesta { Fiesta }
+import ./views/help { Help }
+import ./views/icon_button { IconButton }
+import ./views/opened { Opened }
 import ./views/patterns { Patterns, PrintMenu }
 import ./views/rack { NewBanner, Rack }
-import ./views/icon_button { IconButton }
-import ./keys
-import ./views/help { Help }
-import ./views/bench { Bench }
-import ./views/opened { Opened }
 import ./views/report { Report }
 import ./views/sky { Sky }
 import ./views/toolbox { Toolbox }

@@ -2,7 +2,6 @@
 import browser
 import icons
 import widgets/toasts
-import ./icon_button { IconButton }
 import ../aim
 import ../draw/canvas { Pen }
 import ../draw/framing { Framing }
@@ -13,6 +12,7 @@ import ../hand
 import ../keys
 import ../rules/point { Point }
 import ../studio
+import ./icon_button { IconButton }
 
 var size = Point(0.0, 0.0)
 live frame = Framing(@size, aim.folding.size(), 36.0)

@@ -55,13 +55,10 @@ view Bridges() {
     <p class="finding idle">"Crumbs this small aren't worth a bridge."</p>
   }
 
-  // This row takes an offer's place, so the second click of a double click is ignored.
   if aim.has_bridges and aim.is_over_paper {
     <div class="finding offer" data-number="✓">
       <span>"The cut will skip your bridges."</span>
-      <button class="small ghost" on.click={if event.click_count < 2 { aim.clear_bridges() }}>
-        "Take back"
-      </button>
+      <button class="small ghost" on.click={aim.clear_bridges()}>"Take back"</button>
     </div>
   }
 }

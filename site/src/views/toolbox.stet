@@ -1,10 +1,10 @@
 import ../aim
-import ../studio
 import ../rules/banner { Tissue }
 import ../rules/chisel { Chisel, Shape, longest, shortest }
-import ../rules/point { Point }
 import ../rules/fold { Fold }
 import ../rules/outline { path_data }
+import ../rules/point { Point }
+import ../studio
 
 pub view Toolbox() {
   <section class="toolbox panel" aria-label="Tools">

@@ -1,6 +1,7 @@
 // The banners on the string, one of which is chosen to work on.
 import json { Json }
 import ./banner { Banner, Runs, Tissue }
+import ./grid { Cell }
 import ./sheet { Sheet }
 
 pub const most_banners = 12
@@ -58,5 +59,15 @@ pub fn Garland.move(edit self, id: Int, to: Size) {
 pub fn Garland.set_tissue(edit self, tissue: Tissue) { @banners[@chosen_at].tissue = tissue }
 
 pub fn Garland.set_sheet(edit self, cut_sheet: Sheet) {
+  claim every cell: Cell {
+    @chosen().sheet().paper.has(cell) == cut_sheet.paper.has(cell)
+  }
+
+  // Nothing changes but the chosen banner's paper.
+  claim @chosen_at == old @chosen_at
+  claim @banners
+    == (old @banners).with_item_at(@chosen_at, Banner { ..old @chosen(), runs: @chosen().runs })
+
   @banners[@chosen_at].runs = Frozen.of(banner.to_runs(cut_sheet.paper))
+  proof banner.sheet_comes_back(cut_sheet, @chosen())
 }

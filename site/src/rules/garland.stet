@@ -8,6 +8,10 @@ pub const most_banners = 12
 
 pub type Garland { pub readonly banners: List<Banner>, pub readonly chosen_at: Int }
   claim 0 <= @chosen_at < @banners.size <= most_banners
+  // allow(slow-guard): there are at most twelve banners
+  claim every later in 0..@banners.size {
+    every earlier in 0..later { @banners[earlier].id != @banners[later].id }
+  }
 
 pub Garland is Json
 
@@ -19,11 +23,22 @@ pub fn Garland.chosen(self) -> Banner { @banners[@chosen_at] }
 pub fn Garland.is_full(self) -> Bool { @banners.size == most_banners }
 
 pub fn Garland.choose(edit self, id: Int) {
+  claim @banners == old @banners
+  claim if @banners.any(hung => hung.id == id) { @chosen().id == id } else { self == old self }
+
   @chosen_at = @banners.find_where(other => other.id == id) else return
 }
 
 // Hangs a banner after the chosen one, in the color that there's least of, and chooses it.
 pub fn Garland.add(edit self, take runs: Runs) {
+  claim if old @is_full() {
+    self == old self
+  } else {
+    @chosen_at == old @chosen_at + 1
+      and @chosen().runs.value == old runs
+      and @banners.without(@chosen_at) == old @banners
+  }
+
   if @is_full() { return }
   added = Banner { id: unused_id(@banners), tissue: rarest_tissue(@banners), runs: Frozen.of(runs) }
   @chosen_at += 1
@@ -42,6 +57,12 @@ fn rarest_tissue(banners: [Banner]) -> Tissue {
 
 // The last banner stays, so that there's always one to work on.
 pub fn Garland.remove_chosen(edit self) {
+  claim if old @banners.size == 1 {
+    self == old self
+  } else {
+    @banners == old @banners.without(@chosen_at)
+  }
+
   if @banners.size == 1 { return }
   _ = @banners.remove(@chosen_at)
   @chosen_at = max(@chosen_at - 1, 0)
@@ -49,6 +70,9 @@ pub fn Garland.remove_chosen(edit self) {
 
 // The same banner stays chosen, wherever that leaves it.
 pub fn Garland.move(edit self, id: Int, to: Size) {
+  claim is_permutation(@banners, old @banners)
+  claim @chosen() == old @chosen()
+
   from = @banners.find_where(other => other.id == id) else return
   chosen_id = @chosen().id
   moved = @banners.remove(from)
@@ -56,17 +80,24 @@ pub fn Garland.move(edit self, id: Int, to: Size) {
   @choose(chosen_id)
 }
 
-pub fn Garland.set_tissue(edit self, tissue: Tissue) { @banners[@chosen_at].tissue = tissue }
+// The chosen banner has become this one, and all else is as it was.
+pub spec fn changes_only_chosen(before: Garland, after: Garland, changed: Banner) -> Bool {
+  after.chosen_at == before.chosen_at
+    and after.banners == before.banners.with_item_at(before.chosen_at, changed)
+}
+
+pub fn Garland.set_tissue(edit self, tissue: Tissue) {
+  claim changes_only_chosen(old self, self, Banner { ..old @chosen(), tissue })
+
+  @banners[@chosen_at].tissue = tissue
+}
 
 pub fn Garland.set_sheet(edit self, cut_sheet: Sheet) {
   claim every cell: Cell {
     @chosen().sheet().paper.has(cell) == cut_sheet.paper.has(cell)
   }
 
-  // Nothing changes but the chosen banner's paper.
-  claim @chosen_at == old @chosen_at
-  claim @banners
-    == (old @banners).with_item_at(@chosen_at, Banner { ..old @chosen(), runs: @chosen().runs })
+  claim changes_only_chosen(old self, self, Banner { ..old @chosen(), runs: @chosen().runs })
 
   @banners[@chosen_at].runs = Frozen.of(banner.to_runs(cut_sheet.paper))
   proof banner.sheet_comes_back(cut_sheet, @chosen())

@@ -23,6 +23,10 @@ test "a damaged garland is refused" {
   expect json.try_decode<Garland>(text.replace(`"chosen_at":0`, `"chosen_at":1`)) is none
 }
 
+test "a garland is refused if two banners share an id, since one couldn't be chosen" {
+  expect json.try_decode<Garland>(json.encode(garland_of(2)).replace(`"id":1`, `"id":0`)) is none
+}
+
 test "a new banner hangs after the chosen one, in a new color" {
   var string = garland_of(2)
   string.choose(0)

@@ -5,6 +5,7 @@ import ./trails { is_joined, surrounds }
 // A set of cells, kept both to look up and to loop over.
 pub type Region { pub readonly mask: Mask, pub readonly cells: List<Cell> }
   claim every cell: Cell { @mask.has(cell) == @cells.has(cell) }
+  claim @cells.all_distinct(cell => cell)
 
 fn Region.spread_to(edit self, cell: Cell, paper: Mask) {
   if paper.has(cell) and not @mask.has(cell) {
@@ -28,7 +29,10 @@ fn Region.spread_around(edit self, cell: Cell, paper: Mask) {
 
 // All the paper that can be reached from the starts, and nothing else.
 pub fn flood(paper: Mask, starts: [Cell]) -> Region {
+  claim never panics
+  claim terminates
   claim every cell: Cell { result.mask.has(cell) == is_joined(paper, starts, cell) }
+  claim if starts.size > 0 and paper.has(starts[0]) { result.cells.first() == starts[0] }
 
   var region = Region { mask: Mask.empty(), cells: [] }
   for at, start in starts {
@@ -48,7 +52,9 @@ pub fn flood(paper: Mask, starts: [Cell]) -> Region {
     }
 
     invariant every i in 0..done { surrounds(paper, region.mask, region.cells[i]) }
+    decreases cell_count - done
 
+    proof pigeonhole_in_range(region.cells, cell => cell, 0, cell_count)
     next = region.cells[done]
     proof trails.neighbors_are_joined(paper, starts, next)
     region.spread_around(next, paper)

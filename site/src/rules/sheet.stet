@@ -4,7 +4,7 @@ import ./fold { Fold }
 import ./grid { Cell, Mask, cell_count, columns }
 import ./point { Point }
 import ./polygon
-import ./trails { is_joined }
+import ./trails { is_joined, surrounds }
 
 pub const hanging_edge: List<Cell> = List.filled_by(columns, column => grid.cell_at(column, 0))
 
@@ -81,14 +81,64 @@ pub fn Sheet.outcome_of(self, cut: Cut) -> Outcome {
   Outcome { chips: @paper.without(pierced), loose: pierced.without(kept.paper), kept }
 }
 
+// These are all the cells that trails over this paper join to the first of them, and no others.
+pub spec fn is_piece_of(paper: Mask, piece: [Cell]) -> Bool {
+  piece.size > 0 and every cell: Cell { piece.has(cell) == is_joined(paper, [piece[0]], cell) }
+}
+
 // The separate pieces that fall, largest first.
 pub fn Outcome.pieces(self) -> List<List<Cell>> {
+  claim every piece in result { is_piece_of(@loose, piece) }
+
+  // Each cell that falls is counted once, so the report's count and area are right.
+  claim every cell: Cell {
+    result.count(piece => piece.has(cell)) == if @loose.has(cell) { 1 } else { 0 }
+  }
+
+  claim every piece in result { piece.all_distinct(cell => cell) }
+  claim every i in 1..result.size { result[i - 1].size >= result[i].size }
+
   var pieces = List<List<Cell>>(), is_counted = Mask.empty()
-  for start in @loose.cells() {
+  starts = @loose.cells()
+  for at, start in starts {
+    invariant every piece in pieces { is_piece_of(@loose, piece) }
+    invariant every piece in pieces { piece.all_distinct(cell => cell) }
+    invariant every cell: Cell {
+      pieces.count(piece => piece.has(cell)) == if is_counted.has(cell) { 1 } else { 0 }
+    }
+
+    invariant every cell: Cell {
+      if is_counted.has(cell) { @loose.has(cell) and surrounds(@loose, is_counted, cell) }
+    }
+
+    invariant every i in 0..at { is_counted.has(starts[i]) }
+
     if is_counted.has(start) { continue }
+    proof trails.no_trail_enters(@loose, is_counted, start)
+    prove every cell: Cell {
+      if is_joined(@loose, [start], cell) {
+        every next: Cell {
+          if @loose.has(next) and grid.touches(cell, next) { is_joined(@loose, [start], next) }
+        }
+      }
+    } by {
+      trails.neighbors_are_joined(@loose, [start], cell)
+    }
+
     piece = flood(@loose, [start])
+    spec counted_before = is_counted
+    spec earlier = pieces
     for cell in piece.cells { is_counted.add(cell) }
+    prove every cell: Cell {
+      is_counted.has(cell) == (counted_before.has(cell) or piece.cells.has(cell))
+    }
+
+    prove every cell: Cell { not (counted_before.has(cell) and piece.cells.has(cell)) }
     pieces.push(piece.cells)
+    prove every cell: Cell {
+      pieces.count(one => one.has(cell))
+        == earlier.count(one => one.has(cell)) + if pieces[earlier.size].has(cell) { 1 } else { 0 }
+    }
   }
 
   pieces.sort_by(piece => -piece.size)

@@ -70,6 +70,32 @@ pub proof fn closed_region_has_all(paper: Mask, starts: [Cell], region: Mask) {
   }
 }
 
+// Nor can a trail enter such a region from outside.
+pub proof fn no_trail_enters(paper: Mask, region: Mask, start: Cell) {
+  require not region.has(start)
+  require every cell: Cell {
+    if region.has(cell) { surrounds(paper, region, cell) }
+  }
+
+  claim every cell: Cell {
+    if is_joined(paper, [start], cell) { not region.has(cell) }
+  }
+
+  outside = paper.without(region)
+  prove every cell: Cell {
+    if outside.has(cell) { surrounds(paper, outside, cell) }
+  } by {
+    prove every next: Cell {
+      if paper.has(next) and touches(cell, next) { outside.has(next) }
+    } by {
+      prove touches(next, cell)
+      prove not surrounds(paper, region, next)
+    }
+  }
+
+  closed_region_has_all(paper, [start], outside)
+}
+
 // If other paper has every cell that's joined in this paper, then the same trails join them there.
 pub proof fn trails_carry_over(paper: Mask, other: Mask, starts: [Cell]) {
   require every cell: Cell {

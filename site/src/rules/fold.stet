@@ -22,9 +22,30 @@ pub table Fold | label: Str | halvings: Int | is_folded_up: Bool | is_wedge: Boo
   rosette      | "Rosette"  | 1             | true               | true
 }
 
+// The cell is one of the layers at this place on the packet. This opens the packet out where
+// `landing` folds it up, and has its own numbers so that the two can't share a slip.
+pub spec fn Fold.is_layer_at(self, place: Cell, cell: Cell) -> Bool {
+  (x, y) = (place % 480, place / 480)
+  (column, row) = (cell % 480, cell / 480)
+  is_in_a_quarter = [x, 479 - x].has(column) and [y, 383 - y].has(row)
+  is_across_diagonal = [y + 48, 431 - y].has(column) and [x - 48, 431 - x].has(row)
+  match self {
+    :flat => cell == place
+    :half => x < 240 and row == y and [x, 479 - x].has(column)
+    :pleats => x < 120 and row == y and [x, 239 - x].has(column % 240)
+    :fan => x < 60 and row == y and [x, 119 - x].has(column % 120)
+    :quarters => x < 240 and y < 192 and is_in_a_quarter
+    :rosette => x <= y + 48 and y < 192 and (is_in_a_quarter or is_across_diagonal)
+  }
+}
+
 // The place on the packet where a cell of the open sheet ends up.
 pub fn Fold.landing(self, cell: Cell) -> Cell {
   claim never panics
+  claim every place: Cell { @is_layer_at(place, cell) == (place == result) }
+
+  // The packet is the part of the sheet that stays still.
+  claim @is_layer_at(result, result)
 
   var column = cell % columns, row = cell / columns
   if @halvings >= 1 { column = folded_back(column, columns / 2) }

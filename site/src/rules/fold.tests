@@ -1,3 +1,6 @@
+import ./point { center_of }
+import ./polygon { cells_inside }
+
 // This model folds as hands do, by moving piles of paper onto other piles.
 // It has a list of rows, each of which is a list of piles.
 type Piles = List<List<List<Cell>>>
@@ -58,3 +61,25 @@ test "every cell lands where folding by hand puts it" {
 
 expect Fold.fan.corners()[2] == Point(30.0, 180.0)
 expect Fold.rosette.corners()[1..] == [Point(24.0, 0.0), Point(120.0, 96.0), Point(0.0, 96.0)]
+
+// The bench draws its layers by these creases, and clips them to these corners.
+test "folding along the creases takes each cell to its landing, which is within the corners" {
+  fold = Fold.all[each(0..6)]
+  creases = fold.creases()
+
+  // A wedge's slanted side runs through the centers of cells, so it's moved just past them.
+  packet = grid.Mask.of(cells_inside(fold.corners().map(corner => corner.plus(Point(0.1, 0.0)))))
+  for cell in 0..480 * 360 {
+    var at = center_of(cell)
+    for crease in creases {
+      along = crease.to.minus(crease.from)
+      foot = crease.from.plus(along.times(at.minus(crease.from).dot(along) / along.dot(along)))
+
+      // The side that moves is the one away from the top left corner.
+      if at.minus(foot).dot(foot) > 0.0 { at = at.toward(foot, 2.0) }
+    }
+
+    expect at.nearest_cell() == fold.landing(cell)
+    expect packet.has(cell) == (fold.landing(cell) == cell)
+  }
+}

@@ -35,6 +35,13 @@ pub fn Cut.new(fold: Fold, outline: [Point]) -> Cut {
   Cut { fold, blade: Mask.of(polygon.cells_inside(outline)) }
 }
 
+// The cell is one of the layers at some place that the blade goes through.
+pub spec fn Cut.is_over(self, cell: Cell) -> Bool {
+  opaque
+
+  any place: Cell { @blade.has(place) and @fold.is_layer_at(place, cell) }
+}
+
 // The paper just after the blade has gone through, and before anything falls.
 pub fn Sheet.pierced(self, cut: Cut) -> Mask {
   // Every layer that lies beneath the blade is cut, and no other paper is.
@@ -64,6 +71,9 @@ pub fn Sheet.outcome_of(self, cut: Cut) -> Outcome {
   claim every cell: Cell {
     result.chips.has(cell) == (@paper.has(cell) and cut.blade.has(cut.fold.landing(cell)))
   }
+
+  // Every cut goes through all the layers beneath it, and through no other paper.
+  claim every cell: Cell { result.chips.has(cell) == (@paper.has(cell) and cut.is_over(cell)) }
 
   // No paper goes without warning, and none comes back.
   claim every cell: Cell {

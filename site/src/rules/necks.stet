@@ -112,21 +112,23 @@ fn Survey.square_of(self, at: Point) -> Int {
   square_at(at.y, @reach) * @across + square_at(at.x, @reach)
 }
 
-// The shortest harmful tear from a post. If several tie, it gives them all, so that no side is
-// favored.
+// The shortest harmful tear from a post to each loop, so that a near hole doesn't hide a farther
+// one. If several tie, it gives them all, so that no side is favored.
 fn Survey.shortest_tears(self, paper: Mask, index: Int) -> List<Tear> {
   home = @square_of(@posts[index].edge.at)
-  var best = List<Tear>(), shortest = @reach
+  var best = List<Tear>()
   for around in 0..9 {
     for other in @squares[home + (around / 3 - 1) * @across + around % 3 - 1] {
       from = @posts[min(index, other)]
       to = @posts[max(index, other)]
       if not @would_do_harm(from, to) { continue }
       length = from.edge.at.distance_to(to.edge.at)
+      if length > @reach { continue }
+      loops = (from.loop_number, to.loop_number)
+      shortest = best.first_where(tear => tear.loops == loops)?.length() else @reach
       if length > shortest or not is_paper_between(paper, from.edge.cell, to.edge.cell) { continue }
-      if length < shortest { best.clear() }
-      shortest = length
-      best.push(Tear { from: from.edge, to: to.edge, loops: (from.loop_number, to.loop_number) })
+      if length < shortest { best.retain(tear => tear.loops != loops) }
+      best.push(Tear { from: from.edge, to: to.edge, loops })
     }
   }
 

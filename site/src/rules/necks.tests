@@ -1,6 +1,10 @@
-import ./chisel { Chisel }
-import ./samples { random_cuts, sheet_after, sheet_with_flap, slot }
+import random
+import ./chisel { Chisel, Shape }
+import ./designs { Design }
+import ./polygon { cells_inside, rectangle }
+import ./samples { random_cuts, sheet_after, sheet_of, sheet_with_flap, slot }
 import ./sheet { Cut, Sheet }
+import ./tearing { Rip, Swatch }
 
 fn necks_of(cut_sheet: Sheet, limit: F64 = 2.0) -> List<Neck> {
   find_necks(cut_sheet.paper, outline.trace_loops(cut_sheet.paper), limit)
@@ -63,4 +67,86 @@ test "a sheet that was folded in half has as many necks on its left as on its ri
   on_left = found.count(neck => neck.tears.all(tear => tear.middle().x < 120.0))
   on_right = found.count(neck => neck.tears.all(tear => tear.middle().x > 120.0))
   expect on_left == on_right
+}
+
+// A piece of 24 by 20 mm with a few small cuts, which is little enough to tear in every way.
+fn random_swatch(seed: u32) -> Swatch {
+  var dice = random.new(seed)
+  left = dice.below(433)
+  x = F64(left) / 2.0
+  var paper = Mask.of(cells_inside(rectangle(x, 0.0, x + 24.0, 20.0)))
+  for _ in 0..5 {
+    tool = Chisel {
+      shape: Shape.all[dice.below(Shape.all.size)],
+      at: Point(x + 24.0 * dice.float(), 20.0 * dice.float()),
+      length: 3 + dice.below(14),
+      angle: dice.below(360),
+    }
+
+    for cell in cells_inside(tool.outline()) { paper.remove(cell) }
+  }
+
+  Swatch { paper: Sheet(paper).paper, left, width: 48, height: 40 }
+}
+
+// A tear's ends are on a grid of quarter millimeters, so this loses nothing.
+fn spot(at: Point) -> (Int, Int) {
+  ((at.x * 4.0).to_int_clamped(), (at.y * 4.0).to_int_clamped())
+}
+
+// Those of the model's rips that the page would paint. It may paint nothing else.
+fn marked_among(rips: [Rip], paper: Mask, limit: F64) -> List<Rip> {
+  tears = find_necks(paper, outline.trace_loops(paper), limit).flat_map(neck => neck.tears)
+  ends = Set.of(tears.map(tear => [spot(tear.from.at), spot(tear.to.at)].sorted()))
+  marked = rips.filter(rip => ends.has([spot(rip.from.at), spot(rip.to.at)].sorted()))
+  expect marked.size == ends.size
+  marked
+}
+
+// For each two holes that these rips join, the width of the narrowest.
+fn gaps_between_holes(rips: [Rip]) -> Map<List<Int>, F64> {
+  var gaps = Map<List<Int>, F64>()
+  for rip in rips.filter(one => one.joins_holes()) {
+    edit gap = gaps.get_or_insert([rip.from.hole, rip.to.hole].sorted(), rip.width())
+    gap = min(gap, rip.width())
+  }
+
+  gaps
+}
+
+fn expect_same_gaps(swatch: Swatch, limit: F64) {
+  rips = swatch.rips(limit)
+  expect gaps_between_holes(marked_among(rips, swatch.paper, limit))
+    == gaps_between_holes(rips.filter(rip => swatch.is_under(rip)))
+}
+
+test "after random cuts, two holes have a neck just when the model says, and as narrow" {
+  set_time_limit(120s)
+  expect_same_gaps(
+    Swatch { paper: sheet_after(random_cuts(u32(each(0..12)), 8)).paper },
+    each(2.0, 5.0),
+  )
+}
+
+// In lace, a hole's nearest neighbors once hid its necks with the others.
+test "in each design, two holes have a neck just when the model says, and as narrow" {
+  set_time_limit(120s)
+  expect_same_gaps(Swatch { paper: sheet_of(Design.all[each(0..7)]).paper }, each(4.0, 5.0))
+}
+
+test "each tear that would do harm is marked at one end, and no harmless one is marked" {
+  set_time_limit(120s)
+  (swatch, limit) = (random_swatch(u32(each(0..60))), each(2.0, 4.0))
+  expect_same_gaps(swatch, limit)
+  rips = swatch.rips(limit)
+  marked = marked_among(rips, swatch.paper, limit)
+  expect marked.filter(rip => not rip.joins_holes() and swatch.loss(rip).at_most < 20.0) == []
+
+  ends = Set.of(marked.flat_map(rip => [spot(rip.from.at), spot(rip.to.at)]))
+  unmarked = rips.filter(
+    rip => swatch.is_under(rip)
+      and not ends.has(spot(rip.from.at))
+      and not ends.has(spot(rip.to.at))
+  )
+  expect unmarked.filter(rip => rip.joins_holes() or swatch.loss(rip).at_least >= 20.0) == []
 }

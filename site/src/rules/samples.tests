@@ -1,6 +1,8 @@
 // Sheets and cuts that several files of tests use.
 import random
+import ./banner { Banner }
 import ./chisel { Angle, Chisel, Shape }
+import ./designs { Design }
 import ./fold { Fold }
 import ./point { Point }
 import ./polygon { rectangle }
@@ -14,6 +16,10 @@ pub fn sheet_after(cuts: [Cut]) -> Sheet {
   var result = Sheet.uncut()
   for cut in cuts { result = result.outcome_of(cut).kept }
   result
+}
+
+pub fn sheet_of(design: Design) -> Sheet {
+  Banner { id: 0, tissue: :pink, runs: Frozen.of(design.runs()) }.sheet()
 }
 
 // Three sides of a window, which leave a flap of 20 by 20 mm that hangs from y = 50.

@@ -73,7 +73,9 @@ pub fn Sheet.outcome_of(self, cut: Cut) -> Outcome {
   }
 
   // Every cut goes through all the layers beneath it, and through no other paper.
-  claim every cell: Cell { result.chips.has(cell) == (@paper.has(cell) and cut.is_over(cell)) }
+  claim every cell: Cell {
+    result.chips.has(cell) == (@paper.has(cell) and cut.is_over(cell))
+  }
 
   // No paper goes without warning, and none comes back.
   claim every cell: Cell {

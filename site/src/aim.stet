@@ -41,11 +41,8 @@ pub live new_necks = @thin_necks.filter(neck => neck.is_beside(@outcome.chips))
 pub live old_necks = @thin_necks.filter(neck => not neck.is_beside(@outcome.chips))
 pub live marked_necks = if @is_resting { @thin_necks } else { @new_necks }
 
-// A bridge is wider than the limit, so that it isn't a thin neck itself.
-live bridge_width = F64(@neck_limit) + 2.0
-
 pub live offers = if @is_resting {
-  bridge.suggest(studio.sheet, @cut, @outcome, @pieces, @bridge_width)
+  bridge.suggest(studio.sheet, @cut, @outcome, @pieces, bridge.width_for(@neck_limit))
 } else {
   List<Bridge>()
 }

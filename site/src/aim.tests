@@ -74,6 +74,24 @@ test "a bridge that's left keeps the daisy on, even if the chisel is struck twic
   expect opened_at(tab, 143.0, 105.5) == "pink" and opened_at(tab, 70.0, 90.0) == "hole"
 }
 
+test "a bridge is made wider when the limit for necks is raised" {
+  set_time_limit(120s)
+  tab = open_page()
+  tab.type(role(:field, "Under"), "5")
+  tab.click("Leave bridge 1")
+  expect tab.texts(css(".neck")) == ["The paper already has 32 thin necks, down to 3.5 mm."]
+}
+
+test "a bridge that has been left is warned of before the cut, if it's under the limit" {
+  set_time_limit(120s)
+  tab = open_page()
+  tab.click("Leave bridge 1")
+  tab.type(role(:field, "Under"), "5")
+
+  // There's one in each layer. It's a 4 mm strip, but on a slant the grid's steps pinch it to 3.6.
+  expect tab.texts(css(".neck"))[0] == "This cut leaves 8 thin necks, down to 3.5 mm."
+}
+
 test "tapping a suggested bridge leaves it, and doesn't cut" {
   set_time_limit(120s)
   tab = open_page()

@@ -12,6 +12,10 @@ const crumb_area = 8.0
 // Each offer costs a flood of the whole sheet. Once these are taken, the next ones are offered.
 const most_offers = 4
 
+// A bridge is wider than the limit for necks, so that in open paper it isn't one itself. An older
+// hole or another stretch of the cut can still narrow it, and it's then marked like any other neck.
+pub fn width_for(neck_limit: Int) -> F64 { F64(neck_limit) + 2.0 }
+
 // `gap` has places on the packet, so a bridge is left in every layer, like any other part of a cut.
 // `saves` has the cells of the open sheet that it's offered for.
 pub data Bridge { gap: List<Cell>, saves: List<Cell> }

@@ -1,8 +1,8 @@
-import ./banner { Banner }
 import ./chisel { Chisel }
-import ./designs { Design }
+import ./necks { Neck, find_necks }
+import ./outline { trace_loops }
 import ./point { center_of }
-import ./samples { random_cuts, sheet_after, sheet_with_flap, slot }
+import ./samples { random_cuts, sheet_after, sheet_of, sheet_with_flap, slot }
 
 fn offers(before: Sheet, cut: Cut) -> List<Bridge> {
   outcome = before.outcome_of(cut)
@@ -65,9 +65,42 @@ test "taking the offers saves every piece of a random cut, apart from crumbs" {
 }
 
 test "a bridge isn't offered if another saves all that it would" {
-  flower = Banner { id: 0, tissue: :pink, runs: Frozen.of(Design.marigold.runs()) }.sheet()
+  flower = sheet_of(:marigold)
   tool = Chisel { shape: :crescent, at: Point(89.0, 83.0), length: 40, angle: 203 }
 
   // The middle and two sets of tips would drop, and either set's bridge holds the middle too.
   expect offers(flower, Cut(:rosette, tool.outline())).size == 2
+}
+
+// The necks that a cut is said to leave, once its only offer has been taken.
+fn necks_when_bridged(before: Sheet, cut: Cut, limit: Int) -> List<Neck> {
+  outcome = before.outcome_of(cut)
+  [offer] = suggest(before, cut, outcome, outcome.pieces(), width_for(limit))
+    else panic("expected one offer")
+  bridged = before.outcome_of(leave_gap(cut, offer.gap))
+  paper = bridged.kept.paper
+  find_necks(paper, trace_loops(paper), F64(limit)).filter(neck => neck.is_beside(bridged.chips))
+}
+
+test "a bridge in open paper isn't a thin neck, at any limit or slant" {
+  set_time_limit(120s)
+  half = Chisel { shape: :crescent, at: Point(100.1, 90.2), length: 40, angle: 13 * each(0..14) }
+  before = sheet_after([Cut(:flat, half.outline())])
+  expect necks_when_bridged(before, Cut(:flat, half.turned_by(180).outline()), each(2..6)).size == 0
+}
+
+test "nor is a bridge up to the hanging edge" {
+  expect necks_when_bridged(Sheet.uncut(), slot(-1.0, -1.0, 241.0, 3.0), each(2..6)).size == 0
+}
+
+test "a bridge that has to pass between older holes is still offered, and is marked as thin" {
+  // These slits leave 1.5 mm of paper in every 2.5 mm of the flap's top.
+  var combed = sheet_with_flap()
+  for i in 0..8 {
+    left = 41.5 + 2.5 * F64(i)
+    combed = combed.outcome_of(slot(left, 46.0, left + 1.0, 52.0)).kept
+  }
+
+  found = necks_when_bridged(combed, slot(38.0, 48.0, 62.0, 50.0), 2)
+  expect found.any(neck => neck.tears.any(tear => 48.0 < tear.middle().y < 50.0))
 }

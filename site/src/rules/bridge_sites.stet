@@ -4,7 +4,7 @@ import math { tau }
 import ./flood { flood }
 import ./fold { Fold }
 import ./grid { Cell, Mask, columns, neighbors }
-import ./point { Point, center_of, most_central }
+import ./point { Point, center_of, most_central, sheet_height, sheet_width }
 import ./polygon { Polygon, cells_inside }
 import ./sheet { Outcome, Sheet }
 
@@ -91,6 +91,8 @@ pub fn winding(sheet: Sheet, outcome: Outcome, piece: [Cell], width: F64) -> Lis
   site.cells()
 }
 
-fn square_around(at: Point, reach: F64) -> List<Cell> {
+// At the sheet's border the square moves inward, so that the bridge keeps its width.
+fn square_around(place: Point, reach: F64) -> List<Cell> {
+  at = place.clamp(Point(reach, reach), Point(sheet_width - reach, sheet_height - reach))
   cells_inside(polygon.rectangle(at.x - reach, at.y - reach, at.x + reach, at.y + reach))
 }

@@ -40,6 +40,7 @@ pub fn Mask.without(self, other: Mask) -> Mask {
 
 pub fn Mask.cells(self) -> List<Cell> {
   claim every cell: Cell { result.has(cell) == @has(cell) }
+  claim result.all_distinct(cell => cell)
 
   var cells = List<Cell>()
   for cell in 0..cell_count {

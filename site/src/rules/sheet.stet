@@ -19,6 +19,8 @@ pub type Sheet { pub readonly paper: Mask }
 
 // Hangs this paper up, and keeps what doesn't fall.
 pub fn Sheet.new(paper: Mask) -> Sheet {
+  claim never panics
+  claim terminates
   claim every cell: Cell { result.paper.has(cell) == hangs(paper, cell) }
 
   held = flood(paper, hanging_edge)

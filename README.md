@@ -33,7 +33,7 @@ Thin necks, outlines, patterns, saving, undo and the controls are only tested.
 
 ## Choices where the brief is silent
 
-- A bridge is a gap left in the cut that's being lined up, so it's in every layer, and goes if the chisel or the fold changes. Only Undo puts paper back.
+- A bridge is a gap left in the cut that's being lined up, so it's in every layer, and goes if the chisel or the fold changes, or another banner comes to the bench. Only Undo puts paper back.
 - Up to four bridges are offered at once, when the chisel is at rest. A piece under 8 mm² is reported, but isn't offered one. Nor is a thin neck, since nothing has dropped there.
 - A thin neck is a place where a straight tear under the limit (2 to 5 mm) would join two holes, reach a free edge, or drop 20 mm² or more. Widths are measured to the nearest half millimeter.
 - The hanging edge can be cut like any other paper. With all of it gone, the whole sheet drops.

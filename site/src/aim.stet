@@ -21,6 +21,13 @@ pub var neck_limit = 2
 // doesn't cut through them, and go when the chisel moves.
 var gaps = List<Cell>()
 
+// A bridge is left for a piece of one banner, and on another it would only be a break in the cut.
+task clear_bridges_for_next_banner {
+  restart on studio.garland.chosen().id
+
+  clear_bridges()
+}
+
 // To keep a drag quick, bridges aren't looked for and older necks aren't marked until it ends.
 var is_resting = true
 

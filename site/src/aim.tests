@@ -1,4 +1,4 @@
-import test_tabs { TestColor, becomes_true, css, role, wait }
+import test_tabs { BrowserTab, TestColor, becomes_true, css, role, wait }
 import ./steps {
   bench_color, findings, mark_of, new_banner, open_page, opened_at, opened_color, take_chisel,
   tap_at,
@@ -115,18 +115,78 @@ test "bridges go when they're taken back, or the fold or the chisel changes" {
   expect tab.is_visible("Cut and let it drop") and not tab.is_visible("Take back")
 }
 
-test "the report counts and measures what will drop" {
+test "a bridge that's left on one banner isn't left on a new sheet" {
   set_time_limit(120s)
+  tab = open_page()
+  tab.click("Leave bridge 1")
+  expect opened_at(tab, 169.5, 116.5) == "pink"
+  new_banner(tab, "Blank sheet")
+  expect tab.is_visible("Leave bridge 1") and not tab.is_visible("Take back")
+  tab.click("Cut and let it drop")
+  expect opened_at(tab, 169.5, 116.5) == "hole"
+}
+
+test "bridges go however another banner comes to the bench" {
+  set_time_limit(120s)
+  tab = open_page()
+  new_banner(tab, "Copy of this banner")
+  tab.click("Leave bridge 1")
+  tab.click(each("Pink banner", "Take this banner down", "Undo"))
+  expect tab.is_visible("Cut and let it drop") and not tab.is_visible("Take back")
+}
+
+test "bridges go if another tab changes the banner" {
+  set_time_limit(120s)
+  (first, second) = (open_page(), open_page())
+  first.click("Leave bridge 1")
+  new_banner(second, "Copy of this banner")
+  wait(300ms)
+  expect first.is_visible("Cut and let it drop") and not first.is_visible("Take back")
+}
+
+test "bridges stay while their banner is colored, moved, cut and uncut" {
+  set_time_limit(120s)
+  tab = open_page()
+  tab.click("Leave bridge 1")
+  tab.click("Purple")
+  tab.drag("Purple banner", "Yellow banner")
+  tab.click("Cut")
+  tab.click("Undo")
+  expect findings(tab) == ["Nothing will drop.", "The cut will skip your bridges. Take back"]
+}
+
+// Four slits come up from the bottom, and a level cut is aimed across the whole sheet at 160 mm.
+fn aim_across_fringe() -> BrowserTab {
   tab = open_page()
   new_banner(tab, "Blank sheet")
   tab.click("Pleats")
-
-  // Four slits come up from the bottom, and a level cut then crosses the whole sheet at 160 mm.
   take_chisel(tab, "Straight", 80)
   tap_at(tab, 30.0, 180.0)
   tab.click("Cut")
   tab.type(role(:field, "Turn"), "90")
   tap_at(tab, 30.0, 159.0)
+  tab
+}
+
+test "two bridges both hold, whether they're left one by one or together" {
+  set_time_limit(120s)
+  tab = aim_across_fringe()
+  if each(false, true) {
+    tab.press("b")
+  } else {
+    tab.click("Leave bridge 2")
+    wait(1s)
+    tab.click("Leave bridge 1")
+  }
+
+  tab.click("Cut")
+  expect [18.0, 63.0, 123.0, 183.0, 228.0].all(x => opened_at(tab, x, 170.0) == "purple")
+  expect opened_at(tab, 26.0, 159.0) == "hole" and tab.is_disabled("Cut")
+}
+
+test "the report counts and measures what will drop" {
+  set_time_limit(120s)
+  tab = aim_across_fringe()
 
   // That's (240 - 4 * 2) by 20 mm. A bridge on one side of the packet's slit saves half of it.
   expect tab.texts(css(".finding span")) == [

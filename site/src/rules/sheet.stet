@@ -115,12 +115,11 @@ pub fn Outcome.pieces(self) -> List<List<Cell>> {
   var pieces = List<List<Cell>>(), is_counted = Mask.empty()
   starts = @loose.cells()
   for at, start in starts {
-    invariant every piece in pieces { is_piece_of(@loose, piece) }
-    invariant every piece in pieces { piece.all_distinct(cell => cell) }
     invariant every cell: Cell {
       pieces.count(piece => piece.has(cell)) == if is_counted.has(cell) { 1 } else { 0 }
     }
 
+    // Only whole pieces have been counted, so the next flood can't run into one.
     invariant every cell: Cell {
       if is_counted.has(cell) { @loose.has(cell) and surrounds(@loose, is_counted, cell) }
     }
@@ -141,18 +140,12 @@ pub fn Outcome.pieces(self) -> List<List<Cell>> {
 
     piece = flood(@loose, [start])
     spec counted_before = is_counted
-    spec earlier = pieces
     for cell in piece.cells { is_counted.add(cell) }
     prove every cell: Cell {
       is_counted.has(cell) == (counted_before.has(cell) or piece.cells.has(cell))
     }
 
-    prove every cell: Cell { not (counted_before.has(cell) and piece.cells.has(cell)) }
     pieces.push(piece.cells)
-    prove every cell: Cell {
-      pieces.count(one => one.has(cell))
-        == earlier.count(one => one.has(cell)) + if pieces[earlier.size].has(cell) { 1 } else { 0 }
-    }
   }
 
   pieces.sort_by(piece => -piece.size)

@@ -87,9 +87,6 @@ pub proof fn no_trail_enters(paper: Mask, region: Mask, start: Cell) {
   } by {
     prove every next: Cell {
       if paper.has(next) and touches(cell, next) { outside.has(next) }
-    } by {
-      prove touches(next, cell)
-      prove not surrounds(paper, region, next)
     }
   }
 

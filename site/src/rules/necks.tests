@@ -24,6 +24,12 @@ test "a long, thin strip is one neck, and only if it's under the limit" {
   expect widths(cuts, limit: 2.0).is_empty()
 }
 
+test "a neck is put down to a cut on either side of it, and to no other" {
+  cuts = [slot(40.0, 40.0, 50.0, 60.0), slot(51.0, 40.0, 60.0, 60.0), slot(70.0, 40.0, 80.0, 60.0)]
+  [neck] = necks_of(sheet_after(cuts)) else panic("expected one neck")
+  expect cuts.map(cut => neck.is_beside(cut.blade)) == [true, true, false]
+}
+
 test "a hole makes a neck beside a free edge, but not beside the glued one" {
   expect widths([slot(1.0, 40.0, 20.0, 60.0)]) == [1.0]
   expect widths([slot(40.0, 1.0, 60.0, 20.0)]).is_empty()

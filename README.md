@@ -15,32 +15,45 @@ Up to twelve banners flutter on the string, and are saved in the browser. **Prin
 
 ## The rules
 
-The sheet is a grid of half-millimeter cells, and its top row is the hanging edge. Cells are connected if they share a side. The proofs are about that grid.
+The sheet is a grid of half-millimeter cells, and its top row is the hanging edge. Cells are connected if they share a side. The proofs are about that grid, and stop at site/src/rules. That the page gives those rules the right sheet and cut, and shows their answers, is only tested.
 
 **Paper falls exactly when it has no connection left to the hanging edge, and the preview shows this first.**
 - Proved: after any cut, a cell stays if and only if a trail of paper leads to it from the hanging edge. The preview marks every cell that will go, as punched out or as dropping, and marks none that will stay.
-- Only tested: that the page draws that preview, counts and measures its pieces, and keeps and saves just the paper that it showed would stay.
+- Proved: each of the pieces that the report counts is one whole, connected piece of what drops. Every cell that drops is counted once, and the largest piece comes first.
+- Only tested: drawing the preview, turning cells into mm², and that Cut keeps the sheet that was previewed.
 
 **Every cut goes through all the layers beneath it.**
-- Proved: a cell of paper is punched out if and only if the fold lands it under the blade.
-- Only tested: where a fold lands each cell, which is compared, for every cell and fold, with a model that moves piles of paper. So are the blades' shapes.
+- Proved: a cell of paper is punched out if and only if it's one of the layers at a place under the blade. Each fold puts each cell at just one place on the packet, as given by a separate list of every place's mirror images.
+- Only tested: that those are the layers that folding by hand makes, and that the bench's creases match them, both for every cell and fold. So are the blades' shapes.
 
 **A suggested bridge always reattaches the part it was offered for.**
-- Checked on every call: the cut is tried with each bridge before that's offered. It's proved that all the paper that an offer names would drop without the bridge and hangs with it, and that leaving more bridges never drops any.
-- Only tested: that a bridge is found for each piece, and that it's well placed.
+- Checked on every call: the cut is tried with each bridge before that's offered. It's proved that no offer gets past this check unless it saves the whole of a piece of 8 mm² or more, and that it names exactly the paper that would drop without it and hangs with it.
+- Proved: a bridge never saves just a part of a piece, and what it saves stays on whichever other bridges are left too.
+- Only tested: that a bridge is found for each piece, that it's well placed, and when the page keeps or clears the bridges.
 
-Thin necks, outlines, patterns, saving, undo and the controls are only tested.
+**A banner keeps its paper.**
+- Proved: a sheet that's put in a banner comes back the same, cell for cell. Cutting or coloring changes only the chosen banner. Adding or taking down one leaves the rest as they were, and choosing or moving one changes none.
+- Checked on loading: a saved string is refused unless each banner covers the whole grid and has its own id, and one of them is chosen.
+- Only tested: the trip through JSON and the browser's storage, Undo, sharing between tabs, and where a moved banner ends up.
+
+**Thin necks are warned of.** This is only tested, mostly against a slow model that tries every short tear.
+- On every design and on random cuts, two holes get a neck just when the model says so, and with the same narrowest width.
+- On small random sheets, each tear that would do harm is marked at one end at least, and no harmless one is marked. How the marks are grouped into necks, and so the count, is tested only on chosen shapes and for symmetry.
+- A bridge in open paper isn't a thin neck, at any of the limits.
+
+Outlines, patterns and the controls are only tested.
 
 ## Choices where the brief is silent
 
 - A bridge is a gap left in the cut that's being lined up, so it's in every layer, and goes if the chisel or the fold changes, or another banner comes to the bench. Only Undo puts paper back.
 - Up to four bridges are offered at once, when the chisel is at rest. A piece under 8 mm² is reported, but isn't offered one. Nor is a thin neck, since nothing has dropped there.
+- A bridge is 2 mm wider than the limit for necks, but it can still be thin where an older hole or another stretch of the cut narrows it, which is common in lace. It's offered anyway, since it does hold its piece. Once it's left, its neck is marked like any other, before the cut.
 - A thin neck is a place where a straight tear under the limit (2 to 5 mm) would join two holes, reach a free edge, or drop 20 mm² or more. Widths are measured to the nearest half millimeter.
 - The hanging edge can be cut like any other paper. With all of it gone, the whole sheet drops.
 - Tabs share one string. A change in one clears the others' Undo.
 
 ## The code
 
-In site/src, rules/ has the paper's logic, with no page in it. Start at sheet.stet and bridge.stet, which have the main claims. draw/ paints the canvases, and views/ has the markup. studio.stet keeps the banners, aim.stet the cut that's being lined up, and hand.stet the pointer.
+In site/src, rules/ has the paper's logic, with no page in it. Start at sheet.stet and bridge.stet, which have the main claims. tearing.tests has the slow model of necks. draw/ paints the canvases, and views/ has the markup. studio.stet keeps the banners, aim.stet the cut that's being lined up, and hand.stet the pointer.
 
 The page uses Stet's look, icons, dialog, menus, toasts, tooltips, shortcuts, sortable and undo. It leaves out zoomable and gestures, since on the bench a drag moves the chisel and the wheel turns it, and they have no turning. It leaves out tabs and panes, since the bench and its preview have to be seen together, and each fits itself to the window.

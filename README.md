@@ -32,7 +32,7 @@ The sheet is a grid of half-millimeter cells, and its top row is the hanging edg
 - Only tested: that a bridge is found for each piece, that it's well placed, and when the page keeps or clears the bridges.
 
 **A banner keeps its paper.**
-- Proved: a sheet that's put in a banner comes back the same, cell for cell. Cutting or coloring changes only the chosen banner. Adding or taking down one leaves the rest as they were, and choosing or moving one changes none.
+- Proved: the sheet that's kept after a cut comes back from its banner the same, cell for cell. Cutting or coloring changes only the chosen banner. Adding or taking down one leaves the rest as they were, and choosing or moving one changes none.
 - Checked on loading: a saved string is refused unless each banner covers the whole grid and has its own id, and one of them is chosen.
 - Only tested: the trip through JSON and the browser's storage, Undo, sharing between tabs, and where a moved banner ends up.
 
@@ -47,7 +47,7 @@ Outlines, patterns and the controls are only tested.
 
 - A bridge is a gap left in the cut that's being lined up, so it's in every layer, and goes if the chisel or the fold changes, or another banner comes to the bench. Only Undo puts paper back.
 - Up to four bridges are offered at once, when the chisel is at rest. A piece under 8 mm² is reported, but isn't offered one. Nor is a thin neck, since nothing has dropped there.
-- A bridge is 2 mm wider than the limit for necks, but it can still be thin where an older hole or another stretch of the cut narrows it, which is common in lace. It's offered anyway, since it does hold its piece. Once it's left, its neck is marked like any other, before the cut.
+- A bridge is 2 mm wider than the limit for necks, but it can still be thin where an older hole or another stretch of the cut narrows it, which is common in lace. It's offered anyway, since it does hold its piece. Once it's left, it's checked for necks like any other paper, before the cut.
 - A thin neck is a place where a straight tear under the limit (2 to 5 mm) would join two holes, reach a free edge, or drop 20 mm² or more. Widths are measured to the nearest half millimeter.
 - The hanging edge can be cut like any other paper. With all of it gone, the whole sheet drops.
 - Tabs share one string. A change in one clears the others' Undo.

@@ -53,3 +53,15 @@ test "cutting goes on when the browser has no room to save, and the page says so
   expect opened_at(tab, 143.0, 105.5) == "hole"
   expect tab.screen().contains("save")
 }
+
+// One uncut banner, in purple.
+const other_string = `{"banners":[{"id":0,"tissue":"purple","runs":[172800]}],"chosen_at":0}`
+
+test "a tab that slept through another's save doesn't erase it by choosing a banner" {
+  set_time_limit(120s)
+  tab = open_page()
+  tab.store(:local, "garland", other_string, is_heard: false)
+  tab.click("Green banner")
+  tab.reload()
+  expect middle_of_string(tab) == "purple"
+}

@@ -1,5 +1,5 @@
-import test_tabs { wait }
-import ./steps { middle_of_string, open_page, opened_at }
+import test_tabs { css, wait }
+import ./steps { middle_of_string, new_banner, open_page, opened_at }
 
 with test_tabs
 
@@ -64,4 +64,47 @@ test "a tab that slept through another's save doesn't erase it by choosing a ban
   tab.click("Green banner")
   tab.reload()
   expect middle_of_string(tab) == "purple"
+}
+
+test "whatever is pressed in a tab that's behind, it keeps the newer string and shows it" {
+  set_time_limit(240s)
+  tab = open_page()
+  for control in ["Green", "Blue", "Undo"] { tab.click(control) }
+  tab.store(:local, "garland", other_string, is_heard: false)
+  match each(
+    "Cut and let it drop",
+    "Orange",
+    "Take this banner down",
+    "Undo",
+    "Redo",
+    "add",
+    "move",
+  ) {
+    "add" => new_banner(tab, "Sun")
+    "move" => tab.drag("Orange banner", "Yellow banner")
+    control => tab.click(control)
+  }
+
+  is_kept = tab.stored(:local, "garland") == other_string
+  expect is_kept
+  expect opened_at(tab, 200.0, 120.0) == "purple"
+  expect tab.is_disabled("Undo") and tab.is_disabled("Redo")
+  expect tab.count(css("[data-kind]")) == 1 and tab.has_text(css("[data-kind]"), "Another tab")
+
+  tab.click("Yellow")
+  expect tab.stored(:local, "garland") == other_string.replace("purple", "yellow")
+}
+
+test "changes that couldn't be saved build on each other, and are saved once there's room" {
+  set_time_limit(120s)
+  tab = open_page()
+  tab.click("Blue")
+  tab.set_storage_full(true)
+  tab.click("Cut and let it drop")
+  tab.click("Green")
+  tab.set_storage_full(false)
+  tab.click("Purple")
+  tab.reload()
+  wait(300ms)
+  expect opened_at(tab, 143.0, 105.5) == "hole" and opened_at(tab, 200.0, 120.0) == "purple"
 }

@@ -50,7 +50,7 @@ Outlines, patterns and the controls are only tested.
 - A bridge is 2 mm wider than the limit for necks, but it can still be thin where an older hole or another stretch of the cut narrows it, which is common in lace. It's offered anyway, since it does hold its piece. Once it's left, it's checked for necks like any other paper, before the cut.
 - A thin neck is a place where a straight tear under the limit (2 to 5 mm) would join two holes, reach a free edge, or drop 20 mm² or more. Widths are measured to the nearest half millimeter.
 - The hanging edge can be cut like any other paper. With all of it gone, the whole sheet drops.
-- Tabs share one string. A change in one clears the others' Undo.
+- Tabs share one string, and which banner is on the bench. A change to either clears the other tabs' Undo. A tab that has slept through one drops its own next change, catches up, and says so.
 
 ## The code
 

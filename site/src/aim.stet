@@ -70,8 +70,8 @@ pub fn set_neck_limit(limit: Int) { @neck_limit = limit }
 
 pub fn strike() {
   if not @is_over_paper { return }
-  falling.release(@outcome.chips, @pieces, studio.tissue)
-  studio.set_sheet(@outcome.kept)
+  (chips, dropped) = (@outcome.chips, @pieces)
+  if studio.set_sheet(@outcome.kept) { falling.release(chips, dropped, studio.tissue) }
 }
 
 // The chisel's middle is kept within the packet's width and height, so that it can't be lost.

@@ -1,6 +1,7 @@
 // The banners that the person has. Every change is saved in the browser, and can be undone.
 import storage
 import extra/undo { History }
+import widgets/toasts
 import ./rules/banner { Runs, Tissue }
 import ./rules/designs { first_garland }
 import ./rules/garland { Garland }
@@ -20,31 +21,33 @@ pub live sheet_path = outline.path_of(@sheet.paper)
 pub live can_undo = @history.can_undo()
 pub live can_redo = @history.can_redo()
 
-fn change(make_change: fn(edit Garland)) {
-  var changed = @garland
-  @history.change(edit changed, make_change)
-  @saved.set(changed)
+// A tab that was asleep may have missed another's save. A change is then dropped, and this returns
+// false, since the change was aimed at a string that's no longer there.
+fn save(make_change: fn(edit Garland)) -> ignorable Bool {
+  var shown = @garland
+  @saved.read_again()
+  if @garland != shown {
+    toasts.show("Another tab had changed the string. Here it is now, so try that again.")
+    return false
+  }
+
+  make_change(edit shown)
+  if shown != @garland { @saved.set(shown) }
+  true
 }
 
-pub fn undo() {
-  var earlier = @garland
-  if @history.undo(edit earlier) { @saved.set(earlier) }
+fn change(make_change: fn(edit Garland)) -> ignorable Bool {
+  save(it => @history.change(edit it, make_change))
 }
 
-pub fn redo() {
-  var later = @garland
-  if @history.redo(edit later) { @saved.set(later) }
-}
+pub fn undo() { save(it => @history.undo(edit it)) }
+pub fn redo() { save(it => @history.redo(edit it)) }
 
 // Choosing isn't a step to undo.
-pub fn choose(id: Int) {
-  var changed = @garland
-  changed.choose(id)
-  @saved.set(changed)
-}
+pub fn choose(id: Int) { save(it => it.choose(id)) }
 
-pub fn set_sheet(cut_sheet: Sheet) { change(it => it.set_sheet(cut_sheet)) }
+pub fn set_sheet(cut_sheet: Sheet) -> Bool { change(it => it.set_sheet(cut_sheet)) }
 pub fn set_tissue(color: Tissue) { change(it => it.set_tissue(color)) }
 pub fn add(runs: Runs) { change(it => it.add(runs)) }
-pub fn remove_chosen() { change(it => it.remove_chosen()) }
+pub fn remove_chosen() -> Bool { change(it => it.remove_chosen()) }
 pub fn move(id: Int, to: Size) { change(it => it.move(id, to)) }

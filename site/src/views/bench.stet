@@ -51,8 +51,7 @@ fn follow_size(element: HTMLCanvasElement) {
 }
 
 fn take_down() {
-  studio.remove_chosen()
-  toasts.show("The banner is off the string. Undo brings it back.")
+  if studio.remove_chosen() { toasts.show("The banner is off the string. Undo brings it back.") }
 }
 
 pub view Bench() {

@@ -100,6 +100,14 @@ test "tapping a suggested bridge leaves it, and doesn't cut" {
   expect opened_at(tab, 169.5, 116.5) == "pink" and opened_at(tab, 70.0, 90.0) == "blade"
 }
 
+test "so does tapping its green paper, away from its number" {
+  set_time_limit(120s)
+  tab = open_page()
+  expect bench_color(tab, 67.5, 75.5) == TestColor { r: 59, g: 225, b: 181, a: 255 }
+  tap_at(tab, 67.5, 75.5)
+  expect tab.is_disabled("Undo") and tab.is_visible("Take back")
+}
+
 test "bridges go when they're taken back, or the fold or the chisel changes" {
   set_time_limit(120s)
   tab = open_page()

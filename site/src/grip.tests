@@ -1,3 +1,6 @@
+import ./rules/samples { sheet_of }
+import ./rules/sheet { Cut }
+
 // At 4 pixels to the millimeter, a fold pulls from 1.25 mm away.
 fn dropped_at(x: F64, y: F64) -> Point {
   frame = Framing(Point(480.0, 384.0), Fold.rosette.size(), 0.0)
@@ -10,4 +13,36 @@ test "a chisel is pulled onto a fold or a corner that's near" {
   expect dropped_at(73.5, 50.5) == Point(74.0, 50.0)
   expect dropped_at(119.0, 95.7) == Point(120.0, 96.0)
   expect dropped_at(60.1, 93.9) == Point(60.0, 94.0)
+}
+
+test "a press anywhere on a bridge finds that bridge, and is never taken for the blade" {
+  set_time_limit(120s)
+  (way, tool) = each(
+    (Fold.rosette, Chisel { shape: :crescent, at: Point(89.0, 83.0), length: 40, angle: 203 }),
+    (Fold.fan, Chisel { shape: :round, at: Point(15.0, 60.0), length: 50 }),
+    (Fold.fan, Chisel { shape: :tooth, at: Point(15.0, 0.0), length: 70 }),
+    (Fold.pleats, Chisel { shape: :straight, at: Point(30.0, 140.0), length: 70, angle: 80 }),
+  )
+  (before, cut) = (sheet_of(:marigold), Cut(way, tool.outline()))
+  outcome = before.outcome_of(cut)
+  offers = bridge.suggest(before, cut, outcome, outcome.pieces(), each(4.0, 7.0))
+  expect not offers.is_empty()
+
+  frame = Framing(each(Point(320.0, 270.0), Point(920.0, 770.0)), way.size(), 36.0)
+  for place in offers.flat_map(offer => offer.gap) {
+    at = point.center_of(place)
+    expect part_at(tool, offers, at, frame) is :bridge | :turn_knob | :size_knob
+
+    // Another bridge's number may lie over it.
+    expect offer_at(offers, at, frame) is some(found)
+      and (found.gap.has(place) or at.distance_to(found.middle()) * frame.scale < 14.0)
+  }
+}
+
+test "a knob can be dragged even where it lies over a bridge" {
+  frame = Framing(Point(480.0, 384.0), Fold.rosette.size(), 0.0)
+  tool = Chisel { shape: :round, at: Point(20.0, 50.0), length: 10 }
+  offer = Bridge { gap: cells_inside(polygon.rectangle(18.0, 30.0, 22.0, 70.0)), saves: [] }
+  expect part_at(tool, [offer], turn_knob(tool, frame), frame) == :turn_knob
+  expect part_at(tool, [offer], size_knob(tool, frame), frame) == :size_knob
 }

@@ -36,21 +36,32 @@ fn knob(tool: Chisel, frame: Framing, end: F64) -> Point {
   at.clamp(frame.to_paper(inset), frame.to_paper(frame.canvas_size.minus(inset)))
 }
 
+// A bridge is tapped by its number, which is drawn on top, or by its paper.
 pub fn offer_at(offers: [Bridge], at: Point, frame: Framing) -> Bridge? {
-  nearest = try offers.min_by(offer => at.distance_to(offer.middle()))
-  if at.distance_to(nearest.middle()) * frame.scale < hub_reach { nearest } else { none }
+  numbered = try offers.min_by(offer => at.distance_to(offer.middle()))
+  if at.distance_to(numbered.middle()) * frame.scale < hub_reach { return numbered }
+  nearest = try offers.min_by(offer => distance_to_gap(offer, at))
+  if distance_to_gap(nearest, at) * frame.scale < blade_reach { nearest } else { none }
+}
+
+fn distance_to_gap(offer: Bridge, at: Point) -> F64 {
+  offer.gap.map(place => at.distance_to(point.center_of(place))).min()
+    else panic("a bridge that saves paper has a gap")
 }
 
 pub fn part_at(tool: Chisel, offers: [Bridge], at: Point, frame: Framing) -> Part {
+  is_on_hub = at.distance_to(tool.at) * frame.scale < hub_reach
+  if not is_on_hub {
+    if at.distance_to(turn_knob(tool, frame)) * frame.scale < knob_reach { return :turn_knob }
+    if at.distance_to(size_knob(tool, frame)) * frame.scale < knob_reach { return :size_knob }
+  }
+
   if offer_at(offers, at, frame) is not none { return :bridge }
-  if at.distance_to(tool.at) * frame.scale < hub_reach { return :blade }
-  if at.distance_to(turn_knob(tool, frame)) * frame.scale < knob_reach { return :turn_knob }
-  if at.distance_to(size_knob(tool, frame)) * frame.scale < knob_reach { return :size_knob }
   edge = tool.outline()
   is_near = (edge + cells_inside(edge).map(point.center_of)).any(
     steel => at.distance_to(steel) * frame.scale < blade_reach
   )
-  if is_near { :blade } else { :paper }
+  if is_on_hub or is_near { :blade } else { :paper }
 }
 
 // A drag changes one thing about the chisel, so the keys or the wheel can change another meanwhile.

@@ -85,3 +85,11 @@ test "the wheel turns the chisel only when it's near" {
   tab.scroll_by(css("#bench"), 0.0, -100.0)
   expect tab.texts(css(".reading"))[1] == "355°"
 }
+
+test "a double click on a bridge leaves it, and doesn't cut" {
+  set_time_limit(120s)
+  tab = open_page()
+  point_to(tab, 70.5, 75.5)
+  tab.double_click(css("#bench"))
+  expect tab.is_disabled("Undo") and tab.is_visible("Take back")
+}

@@ -51,7 +51,9 @@ fn follow_size(element: HTMLCanvasElement) {
 }
 
 fn take_down() {
-  if studio.remove_chosen() { toasts.show("The banner is off the string. Undo brings it back.") }
+  if studio.remove_chosen() {
+    toasts.show("The banner is off the string. Undo brings it back.")
+  }
 }
 
 pub view Bench() {

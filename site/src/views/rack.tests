@@ -37,6 +37,13 @@ test "all but one banner can be taken down, and Undo hangs one up again" {
   expect order(tab) == "Green Blue" and middle_of_string(tab) == "green"
 }
 
+test "a double click takes down just one banner" {
+  set_time_limit(120s)
+  tab = open_page()
+  tab.double_click("Take this banner down")
+  expect order(tab) == "Orange Yellow Green Blue"
+}
+
 test "a banner is moved along the string" {
   set_time_limit(120s)
   tab = open_page()

@@ -1,4 +1,4 @@
-import test_tabs { BrowserTab, css }
+import test_tabs { BrowserTab, css, wait }
 import ./steps { on_bench, open_page, point_to, take_chisel, tap_at }
 
 with test_tabs
@@ -92,4 +92,24 @@ test "a double click on a bridge leaves it, and doesn't cut" {
   point_to(tab, 70.5, 75.5)
   tab.double_click(css("#bench"))
   expect tab.is_disabled("Undo") and tab.is_visible("Take back")
+}
+
+test "anywhere on the bench, a double tap does just what one tap does" {
+  set_time_limit(240s)
+
+  // These are bare paper, the edge of the bridge's number, the hub and a knob.
+  (x, y) = each((50.0, 70.0), (65.0, 74.0), (89.0, 83.0), (102.0, 52.0))
+  tab = open_page()
+  tab.resize(360, 740)
+  (left, top) = on_bench(tab, x, y)
+  var screens = List<Text>()
+  for wobble in [0.0, 3.0] {
+    tab.finger_down(css("#bench"), left - wobble, top)
+    tab.finger_up()
+    wait(200ms)
+    screens.push(tab.screen())
+  }
+
+  is_unchanged = screens[0] == screens[1]
+  expect is_unchanged
 }

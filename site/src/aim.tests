@@ -18,6 +18,7 @@ test "a cut is previewed in all eight layers, and then made in them" {
   expect findings(tab) == ["Nothing will drop."]
   expect places.all(((x, y)) => opened_at(tab, x, y) == "blade")
 
+  wait(1s)
   tap_at(tab, 70.0, 76.0)
   wait(2s)
   expect places.all(((x, y)) => opened_at(tab, x, y) == "hole")
@@ -70,6 +71,7 @@ test "a bridge that's left keeps the daisy on, even if the chisel is struck twic
   tab.click("Leave bridge 1")
   expect tab.texts(css(".safe")) == ["Nothing will drop."]
   tap_at(tab, 89.0, 83.0)
+  wait(1s)
   tap_at(tab, 89.0, 83.0)
   expect opened_at(tab, 143.0, 105.5) == "pink" and opened_at(tab, 70.0, 90.0) == "hole"
 }

@@ -7,12 +7,21 @@ import ./rules/point { Point }
 // A press that strays fewer pixels than this is still a tap.
 const tap_slack = 4.0
 
+// A press is the second half of a double one if it's this soon after the first, and this near.
+const double_press_ms = 500.0
+const double_press_pixels = 20.0
+
 const wheel_reach = 45.0
 const wheel_pixels_per_degree = 20.0
 
-data Hold { pointer: Int, grasp: Grip, is_drag: Bool }
+// A tap acts when it's lifted, and a rest doesn't. Either becomes a drag if it strays.
+type Gesture = tap | rest | drag
+
+data Hold { pointer: Int, grasp: Grip, gesture: Gesture }
+data Press { pixel: Point, ms: F64 }
 
 var held: Hold? = none
+var last_single_press: Press? = none
 pub var part_under = Part.paper
 
 fn place_of(event: PointerEvent, frame: Framing) -> Point {
@@ -22,8 +31,18 @@ fn place_of(event: PointerEvent, frame: Framing) -> Point {
 pub fn press(event: PointerEvent, frame: Framing) {
   if event.button != 0 or (@held is some(other) and other.pointer != event.id) { return }
   grasp = Grip(aim.tool, aim.offers, place_of(event, frame), frame)
-  @held = Hold { pointer: event.id, grasp, is_drag: grasp.part is :paper }
+  now = Press { pixel: Point(event.x, event.y), ms: event.time_stamp }
+
+  // The first half of a double press may have changed the cut, and nobody has seen its preview yet.
+  is_double = @last_single_press is some(first) and now.doubles(first)
+  if not is_double { @last_single_press = now }
+  gesture: Gesture = if is_double { :rest } else if grasp.part is :paper { :drag } else { :tap }
+  @held = Hold { pointer: event.id, grasp, gesture }
   move(event, frame)
+}
+
+fn Press.doubles(self, first: Press) -> Bool {
+  @ms - first.ms < double_press_ms and @pixel.distance_to(first.pixel) < double_press_pixels
 }
 
 pub fn move(event: PointerEvent, frame: Framing) {
@@ -34,8 +53,8 @@ pub fn move(event: PointerEvent, frame: Framing) {
   }
 
   if hold.pointer != event.id { return }
-  if hold.is_drag or at.distance_to(hold.grasp.pressed_at) * frame.scale > tap_slack {
-    @held = Hold { ..hold, is_drag: true }
+  if hold.gesture is :drag or at.distance_to(hold.grasp.pressed_at) * frame.scale > tap_slack {
+    @held = Hold { ..hold, gesture: :drag }
     aim.set_resting(false)
     aim.hold(hold.grasp.dragged_to(aim.tool, at, aim.folding, frame))
   }
@@ -45,7 +64,7 @@ pub fn lift(event: PointerEvent, frame: Framing) {
   hold = @held else return
   if hold.pointer != event.id { return }
   let_go()
-  if hold.is_drag { return }
+  if hold.gesture is not :tap { return }
   if grip.offer_at(aim.offers, hold.grasp.pressed_at, frame) is some(offer) {
     aim.leave_bridges([offer])
   } else if hold.grasp.part is :blade {

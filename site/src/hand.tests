@@ -8,6 +8,7 @@ fn with_straight_chisel() -> BrowserTab {
   tab = open_page()
   take_chisel(tab, "Straight", 20)
   tap_at(tab, 50.0, 70.0)
+  wait(1s)
   tab
 }
 

@@ -50,7 +50,9 @@ fn follow_size(element: HTMLCanvasElement) {
   ResizeObserver(_ => @size = canvas.size_of(element)).observe(element)
 }
 
-fn take_down() {
+fn take_down(click: PointerEvent) {
+  // The second half of a double click would take the next banner too.
+  if click.click_count > 1 { return }
   if studio.remove_chosen() {
     toasts.show("The banner is off the string. Undo brings it back.")
   }
@@ -78,7 +80,7 @@ pub view Bench() {
         label="Take this banner down"
         icon={icons.trash_2}
         disabled={studio.garland.banners.size == 1}
-        on.click={take_down()}
+        on.click={take_down(event)}
       />
     </header>
     <div class="board">

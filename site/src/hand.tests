@@ -114,3 +114,13 @@ test "anywhere on the bench, a double tap does just what one tap does" {
   is_unchanged = screens[0] == screens[1]
   expect is_unchanged
 }
+
+test "a chisel that's picked up, turned by a key and let go doesn't cut" {
+  set_time_limit(120s)
+  tab = open_page()
+  point_to(tab, 89.0, 83.0)
+  tab.pointer_down()
+  tab.press("r")
+  tab.pointer_up()
+  expect tab.texts(css(".reading"))[1] == "218°" and tab.is_disabled("Undo")
+}

@@ -124,3 +124,25 @@ test "a chisel that's picked up, turned by a key and let go doesn't cut" {
   tab.pointer_up()
   expect tab.texts(css(".reading"))[1] == "218°" and tab.is_disabled("Undo")
 }
+
+test "whatever is done while the chisel is held, letting go changes nothing, and a new tap cuts" {
+  set_time_limit(240s)
+  tab = open_page()
+  tab.click("Green")
+  tap_at(tab, 60.0, 48.0)  // The wheel is turned here, at the bench's middle.
+  wait(1s)
+  tab.pointer_down()
+  match each("wheel", "shift+r", "]", "left", "b", "ctrl+z") {
+    "wheel" => tab.scroll_by(css("#bench"), 0.0, 100.0)
+    key => tab.press(key)
+  }
+
+  before = tab.stored(:local, "garland")
+  tab.pointer_up()
+  is_unchanged = tab.stored(:local, "garland") == before
+  expect is_unchanged
+
+  wait(1s)
+  tap_at(tab, 60.0, 48.0)
+  expect tab.is_disabled("Cut")
+}

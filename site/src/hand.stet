@@ -72,11 +72,17 @@ pub fn lift(event: PointerEvent, frame: Framing) {
   }
 }
 
+// Whoever uses a key or the wheel during a press is still aiming, so letting go mustn't cut.
+pub fn call_off_tap() {
+  if @held is some(hold) and hold.gesture is :tap { @held = Hold { ..hold, gesture: :rest } }
+}
+
 // The wheel turns the chisel if the pointer is near it, and otherwise scrolls the page.
 pub fn roll(event: PointerEvent, frame: Framing) {
   beyond_tip = place_of(event, frame).distance_to(aim.tool.at) - F64(aim.tool.length) / 2.0
   if event.ctrl or beyond_tip * frame.scale > wheel_reach { return }
   event.prevent_default()
+  call_off_tap()
   degrees = (event.dy.abs() / wheel_pixels_per_degree).ceil().copysign(event.dy)
   aim.hold(aim.tool.turned_by(degrees.to_int_clamped(-45, 45)))
 }

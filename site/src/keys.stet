@@ -40,6 +40,7 @@ var listener = Listener()
 
 pub fn press(event: KeyEvent, commands: [Command<Deed>]) {
   deed = @listener.press(event, commands) else return
+  hand.call_off_tap()
   match deed {
     :cut => aim.strike()
     :bridge => aim.leave_bridges(aim.offers)

@@ -35,3 +35,19 @@ test "each arrow moves the chisel a millimeter its own way" {
     expect opened_at(tab, x, y) == "blade"
   }
 }
+
+test "the keys can make a cut that the mouse puts on a half millimeter" {
+  set_time_limit(120s)
+  tab = open_page()
+  take_chisel(tab, "Round", 6)
+  tap_at(tab, 60.5, 79.5)
+  tab.click("Cut")
+  by_mouse = tab.stored(:local, "garland")
+  tab.click("Undo")
+
+  tap_at(tab, 66.0, 80.0)
+  for _ in 0..5 { tab.press("left") }
+  for key in ["shift+left", "shift+up", "enter"] { tab.press(key) }
+  is_same = tab.stored(:local, "garland") == by_mouse
+  expect is_same
+}

@@ -1,3 +1,4 @@
+import ./keys
 import ./rules/samples { sheet_of }
 import ./rules/sheet { Cut }
 
@@ -13,6 +14,19 @@ test "a chisel is pulled onto a fold or a corner that's near" {
   expect dropped_at(73.5, 50.5) == Point(74.0, 50.0)
   expect dropped_at(119.0, 95.7) == Point(120.0, 96.0)
   expect dropped_at(60.1, 93.9) == Point(60.0, 94.0)
+}
+
+test "keys can step to wherever a chisel is dropped, from any side" (x: u8, y: u8) {
+  at = dropped_at(F64(x) * 0.47, F64(y) * 0.37)
+  for heading in [Point(1.0, 0.0), Point(-1.0, 0.0), Point(0.0, 1.0), Point(0.0, -1.0)] {
+    steps = keys.bench_commands.map(command => if command.id is :nudge(right, down) {
+      Point(right, down).dot(heading)
+    } else {
+      0.0
+    })
+
+    expect steps.any(step => step > 0.0 and at.dot(heading).floor_mod(step) == 0.0)
+  }
 }
 
 test "a press anywhere on a bridge finds that bridge, and is never taken for the blade" {

@@ -21,6 +21,10 @@ pub const bench_commands: List<Command<Deed>> = [
   Command { id: :nudge(1.0, 0.0), label: "Move right", keys: "right" },
   Command { id: :nudge(0.0, -1.0), label: "Move up", keys: "up" },
   Command { id: :nudge(0.0, 1.0), label: "Move down", keys: "down" },
+  Command { id: :nudge(-0.5, 0.0), label: "Half a step left", keys: "shift+left" },
+  Command { id: :nudge(0.5, 0.0), label: "Half a step right", keys: "shift+right" },
+  Command { id: :nudge(0.0, -0.5), label: "Half a step up", keys: "shift+up" },
+  Command { id: :nudge(0.0, 0.5), label: "Half a step down", keys: "shift+down" },
   Command { id: :cancel, label: "Give up a drag", keys: "escape" },
 ]
 

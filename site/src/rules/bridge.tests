@@ -72,14 +72,20 @@ test "a bridge isn't offered if another saves all that it would" {
   expect offers(flower, Cut(:rosette, tool.outline())).size == 2
 }
 
-// The necks that a cut is said to leave, once its only offer has been taken.
-fn necks_when_bridged(before: Sheet, cut: Cut, limit: Int) -> List<Neck> {
+// The necks that are marked once a cut's only offer has been taken, and the chips that it makes.
+fn take_offer(before: Sheet, cut: Cut, limit: Int) -> (List<Neck>, Mask) {
   outcome = before.outcome_of(cut)
   [offer] = suggest(before, cut, outcome, outcome.pieces(), width_for(limit))
     else panic("expected one offer")
   bridged = before.outcome_of(leave_gap(cut, offer.gap))
   paper = bridged.kept.paper
-  find_necks(paper, trace_loops(paper), F64(limit)).filter(neck => neck.is_beside(bridged.chips))
+  (find_necks(paper, trace_loops(paper), F64(limit)), bridged.chips)
+}
+
+// Those that the cut is said to leave.
+fn necks_when_bridged(before: Sheet, cut: Cut, limit: Int) -> List<Neck> {
+  (marked, chips) = take_offer(before, cut, limit)
+  marked.filter(neck => neck.is_beside(chips))
 }
 
 test "a bridge in open paper isn't a thin neck, at any limit or slant" {
@@ -103,4 +109,20 @@ test "a bridge that has to pass between older holes is still offered, and is mar
 
   found = necks_when_bridged(combed, slot(38.0, 48.0, 62.0, 50.0), 2)
   expect found.any(neck => neck.tears.any(tear => 48.0 < tear.middle().y < 50.0))
+}
+
+// A leaf 8 mm wide hangs in a window by a stem, which runs from y = 50 to 50.5.
+fn sheet_with_leaf(area: F64, stem: F64) -> Sheet {
+  sheet_after([
+    slot(38.0, 50.0, 41.0, 50.5),
+    slot(41.0 + stem, 50.0, 50.0, 50.5),
+    slot(38.0, 50.0, 40.0, 60.0),
+    slot(48.0, 50.0, 50.0, 60.0),
+    slot(38.0, 50.5 + area / 8.0, 50.0, 60.0),
+  ])
+}
+
+test "a thin bridge to a piece of 12 mm² is marked" {
+  (found, _) = take_offer(sheet_with_leaf(12.0, 0.5), slot(38.0, 50.0, 50.0, 50.5), 2)
+  expect found.map(neck => neck.width()) == [0.5]
 }

@@ -126,3 +126,17 @@ test "a thin bridge to a piece of 12 mm² is marked" {
   (found, _) = take_offer(sheet_with_leaf(12.0, 0.5), slot(38.0, 50.0, 50.0, 50.5), 2)
   expect found.map(neck => neck.width()) == [0.5]
 }
+
+test "however small a piece is offered a bridge, that's marked just when it's under the limit" {
+  set_time_limit(120s)
+  (area, stem, limit) = (4.0 * F64(each(1..7)), each(0.5, 1.5, 2.0, 4.5, 5.0), each(2, 5))
+  (before, cut) = (sheet_with_leaf(area, stem), slot(38.0, 50.0, 50.0, 50.5))
+  if offers(before, cut).is_empty() {
+    expect area < 8.0
+    return
+  }
+
+  (marked, _) = take_offer(before, cut, limit)
+  is_marked = marked.any(neck => neck.tears.any(tear => tear.middle().y == 50.25))
+  expect is_marked == (stem < F64(limit))
+}

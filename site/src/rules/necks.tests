@@ -146,7 +146,7 @@ test "each tear that would do harm is marked at one end, and no harmless one is 
   expect_same_gaps(swatch, limit)
   rips = swatch.rips(limit)
   marked = marked_among(rips, swatch.paper, limit)
-  expect marked.filter(rip => not rip.joins_holes() and swatch.loss(rip).at_most < 20.0) == []
+  expect marked.filter(rip => not rip.joins_holes() and swatch.loss(rip).at_most < 8.0) == []
 
   ends = Set.of(marked.flat_map(rip => [spot(rip.from.at), spot(rip.to.at)]))
   unmarked = rips.filter(
@@ -154,5 +154,5 @@ test "each tear that would do harm is marked at one end, and no harmless one is 
       and not ends.has(spot(rip.from.at))
       and not ends.has(spot(rip.to.at))
   )
-  expect unmarked.filter(rip => rip.joins_holes() or swatch.loss(rip).at_least >= 20.0) == []
+  expect unmarked.filter(rip => rip.joins_holes() or swatch.loss(rip).at_least >= 8.0) == []
 }

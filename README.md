@@ -48,7 +48,7 @@ Outlines, patterns and the controls are only tested.
 - A bridge is a gap left in the cut that's being lined up, so it's in every layer, and goes if the chisel or the fold changes, or another banner comes to the bench. Only Undo puts paper back.
 - Up to four bridges are offered at once, when the chisel is at rest. A piece under 8 mm² is reported, but isn't offered one. Nor is a thin neck, since nothing has dropped there.
 - A bridge is 2 mm wider than the limit for necks, but it can still be thin where an older hole or another stretch of the cut narrows it, which is common in lace. It's offered anyway, since it does hold its piece. Once it's left, it's checked for necks like any other paper, before the cut.
-- A thin neck is a place where a straight tear under the limit (2 to 5 mm) would join two holes, reach a free edge, or drop 20 mm² or more. Widths are measured to the nearest half millimeter.
+- A thin neck is a place where a straight tear under the limit (2 to 5 mm) would join two holes, reach a free edge, or drop 8 mm² or more, which is the least that's offered a bridge. Widths are measured to the nearest half millimeter.
 - A double click or tap does what a single one does, on the bench and on the bin. So a tap that aims the chisel or leaves a bridge can't be followed by one that cuts, in the same place, for half a second.
 - The hanging edge can be cut like any other paper. With all of it gone, the whole sheet drops.
 - Tabs share one string, and which banner is on the bench. A change to either clears the other tabs' Undo. A tab that has slept through one drops its own next change, catches up, and says so.

@@ -7,7 +7,7 @@ import ./sheet { Cut, Outcome, Sheet, hanging_edge, hangs, is_piece_of }
 import ./trails
 
 // A piece of fewer square millimeters than this would be no bigger than its own bridge.
-const crumb_area = 8.0
+pub const crumb_area = 8.0
 
 // Each offer costs a flood of the whole sheet. Once these are taken, the next ones are offered.
 const most_offers = 4

@@ -1,11 +1,9 @@
 // Finds where the paper is too thin. A neck is a place where a short, straight tear would join two
 // holes, or would drop a piece. The tip of a spike is narrow too, but nothing depends on it.
+import ./bridge { crumb_area }
 import ./grid { Cell, Mask, cells_per_mm, columns }
 import ./outline { Edge }
 import ./point { Point, sheet_height, sheet_width }
-
-// A tear that would drop fewer square millimeters than this isn't worth a warning.
-const least_loss = 20.0
 
 // Tears whose middles are within this many millimeters belong to the same neck.
 const same_neck_distance = 2.5
@@ -147,7 +145,8 @@ fn Survey.would_do_harm(self, from: Post, to: Post) -> Bool {
   not is_scrap(area, hung) and not is_scrap(total.swept - area, total.hung - hung)
 }
 
-fn is_scrap(area: F64, hung: Int) -> Bool { hung == 0 and area.abs() < least_loss }
+// Whatever is worth a bridge is worth a warning.
+fn is_scrap(area: F64, hung: Int) -> Bool { hung == 0 and area.abs() < crumb_area }
 
 // Walks from the upper cell to the lower, as near to a straight line as steps between neighbors
 // can.

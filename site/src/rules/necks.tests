@@ -46,7 +46,7 @@ test "a sheet that hangs by one stub of its top edge has a neck there" {
 }
 
 test "a thin finger is only a neck if it's long enough to miss" {
-  (top, count) = each((170.0, 0), (140.0, 1))
+  (top, count) = each((173.0, 0), (170.0, 1), (140.0, 1))
   expect widths([slot(40.0, top, 50.0, 181.0), slot(51.0, top, 60.0, 181.0)]).size == count
 }
 

@@ -1,4 +1,5 @@
 import random
+import tasks
 import ./chisel { Chisel, Shape }
 import ./designs { Design }
 import ./polygon { cells_inside, rectangle }
@@ -155,4 +156,20 @@ test "each tear that would do harm is marked at one end, and no harmless one is 
       and not ends.has(spot(rip.to.at))
   )
   expect unmarked.filter(rip => rip.joins_holes() or swatch.loss(rip).at_least >= 8.0) == []
+}
+
+// A test measures this time in steps, so it's the same on any machine.
+fn count_necks_within(time: Duration, cut_sheet: Sheet, limit: F64) -> Int {
+  tasks.isolated(
+    limits: tasks.Limits { cpu: :total(time) },
+    () => necks_of(cut_sheet, limit: limit).size,
+  )
+}
+
+test "a fringe's necks are found quickly" {
+  slits =
+    List.filled_by(8, i => slot(1.5 + 3.5 * F64(i), 92.0, 3.5 + 3.5 * F64(i), 181.0, fold: :fan))
+
+  // Each layer has seven strips between its slits, and there's one at each side of the sheet.
+  expect count_necks_within(1s, sheet_after(slits), 2.0) == 8 * 7 + 2
 }

@@ -173,3 +173,24 @@ test "a fringe's necks are found quickly" {
   // Each layer has seven strips between its slits, and there's one at each side of the sheet.
   expect count_necks_within(1s, sheet_after(slits), 2.0) == 8 * 7 + 2
 }
+
+test "however finely a sheet is cut, the work is in proportion to the length of its outline" {
+  set_time_limit(120s)
+  (pattern, limit) = (each("fringe", "comb", "slats", "net"), each(2.0, 5.0))
+  var paper = Mask.full()
+  for cell in 480 * 180..480 * 360 {
+    (x, y) = (cell % 480, cell / 480)
+    is_cut = match pattern {
+      "fringe" => x % 7 > 2
+      "comb" => y % 7 > 2 and x > 9
+      "slats" => (x + y) % 8 > 3 and y < 350
+      else => x % 9 > 2 and y % 9 > 2
+    }
+
+    if is_cut { paper.remove(cell) }
+  }
+
+  lace = Sheet(paper)
+  edge_count = outline.trace_loops(lace.paper).sum(edges => edges.size)
+  expect count_necks_within(1s * edge_count / 10000, lace, limit) > 20
+}

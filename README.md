@@ -39,7 +39,8 @@ The sheet is a grid of half-millimeter cells, and its top row is the hanging edg
 **Thin necks are warned of.** This is only tested, mostly against a slow model that tries every short tear.
 - On every design and on random cuts, two holes get a neck just when the model says so, and with the same narrowest width.
 - On small random sheets, each tear that would do harm is marked at one end at least, and no harmless one is marked. How the marks are grouped into necks, and so the count, is tested only on chosen shapes and for symmetry.
-- A bridge in open paper isn't a thin neck, at any of the limits.
+- A bridge in open paper isn't a thin neck, at any of the limits. One on a narrow stem is, down to the smallest piece that's offered a bridge.
+- On fringes and other fine patterns, the work stays within a limit that's in proportion to the outline's length.
 
 Outlines, patterns and the controls are only tested.
 

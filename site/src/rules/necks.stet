@@ -36,64 +36,78 @@ data Post { edge: Edge, loop_number: Int, swept: F64, hung: Int }
 pub fn find_necks(paper: Mask, loops: [List<Edge>], limit: F64) -> List<Neck> {
   // A width is rounded to whole cells, and this is the most that rounds to less than the limit.
   survey = Survey(loops, limit - 0.501 / cells_per_mm)
-  var necks = List<Neck>()
-  for index in 0..survey.posts.size {
-    for tear in survey.shortest_tears(paper, index) { add_tear(edit necks, tear) }
+  var tears = List<Tear>()
+  for index in 0..survey.posts.size { tears.append(survey.shortest_tears(paper, index)) }
+  group_into_necks(tears)
+}
+
+// A neck spreads from tear to near tear, so the order of the tears doesn't matter.
+fn group_into_necks(tears: [Tear]) -> List<Neck> {
+  middles = tears.map(tear => tear.middle())
+  var squares = Squares(same_neck_distance)
+  for index, middle in middles { squares.add(middle, index) }
+
+  var necks = List<Neck>(), is_grouped = List.filled(tears.size, false)
+  for start in 0..tears.size {
+    if is_grouped[start] { continue }
+    is_grouped[start] = true
+    var group = List<Tear>(), waiting: List<Int> = [start]
+    while waiting.pop() is some(index) {
+      group.push(tears[index])
+      for square in squares.around(middles[index]) {
+        for other in squares.contents[square] {
+          if is_grouped[other] or tears[other].loops != tears[index].loops { continue }
+          if middles[other].distance_to(middles[index]) >= same_neck_distance { continue }
+          is_grouped[other] = true
+          waiting.push(other)
+        }
+      }
+    }
+
+    narrowest = group.min_by(tear => tear.length()) else panic("a group has its first tear")
+    necks.push(Neck { narrowest, tears: group })
   }
 
   necks
 }
 
-// A tear that's near several necks makes them one, so the order of the tears doesn't matter.
-fn add_tear(edit necks: List<Neck>, tear: Tear) {
-  var joined = Neck { tears: [tear], narrowest: tear }
-  for i in reverse 0..necks.size {
-    if not necks[i].is_near(tear) { continue }
-    smaller = replace(edit joined, necks.remove(i))
-    joined.tears.extend(smaller.tears)
-    if smaller.narrowest.length() < joined.narrowest.length() {
-      joined.narrowest = smaller.narrowest
-    }
-  }
+// Numbered places on the sheet, sorted into squares. Two that are no more than `width` apart are in
+// the same square, or in two that touch.
+type Squares { width: F64, across: Int, contents: List<List<Int>> }
 
-  necks.push(joined)
+fn Squares.new(width: F64) -> Squares {
+  (across, down) = (square_at(sheet_width, width) + 2, square_at(sheet_height, width) + 2)
+  Squares { width, across, contents: List.filled(across * down, []) }
 }
 
-// The search goes backward, since the latest tear is the likeliest to be near.
-fn Neck.is_near(self, tear: Tear) -> Bool {
-  if @narrowest.loops != tear.loops { return false }
-  middle = tear.middle()
-  @tears.find_last_where(other => middle.distance_to(other.middle()) < same_neck_distance)
-    is not none
+// There's a margin of empty squares all round, so that each of the others has eight neighbors.
+fn square_at(position: F64, width: F64) -> Int { (position / width).floor().to_int_clamped() + 1 }
+
+fn Squares.square_of(self, at: Point) -> Int {
+  square_at(at.y, @width) * @across + square_at(at.x, @width)
 }
 
-// The posts of every loop, sorted into squares as wide as `reach`. A tear that's shorter than that
-// can only end in its own square or the eight around it. `totals` has the last post of each loop.
-type Survey {
-  posts: List<Post>,
-  totals: List<Post>,
-  reach: F64,
-  across: Int,
-  squares: List<List<Int>>,
+fn Squares.add(edit self, at: Point, number: Int) { @contents[@square_of(at)].push(number) }
+
+// A place's own square, and the eight around it.
+fn Squares.around(self, at: Point) -> List<Int> {
+  home = @square_of(at)
+  List.filled_by(9, i => home + (i / 3 - 1) * @across + i % 3 - 1)
 }
+
+// The posts of every loop, sorted into squares as wide as the longest tear, which is `reach`.
+// `totals` has the last post of each loop.
+type Survey { posts: List<Post>, totals: List<Post>, reach: F64, squares: Squares }
 
 fn Survey.new(loops: [List<Edge>], reach: F64) -> Survey {
-  (across, down) = (square_at(sheet_width, reach) + 2, square_at(sheet_height, reach) + 2)
-  var survey = Survey {
-    posts: [],
-    totals: [],
-    reach,
-    across,
-    squares: List.filled(across * down, []),
-  }
-
+  var survey = Survey { posts: [], totals: [], reach, squares: Squares(reach) }
   for loop_number, edges in loops {
     var swept = 0.0, hung = 0, previous = edges[edges.size - 1].at
     for edge in edges {
       swept += previous.cross(edge.at) / 2.0
       previous = edge.at
       if edge.at.y == 0.0 { hung += 1 }
-      survey.squares[survey.square_of(edge.at)].push(survey.posts.size)
+      survey.squares.add(edge.at, survey.posts.size)
       survey.posts.push(Post { edge, loop_number, swept, hung })
     }
 
@@ -103,20 +117,12 @@ fn Survey.new(loops: [List<Edge>], reach: F64) -> Survey {
   survey
 }
 
-// There's a margin of empty squares all round, so that each of the others has eight neighbors.
-fn square_at(position: F64, reach: F64) -> Int { (position / reach).floor().to_int_clamped() + 1 }
-
-fn Survey.square_of(self, at: Point) -> Int {
-  square_at(at.y, @reach) * @across + square_at(at.x, @reach)
-}
-
 // The shortest harmful tear from a post to each loop, so that a near hole doesn't hide a farther
 // one. If several tie, it gives them all, so that no side is favored.
 fn Survey.shortest_tears(self, paper: Mask, index: Int) -> List<Tear> {
-  home = @square_of(@posts[index].edge.at)
   var best = List<Tear>()
-  for around in 0..9 {
-    for other in @squares[home + (around / 3 - 1) * @across + around % 3 - 1] {
+  for square in @squares.around(@posts[index].edge.at) {
+    for other in @squares.contents[square] {
       from = @posts[min(index, other)]
       to = @posts[max(index, other)]
       if not @would_do_harm(from, to) { continue }

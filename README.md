@@ -18,7 +18,7 @@ Up to twelve banners flutter on the string, and are saved in the browser. **Prin
 The sheet is a grid of half-millimeter cells, and its top row is the hanging edge. Cells are connected if they share a side. The proofs are about that grid, and stop at site/src/rules. That the page gives those rules the right sheet and cut, and shows their answers, is only tested.
 
 **Paper falls exactly when it has no connection left to the hanging edge, and the preview shows this first.**
-- Proved: after any cut, a cell stays if and only if a trail of paper leads to it from the hanging edge. The preview marks every cell that will go, as punched out or as dropping, and marks none that will stay.
+- Proved: after any cut, a cell stays if and only if a trail of paper leads to it from the hanging edge, which is the whole top row. The preview marks every cell that will go, as punched out or as dropping, and marks none that will stay.
 - Proved: each of the pieces that the report counts is one whole, connected piece of what drops. Every cell that drops is counted once, and the largest piece comes first.
 - Only tested: drawing the preview, turning cells into mm², and that Cut keeps the sheet that was previewed.
 
@@ -32,9 +32,9 @@ The sheet is a grid of half-millimeter cells, and its top row is the hanging edg
 - Only tested: that a bridge is found for each piece, that it's well placed, and when the page keeps or clears the bridges.
 
 **A banner keeps its paper.**
-- Proved: the sheet that's kept after a cut comes back from its banner the same, cell for cell. Cutting or coloring changes only the chosen banner. Adding or taking down one leaves the rest as they were, and choosing or moving one changes none.
+- Proved: the sheet that's kept after a cut comes back from its banner the same, cell for cell. Cutting or coloring changes only the chosen banner. Adding or taking down one leaves the rest as they were, and choosing or moving one changes none. A moved banner goes to the place that was asked for, and the rest keep their order.
 - Checked on loading: a saved string is refused unless each banner covers the whole grid and has its own id, and one of them is chosen.
-- Only tested: the trip through JSON and the browser's storage, Undo, sharing between tabs, and where a moved banner ends up.
+- Only tested: the trip through JSON and the browser's storage, Undo, and sharing between tabs.
 
 **Thin necks are warned of.** This is only tested, mostly against a slow model that tries every short tear.
 - On every design and on random cuts, two holes get a neck just when the model says so, and with the same narrowest width.

@@ -72,6 +72,12 @@ pub fn Garland.remove_chosen(edit self) {
 pub fn Garland.move(edit self, id: Int, to: Size) {
   claim is_permutation(@banners, old @banners)
   claim @chosen() == old @chosen()
+  claim every from, hung in old @banners {
+    if hung.id == id {
+      @banners[min(to, @banners.size - 1)] == hung
+        and @banners.without(min(to, @banners.size - 1)) == (old @banners).without(from)
+    }
+  }
 
   from = @banners.find_where(other => other.id == id) else return
   chosen_id = @chosen().id

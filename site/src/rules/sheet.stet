@@ -8,6 +8,9 @@ import ./trails { is_joined, surrounds }
 
 pub const hanging_edge: List<Cell> = List.filled_by(columns, column => grid.cell_at(column, 0))
 
+// The claims below share this list with the code, so it's pinned to the whole of the top row.
+claim every cell: Cell { hanging_edge.has(cell) == (cell < 480) }
+
 // A trail over this paper leads from the hanging edge to the cell.
 pub spec fn hangs(paper: Mask, cell: Cell) -> Bool { is_joined(paper, hanging_edge, cell) }
 

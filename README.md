@@ -13,6 +13,13 @@ Up to twelve banners flutter on the string, and are saved in the browser. **Prin
     stet prove
     stet test           # the page's tests need Chromium
 
+## Open questions for the owner
+
+- **Should taking a banner down ask first?** It's one click, and only Undo brings it back. Undo is lost at a reload, or when another tab so much as chooses a banner.
+- **Should the page say when it can't read what's saved?** It starts afresh without a word, even if only one banner is damaged. The old text is kept in the browser as `garland.unread`, but nothing offers it.
+- **Does work need to be kept more safely?** A browser that's killed can lose a minute of saves, and two tabs that save within milliseconds can lose one change. If storage is full the page says so, but doesn't ask before it's closed.
+- **Should an offer say beforehand that its bridge would be thin?** The warning comes once it's left, which is still before the cut. Saying so sooner takes a search for necks for each offer.
+
 ## The rules
 
 The sheet is a grid of half-millimeter cells, and its top row is the hanging edge. Cells are connected if they share a side. The proofs are about that grid, and stop at site/src/rules. That the page gives those rules the right sheet and cut, and shows their answers, is only tested.
@@ -51,6 +58,7 @@ Outlines, patterns and the controls are only tested.
 - A bridge is 2 mm wider than the limit for necks, but it can still be thin where an older hole or another stretch of the cut narrows it, which is common in lace. It's offered anyway, since it does hold its piece. Once it's left, it's checked for necks like any other paper, before the cut.
 - A thin neck is a place where a straight tear under the limit (2 to 5 mm) would join two holes, reach a free edge, or drop 8 mm² or more, which is the least that's offered a bridge. Widths are measured to the nearest half millimeter.
 - A double click or tap does what a single one does, on the bench and on the bin. So a tap that aims the chisel or leaves a bridge can't be followed by one that cuts, in the same place, for half a second.
+- Letting go of the chisel doesn't cut if a shortcut or the wheel was used while it was held.
 - The hanging edge can be cut like any other paper. With all of it gone, the whole sheet drops.
 - Tabs share one string, and which banner is on the bench. A change to either clears the other tabs' Undo. A tab that has slept through one drops its own next change, catches up, and says so.
 

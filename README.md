@@ -13,12 +13,15 @@ Up to twelve banners flutter on the string, and are saved in the browser. **Prin
     stet prove
     stet test           # the page's tests need Chromium
 
-## Open questions for the owner
+## What the owner has decided
 
-- **Should taking a banner down ask first?** It's one click, and only Undo brings it back. Undo is lost at a reload, or when another tab so much as chooses a banner.
-- **Should the page say when it can't read what's saved?** It starts afresh without a word, even if only one banner is damaged. The old text is kept in the browser as `garland.unread`, but nothing offers it.
-- **Does work need to be kept more safely?** A browser that's killed can lose a minute of saves, and two tabs that save within milliseconds can lose one change. If storage is full the page says so, but doesn't ask before it's closed.
-- **Should an offer say beforehand that its bridge would be thin?** The warning comes once it's left, which is still before the cut. Saying so sooner takes a search for necks for each offer.
+- **A damaged banner is lost alone.** Every banner whose paper and color can be read hangs as it was, in its order, and damaged paper isn't guessed at. The chosen one stays chosen, and if it's lost or can't be told, the first is. If nothing can be read, the page starts as on a first visit. A notice says what was lost, until it's dismissed. The damaged text stays in the browser, and moves to `garland.unread` at the next save.
+- **The bin asks first,** in a dialog that shows the banner. Only that banner can come down, whatever another tab does meanwhile, and Undo brings it back.
+- **The browser asks before unsaved work is left,** from when a change to the banners couldn't be saved until a save succeeds.
+- **An offer doesn't say beforehand that its bridge would be thin.** The warning comes once it's left, before the cut. This cut's necks get a bold mark, over a quiet one for the older necks.
+- **A reload leaves the bench as it was:** the fold, the chisel and the limit for necks, as last left in any tab, with no bridges. An open tab keeps its own. If they can't be read, the first visit's are used, with no notice.
+
+Saving has two accepted limits. A browser that's killed can lose a minute of saves, and two tabs that save within milliseconds of each other can lose one change.
 
 ## The rules
 

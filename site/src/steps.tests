@@ -1,9 +1,10 @@
 // Steps and questions that the page's tests share.
 import test_tabs { BrowserTab, TestColor, css, open_blank_tab, role, wait }
 
-// The air is still, which saves drawing a frame at every step.
-pub fn open_page() -> BrowserTab {
+// The air is still, which saves drawing a frame at every step. `saved` is the string's text.
+pub fn open_page(saved: Str? = none) -> BrowserTab {
   tab = open_blank_tab()
+  if saved is not none { tab.store(:local, "garland", saved) }
   tab.set_frame_rate(10)
   tab.set_reduced_motion(true)
   tab.visit("/")
@@ -95,4 +96,25 @@ pub fn findings(tab: BrowserTab) -> List<Text> { tab.texts(css(".finding")) }
 pub fn new_banner(tab: BrowserTab, design: Str) {
   tab.click("New banner")
   tab.click(design)
+}
+
+// The colors of the banners on the rack, from left to right.
+pub fn order(tab: BrowserTab) -> Text {
+  names = List.filled_by(
+    tab.count(css(".thumbnail")),
+    i => tab.name_of(css(".rack li:nth-of-type({i + 1}) .thumbnail")),
+  )
+  names.join(" ").replace(" banner", "")
+}
+
+pub fn picture_of(tab: BrowserTab, color: Str) -> Text? {
+  tab.attribute(css("[aria-label='{color} banner'] path"), "d")
+}
+
+pub fn chosen(tab: BrowserTab) -> Text { tab.name_of(css(".thumbnail[aria-pressed=true]")) }
+pub fn notices(tab: BrowserTab) -> List<Text> { tab.texts(css(".toast")) }
+
+pub fn reload(tab: BrowserTab) {
+  tab.reload()
+  wait(300ms)
 }

@@ -1,5 +1,7 @@
 import test_tabs { css, wait }
-import ./steps { middle_of_string, new_banner, open_page, opened_at }
+import ./steps {
+  chosen, middle_of_string, new_banner, notices, open_page, opened_at, order, reload,
+}
 
 with test_tabs
 
@@ -107,4 +109,34 @@ test "changes that couldn't be saved build on each other, and are saved once the
   tab.reload()
   wait(300ms)
   expect opened_at(tab, 143.0, 105.5) == "hole" and opened_at(tab, 200.0, 120.0) == "purple"
+}
+
+// Each has a hole of its own length. Their ids aren't their places.
+const six_banners: List<Text> = [
+  `{"id":3,"tissue":"purple","runs":[48100,10,124690]}`,
+  `{"id":0,"tissue":"blue","runs":[48100,20,124680]}`,
+  `{"id":5,"tissue":"green","runs":[48100,30,124670]}`,
+  `{"id":1,"tissue":"yellow","runs":[48100,40,124660]}`,
+  `{"id":2,"tissue":"orange","runs":[48100,50,124650]}`,
+  `{"id":4,"tissue":"pink","runs":[48100,60,124640]}`,
+]
+
+fn save_of(banners: [Text], chosen_at: Int) -> Text {
+  `{"banners":[` + banners.join(",") + `],"chosen_at":` + "{chosen_at}}"
+}
+
+fn with_fifth_cut_short() -> Text { save_of(six_banners, 1).replace(",124650", "") }
+
+test "a banner whose paper stops short is lost alone, and its text is kept" {
+  set_time_limit(120s)
+  tab = open_page(saved: with_fifth_cut_short())
+  expect order(tab) == "Purple Blue Green Yellow Pink" and chosen(tab) == "Blue banner"
+  expect notices(tab) == ["1 banner couldn't be read. The rest are on your string."]
+
+  tab.click("Orange")
+  reload(tab)
+  expect order(tab) == "Purple Orange Green Yellow Pink" and notices(tab) == []
+  expect tab.stored(:local, "garland")
+    == save_of(six_banners[..4] + six_banners[5..], 1).replace("blue", "orange")
+  expect tab.stored(:local, "garland.unread") == with_fifth_cut_short()
 }

@@ -1,19 +1,7 @@
-import test_tabs { BrowserTab, css }
-import ../steps { middle_of_string, new_banner, open_page, opened_at }
+import test_tabs
+import ../steps { middle_of_string, new_banner, open_page, opened_at, order, picture_of }
 
 with test_tabs
-
-fn order(tab: BrowserTab) -> Text {
-  names = List.filled_by(
-    tab.count(css(".thumbnail")),
-    i => tab.name_of(css(".rack li:nth-of-type({i + 1}) .thumbnail")),
-  )
-  names.join(" ").replace(" banner", "")
-}
-
-fn picture_of(tab: BrowserTab, color: Str) -> Text? {
-  tab.attribute(css("[aria-label='{color} banner'] path"), "d")
-}
 
 test "a copy hangs next to its original, and is cut by itself" {
   set_time_limit(120s)

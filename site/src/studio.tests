@@ -1,6 +1,7 @@
+import random
 import test_tabs { css, wait }
 import ./steps {
-  chosen, middle_of_string, new_banner, notices, open_page, opened_at, order, reload,
+  chosen, middle_of_string, new_banner, notices, open_page, opened_at, order, picture_of, reload,
 }
 
 with test_tabs
@@ -139,4 +140,40 @@ test "a banner whose paper stops short is lost alone, and its text is kept" {
   expect tab.stored(:local, "garland")
     == save_of(six_banners[..4] + six_banners[5..], 1).replace("blue", "orange")
   expect tab.stored(:local, "garland.unread") == with_fifth_cut_short()
+}
+
+// Each replaces some of a banner's text. Only those that spoil its paper or its color lose it.
+table Harm    | part: Str    | spoiled: Str      | loses_it: Bool {
+  unharmed    | `"id"`       | `"id"`            | false
+  no_id       | `"id"`       | `"di"`            | false
+  odd_id      | `"id":`      | `"id":"x","was":` | false
+  shared_id   | `"id":`      | `"id":0,"was":`   | false
+  short_paper | "48100,"     | ""                | true
+  long_paper  | "48100"      | "48101"           | true
+  odd_paper   | "48100"      | "48101,-1"        | true
+  odd_color   | `"tissue":"` | `"tissue":"off-`  | true
+  no_color    | `"tissue"`   | `"issue"`         | true
+}
+
+test "whatever is wrong with the others, a banner that can be read comes back" {
+  set_time_limit(240s)
+  colors = ["Purple", "Blue", "Green", "Yellow", "Orange", "Pink"]
+  tab = open_page(saved: save_of(six_banners, 0))
+  pictures = colors.map(color => picture_of(tab, color))
+  var dice = random.new(1)
+  for chosen_at in -1..=6 {
+    // Six different harms always lose some banners, and leave some.
+    var harms = Harm.all.map(harm => harm)
+    dice.shuffle(edit harms)
+    harmed = List.filled_by(6, i => six_banners[i].replace(harms[i].part, harms[i].spoiled))
+    tab.store(:local, "garland", save_of(harmed, chosen_at), is_heard: false)
+    reload(tab)
+
+    left = [0, 1, 2, 3, 4, 5].filter(i => not harms[i].loses_it)
+    expect order(tab) == left.map(i => colors[i]).join(" ")
+    expect left.all(i => picture_of(tab, colors[i]) == pictures[i])
+    expect chosen(tab) == "{colors[if left.has(chosen_at) { chosen_at } else { left[0] }]} banner"
+    expect notices(tab)
+      == ["{6 - left.size} banners couldn't be read. The rest are on your string."]
+  }
 }

@@ -118,6 +118,9 @@ main { max-width: 1720px; margin: 0 auto; padding: 4px 16px 16px }
 .thumbnail[aria-pressed=true] { box-shadow: 0 0 0 2px var(--marigold) }
 .thumbnail svg { display: block; width: clamp(80px, 10vw, 128px); height: auto }
 
+/* A warning stays until it's dismissed, so it goes over the sky, and not over the Cut button. */
+.toasts:has([data-kind=warning]) { --toasts-inset: 96px 1rem auto auto }
+
 .help { width: min(40rem, 100vw - 24px); background: var(--panel) }
 .help h2 { outline: 0 }
 .help ol { margin-block: 8px; padding-left: 1.3em }

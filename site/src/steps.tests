@@ -112,7 +112,10 @@ pub fn picture_of(tab: BrowserTab, color: Str) -> Text? {
 }
 
 pub fn chosen(tab: BrowserTab) -> Text { tab.name_of(css(".thumbnail[aria-pressed=true]")) }
-pub fn notices(tab: BrowserTab) -> List<Text> { tab.texts(css(".toast")) }
+
+pub fn notices(tab: BrowserTab) -> List<Text> {
+  tab.texts(css(".toast")).map(text => text.replace(" ×", ""))
+}
 
 pub fn reload(tab: BrowserTab) {
   tab.reload()

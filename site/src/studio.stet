@@ -6,6 +6,7 @@ import ./rules/banner { Runs, Tissue }
 import ./rules/designs { first_garland }
 import ./rules/garland { Garland }
 import ./rules/outline
+import ./rules/salvage { salvage }
 import ./rules/sheet { Sheet }
 
 const most_undo_steps = 200
@@ -14,18 +15,48 @@ const most_undo_steps = 200
 live saved = storage.slot<Garland?>("garland", none, on.outside_change: @history.clear())
 var history = History<Garland>.new(max_steps: most_undo_steps)
 
-pub live garland = @saved.value else first_garland()
+// A save that's damaged is left as it is until the next one, when `saved` sets its text aside.
+live saved_text = storage.slot<Text>("garland", "", from_text: as_written)
+live salvaged = if @saved.is_unreadable { salvage(@saved_text.value) } else { none }
+
+// Beside a damaged save, a tab may have a whole string, from before the damage or from a change
+// that couldn't be saved since. It keeps that, unless it's older and lacks one of the save's
+// banners.
+live whole: Garland? = match (@saved.value, @salvaged) {
+  (some(own), some(found)) if not (@saved.has_failed or own.has_all_of(found.garland)) => none
+  else => @saved.value
+}
+
+pub live garland = @whole else @salvaged?.garland else first_garland()
 pub live tissue = @garland.chosen().tissue
 pub live sheet = @garland.chosen().sheet()
 pub live sheet_path = outline.path_of(@sheet.paper)
 pub live can_undo = @history.can_undo()
 pub live can_redo = @history.can_redo()
 
+fn as_written(text: Str) -> Text? { text }
+
+task meet_damage {
+  run while @saved.is_unreadable and @whole is none
+  restart on @saved_text.value
+
+  @history.clear()
+  notice = match @salvaged?.lost {
+    some(0) => return
+    some(lost) =>
+      "{lost.with_noun("banner", "banners")} couldn't be read. The rest are on your string."
+    none => "Your save couldn't be read, so the string has started afresh."
+  }
+
+  toasts.show(notice, kind: :warning, duration: 0s)
+}
+
 // A tab that was asleep may have missed another's save. A change is then dropped, and this returns
 // false, since the change was aimed at a string that's no longer there.
 fn save(make_change: fn(edit Garland)) -> ignorable Bool {
   var shown = @garland
   @saved.read_again()
+  @saved_text.read_again()
   if @garland != shown {
     toasts.show("Another tab had changed the string. Here it is now, so try that again.")
     return false

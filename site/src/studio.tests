@@ -177,3 +177,60 @@ test "whatever is wrong with the others, a banner that can be read comes back" {
       == ["{6 - left.size} banners couldn't be read. The rest are on your string."]
   }
 }
+
+test "when the chosen banner is lost too, the first is chosen, and the notice stays" {
+  set_time_limit(120s)
+  tab = open_page(saved: with_fifth_cut_short().replace("blue", "mauve"))
+  expect order(tab) == "Purple Green Yellow Pink" and chosen(tab) == "Purple banner"
+  tab.click("Cut and let it drop")
+  wait(30s)
+  expect notices(tab) == ["2 banners couldn't be read. The rest are on your string."]
+  tab.click("Dismiss")
+  wait(1s)
+  expect notices(tab) == []
+}
+
+test "a save that can't be read at all gets a notice, and a first visit doesn't" {
+  set_time_limit(120s)
+  tab = open_page()
+  expect order(tab) == "Pink Orange Yellow Green Blue" and notices(tab) == []
+  tab.store(:local, "garland", "hello", is_heard: false)
+  reload(tab)
+  expect order(tab) == "Pink Orange Yellow Green Blue"
+  expect notices(tab) == ["Your save couldn't be read, so the string has started afresh."]
+}
+
+test "an open tab takes the banners that it lacks from a damaged save, and can't erase them" {
+  set_time_limit(240s)
+  tab = open_page(saved: each(other_string, "hello"))
+  tab.click(if tab.is_visible("Dismiss") { "Dismiss" } else { "Green" })
+  is_heard = each(false, true)
+  tab.store(:local, "garland", with_fifth_cut_short(), is_heard: is_heard)
+  if not is_heard { tab.click("Yellow") }
+  wait(1s)
+  expect order(tab) == "Purple Blue Green Yellow Pink" and tab.is_disabled("Undo")
+  expect notices(tab).has("1 banner couldn't be read. The rest are on your string.")
+}
+
+test "an open tab that has all of a damaged save's banners loses none, and mends it" {
+  set_time_limit(120s)
+  tab = open_page(saved: save_of(six_banners, 1))
+  tab.store(:local, "garland", each(with_fifth_cut_short(), "hello"))
+  tab.click("Green banner")
+  expect tab.stored(:local, "garland") == save_of(six_banners, 2) and notices(tab) == []
+}
+
+test "the damaged text is still kept if the first saves after it fail" {
+  set_time_limit(120s)
+  tab = open_page(saved: with_fifth_cut_short())
+  tab.set_storage_full(true)
+  tab.click("Orange")
+  tab.click("Pink banner")
+  expect tab.stored(:local, "garland") == with_fifth_cut_short()
+  tab.set_storage_full(false)
+  tab.click("Blue")
+  expect notices(tab).size == 1
+  reload(tab)
+  expect order(tab) == "Purple Orange Green Yellow Blue"
+  expect tab.stored(:local, "garland.unread") == with_fifth_cut_short()
+}

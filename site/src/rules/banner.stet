@@ -30,6 +30,10 @@ pub spec fn has_paper_at(runs: [u32], cell: Cell) -> Bool {
 
 pub fn Banner.sheet(self) -> Sheet { Sheet(from_runs(@runs.value)) }
 
+pub spec fn Banner.looks_like(self, other: Banner) -> Bool {
+  @tissue == other.tissue and @runs == other.runs
+}
+
 // A sheet that's saved in a banner comes back the same, cell for cell.
 pub proof fn sheet_comes_back(saved: Sheet, banner: Banner) {
   require every cell: Cell {

@@ -19,8 +19,27 @@ pub fn Garland.new(tissue: Tissue, take runs: Runs) -> Garland {
   Garland { banners: [Banner { id: 0, tissue, runs: Frozen.of(runs) }], chosen_at: 0 }
 }
 
+// A banner whose id is already taken gets another.
+pub fn Garland.of(given: [Banner], chosen_at: Int) -> Garland {
+  require 0 <= chosen_at < given.size <= most_banners
+  claim result.chosen_at == chosen_at and result.banners.size == given.size
+  claim every i, hung in result.banners { hung.looks_like(given[i]) }
+
+  var banners = List<Banner>()
+  for next in given {
+    is_taken = banners.any(other => other.id == next.id)
+    banners.push(Banner { ..next, id: if is_taken { unused_id(banners) } else { next.id } })
+  }
+
+  Garland { banners, chosen_at }
+}
+
 pub fn Garland.chosen(self) -> Banner { @banners[@chosen_at] }
 pub fn Garland.is_full(self) -> Bool { @banners.size == most_banners }
+
+pub fn Garland.has_all_of(self, other: Garland) -> Bool {
+  other.banners.all(hung => @banners.has(hung))
+}
 
 pub fn Garland.choose(edit self, id: Int) {
   claim @banners == old @banners

@@ -118,8 +118,12 @@ main { max-width: 1720px; margin: 0 auto; padding: 4px 16px 16px }
 .thumbnail[aria-pressed=true] { box-shadow: 0 0 0 2px var(--marigold) }
 .thumbnail svg { display: block; width: clamp(80px, 10vw, 128px); height: auto }
 
+.take-down { width: min(22rem, 100vw - 24px); background: var(--panel) }
+.take-down [role=img] { margin-block: 12px; padding: 12px; border-radius: 8px; background: var(--night) }
+.take-down svg { display: block; width: 100%; max-height: 40dvh }
+
 /* A warning stays until it's dismissed, so it goes over the sky, and not over the Cut button. */
-.toasts:has([data-kind=warning]) { --toasts-inset: 96px 1rem auto auto }
+.toasts:has([data-kind=warning]) { --toasts-inset: 108px 1rem auto auto }
 
 .help { width: min(40rem, 100vw - 24px); background: var(--panel) }
 .help h2 { outline: 0 }

@@ -1,7 +1,7 @@
 import test_tabs { BrowserTab, TestColor, becomes_true, css, role, wait }
 import ./steps {
   bench_color, findings, mark_of, new_banner, open_page, opened_at, opened_color, take_chisel,
-  tap_at,
+  take_down, tap_at,
 }
 
 with test_tabs
@@ -141,7 +141,11 @@ test "bridges go however another banner comes to the bench" {
   tab = open_page()
   new_banner(tab, "Copy of this banner")
   tab.click("Leave bridge 1")
-  tab.click(each("Pink banner", "Take this banner down", "Undo"))
+  match each("Pink banner", "take down", "Undo") {
+    "take down" => take_down(tab)
+    control => tab.click(control)
+  }
+
   expect tab.is_visible("Cut and let it drop") and not tab.is_visible("Take back")
 }
 

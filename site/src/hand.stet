@@ -31,7 +31,7 @@ fn place_of(event: PointerEvent, frame: Framing) -> Point {
 pub fn press(event: PointerEvent, frame: Framing) {
   if event.button != 0 or (@held is some(other) and other.pointer != event.id) { return }
   grasp = Grip(aim.tool, aim.offers, place_of(event, frame), frame)
-  now = Press { pixel: Point(event.x, event.y), ms: event.time_stamp }
+  now = Press(event)
 
   // The first half of a double press may have changed the cut, and nobody has seen its preview yet.
   is_double = @last_single_press is some(first) and now.doubles(first)
@@ -39,6 +39,13 @@ pub fn press(event: PointerEvent, frame: Framing) {
   gesture: Gesture = if is_double { :rest } else if grasp.part is :paper { :drag } else { :tap }
   @held = Hold { pointer: event.id, grasp, gesture }
   move(event, frame)
+}
+
+// If a press closes a dialog, the second half of a double one lands on the bench.
+pub fn note_press_above(event: PointerEvent) { @last_single_press = Press(event) }
+
+fn Press.new(event: PointerEvent) -> Press {
+  Press { pixel: Point(event.client_x, event.client_y), ms: event.time_stamp }
 }
 
 fn Press.doubles(self, first: Press) -> Bool {

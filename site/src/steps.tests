@@ -108,7 +108,7 @@ pub fn order(tab: BrowserTab) -> Text {
 }
 
 pub fn picture_of(tab: BrowserTab, color: Str) -> Text? {
-  tab.attribute(css("[aria-label='{color} banner'] path"), "d")
+  tab.attribute(css(".thumbnail[aria-label='{color} banner'] path"), "d")
 }
 
 pub fn chosen(tab: BrowserTab) -> Text { tab.name_of(css(".thumbnail[aria-pressed=true]")) }
@@ -120,4 +120,9 @@ pub fn notices(tab: BrowserTab) -> List<Text> {
 pub fn reload(tab: BrowserTab) {
   tab.reload()
   wait(300ms)
+}
+
+pub fn take_down(tab: BrowserTab) {
+  tab.click("Take this banner down")
+  tab.click("Take it down")
 }

@@ -2,7 +2,7 @@
 import storage
 import extra/undo { History }
 import widgets/toasts
-import ./rules/banner { Runs, Tissue }
+import ./rules/banner { Banner, Runs, Tissue }
 import ./rules/designs { first_garland }
 import ./rules/garland { Garland }
 import ./rules/outline
@@ -80,5 +80,14 @@ pub fn choose(id: Int) { save(it => it.choose(id)) }
 pub fn set_sheet(cut_sheet: Sheet) -> Bool { change(it => it.set_sheet(cut_sheet)) }
 pub fn set_tissue(color: Tissue) { change(it => it.set_tissue(color)) }
 pub fn add(runs: Runs) { change(it => it.add(runs)) }
-pub fn remove_chosen() -> Bool { change(it => it.remove_chosen()) }
 pub fn move(id: Int, to: Size) { change(it => it.move(id, to)) }
+
+pub fn take_down(shown: Banner) {
+  count = @garland.banners.size
+  if not change(it => it.take_down(shown)) { return }
+  if @garland.banners.size < count {
+    toasts.show("The banner is off the string. Undo brings it back.")
+  } else {
+    toasts.show("The string has changed since you were asked, so nothing was taken down.")
+  }
+}

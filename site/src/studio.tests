@@ -74,16 +74,9 @@ test "whatever is pressed in a tab that's behind, it keeps the newer string and 
   tab = open_page()
   for control in ["Green", "Blue", "Undo"] { tab.click(control) }
   tab.store(:local, "garland", other_string, is_heard: false)
-  match each(
-    "Cut and let it drop",
-    "Orange",
-    "Take this banner down",
-    "Undo",
-    "Redo",
-    "add",
-    "move",
-  ) {
+  match each("Cut and let it drop", "Orange", "take down", "Undo", "Redo", "add", "move") {
     "add" => new_banner(tab, "Sun")
+    "take down" => steps.take_down(tab)
     "move" => tab.drag("Orange banner", "Yellow banner")
     control => tab.click(control)
   }

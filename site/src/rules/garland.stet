@@ -74,17 +74,25 @@ fn rarest_tissue(banners: [Banner]) -> Tissue {
   Tissue.all.sorted_by(tissue => banners.count(other => other.tissue == tissue))[0]
 }
 
-// The last banner stays, so that there's always one to work on.
-pub fn Garland.remove_chosen(edit self) {
-  claim if old @banners.size == 1 {
-    self == old self
+// An id can be used again, so the banner has to hang just as it was shown. The last banner stays, so
+// that there's always one to work on.
+pub fn Garland.take_down(edit self, shown: Banner) {
+  claim if old @banners.size > 1 and old @banners.has(shown) {
+    every at, hung in old @banners {
+      if hung == shown { @banners == (old @banners).without(at) }
+    }
   } else {
-    @banners == old @banners.without(@chosen_at)
+    self == old self
   }
 
+  // No other banner is lost, or leaves the bench.
+  claim every hung in old @banners { hung == shown or @banners.has(hung) }
+  claim old @chosen() == shown or @chosen() == old @chosen()
+
   if @banners.size == 1 { return }
-  _ = @banners.remove(@chosen_at)
-  @chosen_at = max(@chosen_at - 1, 0)
+  place = @banners.find(shown) else return
+  _ = @banners.remove(place)
+  if place <= @chosen_at { @chosen_at = max(@chosen_at - 1, 0) }
 }
 
 // The same banner stays chosen, wherever that leaves it.

@@ -37,7 +37,7 @@ test "a new banner hangs after the chosen one, in a new color" {
 test "a string holds from one to twelve banners" {
   var string = garland_of(14)
   expect string.banners.size == 12
-  for _ in 0..14 { string.remove_chosen() }
+  for _ in 0..14 { string.take_down(copy string.chosen()) }
   expect ids(string) == [0]
 }
 

@@ -1,7 +1,6 @@
 // The canvas where the folded packet lies.
 import browser
 import icons
-import widgets/toasts
 import ../aim
 import ../draw/canvas { Pen }
 import ../draw/framing { Framing }
@@ -12,6 +11,7 @@ import ../hand
 import ../keys
 import ../rules/point { Point }
 import ../studio
+import ./bin { Bin }
 import ./icon_button { IconButton }
 
 var size = Point(0.0, 0.0)
@@ -50,14 +50,6 @@ fn follow_size(element: HTMLCanvasElement) {
   ResizeObserver(_ => @size = canvas.size_of(element)).observe(element)
 }
 
-fn take_down(click: PointerEvent) {
-  // The second half of a double click would take the next banner too.
-  if click.click_count > 1 { return }
-  if studio.remove_chosen() {
-    toasts.show("The banner is off the string. Undo brings it back.")
-  }
-}
-
 pub view Bench() {
   <section class="bench panel">
     <header>
@@ -76,12 +68,7 @@ pub view Bench() {
         disabled={not studio.can_redo}
         on.click={studio.redo()}
       />
-      <IconButton
-        label="Take this banner down"
-        icon={icons.trash_2}
-        disabled={studio.garland.banners.size == 1}
-        on.click={take_down(event)}
-      />
+      <Bin/>
     </header>
     <div class="board">
       <canvas

@@ -9,7 +9,7 @@ import ../rules/outline { path_of }
 import ../rules/point { sheet_height, sheet_width }
 import ../studio
 
-fn name_of(hung: Banner) -> Text { "{hung.tissue.label} banner" }
+pub fn name_of(hung: Banner) -> Text { "{hung.tissue.label} banner" }
 
 pub view Rack() {
   <section class="rack panel">
@@ -41,7 +41,7 @@ pub view Rack() {
   </section>
 }
 
-view Thumbnail(hung: Banner) {
+pub view Thumbnail(hung: Banner) {
   live path = path_of(hung.sheet().paper)
 
   <svg viewBox="0 0 {sheet_width} {sheet_height}" aria-hidden="true">

@@ -1,5 +1,5 @@
 import test_tabs
-import ../steps { middle_of_string, new_banner, open_page, opened_at, order, picture_of }
+import ../steps { middle_of_string, new_banner, open_page, opened_at, order, picture_of, take_down }
 
 with test_tabs
 
@@ -19,17 +19,10 @@ test "a copy hangs next to its original, and is cut by itself" {
 test "all but one banner can be taken down, and Undo hangs one up again" {
   set_time_limit(120s)
   tab = open_page()
-  for _ in 0..4 { tab.click("Take this banner down") }
+  for _ in 0..4 { take_down(tab) }
   expect order(tab) == "Blue" and tab.is_disabled("Take this banner down")
   tab.click("Undo")
   expect order(tab) == "Green Blue" and middle_of_string(tab) == "green"
-}
-
-test "a double click takes down just one banner" {
-  set_time_limit(120s)
-  tab = open_page()
-  tab.double_click("Take this banner down")
-  expect order(tab) == "Orange Yellow Green Blue"
 }
 
 test "a banner is moved along the string" {

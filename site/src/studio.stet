@@ -1,4 +1,5 @@
 // The banners that the person has. Every change is saved in the browser, and can be undone.
+import router
 import storage
 import extra/undo { History }
 import widgets/toasts
@@ -14,6 +15,9 @@ const most_undo_steps = 200
 // Undoing past another tab's change would erase that tab's work.
 live saved = storage.slot<Garland?>("garland", none, on.outside_change: @history.clear())
 var history = History<Garland>.new(max_steps: most_undo_steps)
+
+// Which banner is chosen is saved too, but that isn't work to lose.
+var has_unsaved_work = false
 
 // A save that's damaged is left as it is until the next one, when `saved` sets its text aside.
 live saved_text = storage.slot<Text>("garland", "", from_text: as_written)
@@ -51,6 +55,12 @@ task meet_damage {
   toasts.show(notice, kind: :warning, duration: 0s)
 }
 
+task guard_unsaved_work {
+  run while @has_unsaved_work
+
+  await router.ask_before_leaving("Your latest change isn't saved. Leave anyway?")
+}
+
 // A tab that was asleep may have missed another's save. A change is then dropped, and this returns
 // false, since the change was aimed at a string that's no longer there.
 fn save(make_change: fn(edit Garland)) -> ignorable Bool {
@@ -63,7 +73,12 @@ fn save(make_change: fn(edit Garland)) -> ignorable Bool {
   }
 
   make_change(edit shown)
-  if shown != @garland { @saved.set(shown) }
+  if shown != @garland {
+    has_work = @has_unsaved_work or shown.banners != @garland.banners
+    @saved.set(shown)
+    @has_unsaved_work = has_work and @saved.has_failed
+  }
+
   true
 }
 

@@ -227,3 +227,36 @@ test "the damaged text is still kept if the first saves after it fail" {
   expect order(tab) == "Purple Orange Green Yellow Blue"
   expect tab.stored(:local, "garland.unread") == with_fifth_cut_short()
 }
+
+test "the browser asks before a change that couldn't be saved is left" {
+  set_time_limit(120s)
+  tab = open_page(saved: other_string)
+  tab.set_storage_full(true)
+  new_banner(tab, "Marigold")
+  if each(false, true) { tab.click("Purple banner") }
+  expect tab.screen().contains("couldn't be saved")
+  tab.reload()
+  expect tab.browser_messages() == ["Leave site?"]
+}
+
+test "it stops asking once a save succeeds" {
+  set_time_limit(120s)
+  tab = open_page(saved: other_string)
+  tab.set_storage_full(true)
+  new_banner(tab, "Marigold")
+  marigold = picture_of(tab, "Pink")
+  tab.set_storage_full(false)
+  tab.click("Blue")
+  reload(tab)
+  expect tab.browser_messages() == [] and picture_of(tab, "Blue") == marigold
+}
+
+test "it doesn't ask while the banners are all saved, even if there's no room" {
+  set_time_limit(120s)
+  tab = open_page(saved: save_of(six_banners, 0))
+  tab.click("Blue")
+  tab.set_storage_full(true)
+  for control in ["Half", "Petal", "Blue", "Green banner"] { tab.click(control) }
+  tab.reload()
+  expect tab.browser_messages() == []
+}

@@ -1,4 +1,5 @@
 // The cut that's being lined up, and what it would do.
+import storage
 import ./falling
 import ./rules/bridge { Bridge, leave_gap }
 import ./rules/chisel { Chisel }
@@ -7,15 +8,26 @@ import ./rules/grid { Cell, Mask }
 import ./rules/necks { find_necks }
 import ./rules/outline { path_of, trace_loops }
 import ./rules/point { Point }
+import ./rules/setup { NeckLimit, Setup }
 import ./rules/sheet { Cut }
 import ./studio
 
 // At a first visit, this would drop the whole daisy, which shows at once what bridges are for.
-pub var folding = Fold.rosette
-pub var tool = Chisel { shape: :crescent, at: Point(89.0, 83.0), length: 40, angle: 203 }
+const first_setup = Setup {
+  fold: :rosette,
+  neck_limit: 2,
+  shape: :crescent,
+  at: Point(89.0, 83.0),
+  length: 40,
+  angle: 203,
+}
 
-// Paper that's narrower than this many millimeters gets a warning.
-pub var neck_limit = 2
+// Every tab saves its setup here, but reads it only on opening, so no tab moves another's chisel.
+live last_left = storage.slot("bench", first_setup, shows_notice: false)
+
+pub var folding = @last_left.value.fold
+pub var tool = @last_left.value.tool()
+pub var neck_limit: NeckLimit = @last_left.value.neck_limit
 
 // The bridges that have been left in this cut. They stay after it's made, so that a second blow
 // doesn't cut through them, and go when the chisel moves.
@@ -66,7 +78,11 @@ fn spared_by(bridges: [Bridge]) -> Mask {
 pub fn leave_bridges(bridges: [Bridge]) { @gaps += bridges.flat_map(offer => offer.gap) }
 pub fn clear_bridges() { @gaps = [] }
 pub fn set_resting(rests: Bool) { @is_resting = rests }
-pub fn set_neck_limit(limit: Int) { @neck_limit = limit }
+
+pub fn set_neck_limit(limit: NeckLimit) {
+  @neck_limit = limit
+  save_setup()
+}
 
 pub fn strike() {
   if not @is_over_paper { return }
@@ -80,6 +96,7 @@ pub fn hold(placed: Chisel) {
   if on_packet == @tool { return }
   @tool = on_packet
   clear_bridges()
+  save_setup()
 }
 
 pub fn refold(way: Fold) {
@@ -87,4 +104,7 @@ pub fn refold(way: Fold) {
   @folding = way
   clear_bridges()
   hold(@tool)
+  save_setup()
 }
+
+fn save_setup() { @last_left.set(Setup(@folding, @tool, @neck_limit)) }

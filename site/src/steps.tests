@@ -126,3 +126,11 @@ pub fn take_down(tab: BrowserTab) {
   tab.click("Take this banner down")
   tab.click("Take it down")
 }
+
+// This cut leaves 16 necks among 260 older ones, and is offered one bridge.
+pub fn aim_at_marigold(tab: BrowserTab) {
+  take_chisel(tab, "Crescent", 30, angle: 40)
+  tap_at(tab, 85.0, 75.0)
+  tab.type(role(:field, "Under"), "5")
+  new_banner(tab, "Marigold")
+}

@@ -4,6 +4,7 @@ import ../rules/chisel { Chisel, Shape, longest, shortest }
 import ../rules/fold { Fold }
 import ../rules/outline { path_data }
 import ../rules/point { Point }
+import ../rules/setup { highest_limit, lowest_limit }
 import ../studio
 
 pub view Toolbox() {
@@ -69,8 +70,8 @@ pub view Toolbox() {
       <Slider
         label="Under"
         unit=" mm"
-        low={2}
-        high={5}
+        low={lowest_limit}
+        high={highest_limit}
         now={aim.neck_limit}
         on.slide={aim.set_neck_limit(value)}
       />

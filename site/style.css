@@ -105,8 +105,9 @@ main { max-width: 1720px; margin: 0 auto; padding: 4px 16px 16px }
 .finding.safe::before { content: "✓" / ""; background: #dfe6f5; color: var(--night) }
 .finding.drop::before { background: repeating-linear-gradient(135deg, #5c0a1c 0 4px, #ff9d8f 4px 6px) }
 .finding.drop strong { color: #ff9d8f }
-.finding.neck::before { border-radius: 50%; box-shadow: inset 0 0 0 2px #fff78a }
-.finding.neck strong { color: #fff78a }
+.finding.neck.new::before { border: 1.5px solid white; border-radius: 50%; box-shadow: inset 0 0 0 3px #1f3dff, inset 0 0 0 4.5px white }
+.finding.neck.new strong { color: #a9b8ff }
+.finding.neck.old::before { background: radial-gradient(circle, white 3px, var(--night) 3.75px 4.5px, transparent 5px) }
 .finding.offer::before { content: attr(data-number); border-radius: 50%; background: #12e0a5; color: var(--night); font-weight: 600 }
 .finding button { flex: none; margin-left: auto }
 .finding button:not(.ghost) { border: 0; background: #12e0a5; color: var(--night); font-weight: 600 }

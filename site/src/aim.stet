@@ -5,7 +5,7 @@ import ./rules/bridge { Bridge, leave_gap }
 import ./rules/chisel { Chisel }
 import ./rules/fold { Fold }
 import ./rules/grid { Cell, Mask }
-import ./rules/necks { find_necks }
+import ./rules/necks { Neck, find_necks }
 import ./rules/outline { path_of, trace_loops }
 import ./rules/point { Point }
 import ./rules/setup { NeckLimit, Setup }
@@ -58,7 +58,7 @@ live thin_necks =
 
 pub live new_necks = @thin_necks.filter(neck => neck.is_beside(@outcome.chips))
 pub live old_necks = @thin_necks.filter(neck => not neck.is_beside(@outcome.chips))
-pub live marked_necks = if @is_resting { @thin_necks } else { @new_necks }
+pub live marked_old_necks = if @is_resting { @old_necks } else { List<Neck>() }
 
 pub live offers = if @is_resting {
   bridge.suggest(studio.sheet, @cut, @outcome, @pieces, bridge.width_for(@neck_limit))

@@ -45,7 +45,7 @@ test "the preview follows a change of fold" {
   expect opened_at(tab, 143.0, 105.5) == "pink"
 }
 
-test "a thin neck is ringed and measured before the cut, and still is after it" {
+test "a thin neck is marked and measured before the cut, and still reported after it" {
   set_time_limit(120s)
   tab = open_page()
   tab.click("Quarters")
@@ -60,7 +60,8 @@ test "a thin neck is ringed and measured before the cut, and still is after it" 
     "This cut leaves 4 thin necks, down to 3 mm.",
     "The paper already has 16 thin necks, down to 3.5 mm.",
   ]
-  expect opened_color(tab, 238.5, 122.0).g > 200 and bench_color(tab, 1.5, 70.0).g > 200
+  expect opened_at(tab, 238.5, 122.0) == "new neck"
+  expect mark_of(bench_color(tab, 1.5, 70.0)) == "new neck"
   tab.click("Cut")
   expect findings(tab)[1..] == ["The paper already has 20 thin necks, down to 3 mm."]
 }

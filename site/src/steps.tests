@@ -74,12 +74,16 @@ pub fn opened_color(tab: BrowserTab, x: F64, y: F64) -> TestColor {
   )
 }
 
-// What the open sheet shows at a place: "hole", "blade", "dropping" or the name of its tissue.
+// What the open sheet shows at a place: "hole", the name of a mark, or that of its tissue.
 pub fn opened_at(tab: BrowserTab, x: F64, y: F64) -> Text { mark_of(opened_color(tab, x, y)) }
 
 pub fn mark_of(pixel: TestColor) -> Text {
   if pixel.a == 0 { return "hole" }
   if (pixel.r, pixel.g, pixel.b) == (223, 230, 245) { return "blade" }
+  if (pixel.r, pixel.g, pixel.b) == (255, 255, 255) { return "old neck" }
+
+  // Thin paper is painted in overlapping strokes, and their blend is rounded.
+  if (pixel.r - 31).abs() + (pixel.g - 61).abs() + 255 - pixel.b <= 3 { return "new neck" }
 
   // Both colors of the stripes, and so any blend of them, have about 90 more red than green.
   if 78 <= pixel.r - pixel.g <= 102 { "dropping" } else { tissue_of(pixel) }

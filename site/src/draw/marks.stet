@@ -9,7 +9,8 @@ import ./canvas { Pen, circle, fill, ink, stroke }
 const steel = "#dfe6f5"
 const dark_red = "#5c0a1c"
 const salmon = "#ff9d8f"
-const yellow = "#fff78a"
+const white = "#ffffff"
+const cobalt = "#1f3dff"
 const mint = "#12e0a5"
 
 pub fn draw_chips(pen: Pen, chips: Path2D, pixel: F64) {
@@ -35,20 +36,39 @@ pub fn draw_loose(pen: Pen, loose: Path2D, pixel: F64) {
   stroke(pen, loose, salmon, pixel)
 }
 
-// Thin paper is painted yellow, and its narrowest place is ringed.
-pub fn draw_necks(pen: Pen, thin: [Neck], pixel: F64) {
-  (tears, rings) = (Path2D(), Path2D())
+// Lace has hundreds of older necks, so each gets just a dot. A dark one would pass for a hole.
+pub fn dot_necks(pen: Pen, thin: [Neck], pixel: F64) {
+  dots = circles_at(thin, min(0.3 + 0.8 * pixel, 1.1))
+  stroke(pen, dots, ink, min(1.6 * pixel, 1.2))
+  fill(pen, dots, white)
+}
+
+// Shows all the paper that this cut leaves thin.
+pub fn paint_necks(pen: Pen, thin: [Neck]) {
+  tears = Path2D()
   for neck in thin {
-    rings.add_path(circle(neck.narrowest.middle(), 2.0 + 4.0 * pixel))
     for tear in neck.tears {
       tears.move_to(tear.from.at.x, tear.from.at.y)
       tears.line_to(tear.to.at.x, tear.to.at.y)
     }
   }
 
-  stroke(pen, tears, yellow, 0.7)
-  stroke(pen, rings, ink, 4.0 * pixel)
-  stroke(pen, rings, yellow, 2.0 * pixel)
+  stroke(pen, tears, cobalt, 0.7)
+}
+
+// A ring's cobalt shows against every tissue, and its white edges against holes and stripes. On a
+// small sheet it shrinks, so as not to hide the design.
+pub fn ring_necks(pen: Pen, thin: [Neck], pixel: F64) {
+  unit = min(pixel, 0.8)
+  rings = circles_at(thin, 2.0 + 3.5 * unit)
+  stroke(pen, rings, white, 5.0 * unit)
+  stroke(pen, rings, cobalt, 2.8 * unit)
+}
+
+fn circles_at(thin: [Neck], radius: F64) -> Path2D {
+  circles = Path2D()
+  for neck in thin { circles.add_path(circle(neck.narrowest.middle(), radius)) }
+  circles
 }
 
 pub fn draw_offers(pen: Pen, spared: Path2D, pixel: F64) {

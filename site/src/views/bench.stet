@@ -24,7 +24,8 @@ task repaint {
     aim.folding,
     aim.tool,
     aim.chips_path,
-    aim.marked_necks,
+    aim.new_necks,
+    aim.marked_old_necks,
     aim.offers_path
 
   await next_draw()
@@ -41,8 +42,12 @@ fn draw(pen: Pen, pixel: F64) {
     marks.draw_offers(pen, spared, pixel)
   })
 
-  packet.in_each_layer(pen, aim.folding, () => marks.draw_necks(pen, aim.marked_necks, pixel))
+  packet.in_each_layer(pen, aim.folding, () => marks.dot_necks(pen, aim.marked_old_necks, pixel))
+  packet.in_each_layer(pen, aim.folding, () => marks.paint_necks(pen, aim.new_necks))
   draw_chisel(pen, aim.tool, @frame)
+
+  // This cut's necks are beside the blade, so the chisel would hide their rings.
+  packet.in_each_layer(pen, aim.folding, () => marks.ring_necks(pen, aim.new_necks, pixel))
   marks.number_offers(pen, aim.offers, pixel)
 }
 

@@ -16,7 +16,7 @@ pub view Help(on.close) {
       </li>
       <li>
         <strong>"Look."</strong>
-        " Striped paper would lose its last link to the hanging edge, and drop. Tap a green bridge to keep it. Yellow rings mark necks that could tear."
+        " Striped paper would lose its last link to the hanging edge, and drop. Tap a green bridge to keep it. Thin necks could tear: a bold blue and white ring marks each one that this cut would leave, and a small white dot each one that the paper already has."
       </li>
       <li><strong>"Cut."</strong> " Tap the chisel, or press Cut."</li>
     </ol>

@@ -20,7 +20,8 @@ task repaint {
     studio.tissue,
     aim.folding,
     aim.chips_path,
-    aim.marked_necks,
+    aim.new_necks,
+    aim.marked_old_necks,
     aim.offers_path
 
   await next_draw()
@@ -34,7 +35,9 @@ fn draw(pen: Pen, pixel: F64) {
   marks.draw_loose(pen, Path2D(aim.loose_path), pixel)
   marks.draw_chips(pen, Path2D(aim.chips_path), pixel)
   marks.draw_offers(pen, Path2D(aim.offers_path), pixel)
-  marks.draw_necks(pen, aim.marked_necks, pixel)
+  marks.dot_necks(pen, aim.marked_old_necks, pixel)
+  marks.paint_necks(pen, aim.new_necks)
+  marks.ring_necks(pen, aim.new_necks, pixel)
   if falling.fall is some(fall) {
     draw_falling(pen, fall.freed, fall.tissue.color, fall.seconds, pixel)
   }

@@ -10,8 +10,8 @@ pub view Report() {
     <div class="findings" role="status">
       <Drops/>
       <Bridges/>
-      <Necks lead="This cut leaves" thin={aim.new_necks}/>
-      <Necks lead="The paper already has" thin={aim.old_necks}/>
+      <Necks age="new" lead="This cut leaves" thin={aim.new_necks}/>
+      <Necks age="old" lead="The paper already has" thin={aim.old_necks}/>
     </div>
     <button class="primary" disabled={not aim.is_over_paper} on.click={aim.strike()}>
       <Icon name={icons.hammer}/>
@@ -63,10 +63,10 @@ view Bridges() {
   }
 }
 
-view Necks(lead: Str, thin: [Neck]) {
+view Necks(age: Literal, lead: Str, thin: [Neck]) {
   narrowest = thin.min_by(neck => neck.width()) else return
 
-  <p class="finding neck">
+  <p class="finding neck {age}">
     <span>
       "{lead} " <strong>{thin.size.with_noun("thin neck", "thin necks")}</strong>
       ", down to {narrowest.width()} mm."

@@ -1,4 +1,5 @@
 // The banners that the person has. Every change is saved in the browser, and can be undone.
+import json
 import router
 import storage
 import extra/undo { History }
@@ -18,6 +19,9 @@ var history = History<Garland>.new(max_steps: most_undo_steps)
 
 // Which banner is chosen is saved too, but that isn't work to lose.
 var has_unsaved_work = false
+
+// While its saves fail, a tab hears no other's. This is the string from before the first failed.
+var last_shared: Garland? = none
 
 // A save that's damaged is left as it is until the next one, when `saved` sets its text aside.
 live saved_text = storage.slot<Text>("garland", "", from_text: as_written)
@@ -75,6 +79,7 @@ fn save(make_change: fn(edit Garland)) -> ignorable Bool {
   make_change(edit shown)
   if shown != @garland {
     has_work = @has_unsaved_work or shown.banners != @garland.banners
+    if not @saved.has_failed { @last_shared = @garland }
     @saved.set(shown)
     @has_unsaved_work = has_work and @saved.has_failed
   }
@@ -98,6 +103,11 @@ pub fn add(runs: Runs) { change(it => it.add(runs)) }
 pub fn move(id: Int, to: Size) { change(it => it.move(id, to)) }
 
 pub fn take_down(shown: Banner) {
+  if would_save_over_other_work() {
+    toasts.show("Another tab has saved work that this one lacks, so nothing was taken down.")
+    return
+  }
+
   count = @garland.banners.size
   if not change(it => it.take_down(shown)) { return }
   if @garland.banners.size < count {
@@ -105,4 +115,12 @@ pub fn take_down(shown: Banner) {
   } else {
     toasts.show("The string has changed since you were asked, so nothing was taken down.")
   }
+}
+
+fn would_save_over_other_work() -> Bool {
+  @saved_text.read_again()
+  @saved.has_failed
+    and @last_shared is some(known)
+    and json.try_decode<Garland>(@saved_text.value) is some(stored)
+    and not known.has_all_of(stored)
 }

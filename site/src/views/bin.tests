@@ -111,3 +111,17 @@ test "nothing comes down if another tab has cut the banner, or given its id to a
   expect notices(first)
     == ["The string has changed since you were asked, so nothing was taken down."]
 }
+
+test "after a failed save, the bin works unless it would erase another tab's new banner" {
+  set_time_limit(240s)
+  (first, second) = (open_page(), open_page())
+  first.set_storage_full(true)
+  first.click("Green")
+  first.set_storage_full(false)
+  first.click(bin)
+  adds = each(false, true)
+  if adds { new_banner(second, "Sun") } else { second.click("Orange banner") }
+  first.click("Take it down")
+  wait(300ms)
+  expect order(second) == "{if adds { "Pink Purple " } else { "" }}Orange Yellow Green Blue"
+}

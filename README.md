@@ -4,7 +4,7 @@ A page for making papel picado, the lacy tissue banners of a Mexican fiesta. It'
 
 1. **Fold** the sheet in one of six ways. You can refold between cuts.
 2. **Aim** one of six chisels: drag it, and turn and size it by its knobs.
-3. **Look.** Paper that would drop is striped, thin necks are ringed, and green bridges show where to leave paper uncut. Tap a bridge to leave it.
+3. **Look.** Paper that would drop is striped, this cut's thin necks are ringed and older ones dotted, and green bridges show where to leave paper uncut. Tap a bridge to leave it.
 4. **Cut** by tapping the chisel, or with the button or Enter.
 
 Up to twelve banners flutter on the string, and are saved in the browser. **Print** gives full-size patterns (240 × 180 mm) or an SVG, **Fiesta** hangs them over a town square, and **Help** lists the keys.
@@ -13,12 +13,16 @@ Up to twelve banners flutter on the string, and are saved in the browser. **Prin
     stet prove
     stet test           # the page's tests need Chromium
 
+## An open question for the owner
+
+- **Whose work should win, if one tab couldn't save and another has saved since?** The first keeps its unsaved string, and its next save that succeeds replaces the other's work. Only the bin refuses to make that save.
+
 ## What the owner has decided
 
 - **A damaged banner is lost alone.** Every banner whose paper and color can be read hangs as it was, in its order, and damaged paper isn't guessed at. The chosen one stays chosen, and if it's lost or can't be told, the first is. If nothing can be read, the page starts as on a first visit. A notice says what was lost, until it's dismissed. The damaged text stays in the browser, and moves to `garland.unread` at the next save.
 - **The bin asks first,** in a dialog that shows the banner. Only that banner can come down, whatever another tab does meanwhile, and Undo brings it back.
 - **The browser asks before unsaved work is left,** from when a change to the banners couldn't be saved until a save succeeds.
-- **An offer doesn't say beforehand that its bridge would be thin.** The warning comes once it's left, before the cut. This cut's necks get a bold mark, over a quiet one for the older necks.
+- **An offer doesn't say beforehand that its bridge would be thin.** The warning comes once it's left, before the cut. This cut's necks are painted blue and get a blue and white ring, drawn over the older ones, which get just a small white dot at their narrowest.
 - **A reload leaves the bench as it was:** the fold, the chisel and the limit for necks, as last left in any tab, with no bridges. An open tab keeps its own. If they can't be read, the first visit's are used, with no notice.
 
 Saving has two accepted limits. A browser that's killed can lose a minute of saves, and two tabs that save within milliseconds of each other can lose one change.
@@ -43,16 +47,24 @@ The sheet is a grid of half-millimeter cells, and its top row is the hanging edg
 
 **A banner keeps its paper.**
 - Proved: the sheet that's kept after a cut comes back from its banner the same, cell for cell. Cutting or coloring changes only the chosen banner. Adding or taking down one leaves the rest as they were, and choosing or moving one changes none. A moved banner goes to the place that was asked for, and the rest keep their order.
-- Checked on loading: a saved string is refused unless each banner covers the whole grid and has its own id, and one of them is chosen.
-- Only tested: the trip through JSON and the browser's storage, Undo, and sharing between tabs.
+- Checked on loading: a saved string counts as damaged unless each banner covers the whole grid and has its own id, and one of them is chosen.
+- Only tested: the trip through JSON and the browser's storage, Undo, sharing between tabs, and asking before leaving.
+
+**A saved banner that can be read comes back, whatever is wrong with the others.**
+- Proved: the banners that were read from a damaged save all hang, up to twelve, in order and with the same paper and color, and no others do. The chosen one stays chosen if it's among them, and otherwise the first is.
+- Only tested: reading each banner from the text, the notice and its count, and keeping the damaged text.
+
+**The bin takes down only the banner that was shown.**
+- Proved: taking a banner down removes the one with its id, paper and color, unless it's the last, and no other. If there's no such banner, nothing changes.
+- Only tested: that the dialog shows that banner and waits for a yes, and what happens between tabs.
 
 **Thin necks are warned of.** This is only tested, mostly against a slow model that tries every short tear.
 - On every design and on random cuts, two holes get a neck just when the model says so, and with the same narrowest width.
-- On small random sheets, each tear that would do harm is marked at one end at least, and no harmless one is marked. How the marks are grouped into necks, and so the count, is tested only on chosen shapes and for symmetry.
+- On small random sheets, each tear that would do harm is found at one end at least, and no harmless one is. How the tears are grouped into necks, and so the count, is tested only on chosen shapes and for symmetry.
 - A bridge in open paper isn't a thin neck, at any of the limits. One on a narrow stem is, down to the smallest piece that's offered a bridge.
 - On fringes and other fine patterns, the work stays within a limit that's in proportion to the outline's length.
 
-Outlines, patterns and the controls are only tested.
+Outlines, patterns, the marks, the controls and saving the bench are only tested.
 
 ## Choices where the brief is silent
 
@@ -60,13 +72,17 @@ Outlines, patterns and the controls are only tested.
 - Up to four bridges are offered at once, when the chisel is at rest. A piece under 8 mm² is reported, but isn't offered one. Nor is a thin neck, since nothing has dropped there.
 - A bridge is 2 mm wider than the limit for necks, but it can still be thin where an older hole or another stretch of the cut narrows it, which is common in lace. It's offered anyway, since it does hold its piece. Once it's left, it's checked for necks like any other paper, before the cut.
 - A thin neck is a place where a straight tear under the limit (2 to 5 mm) would join two holes, reach a free edge, or drop 8 mm² or more, which is the least that's offered a bridge. Widths are measured to the nearest half millimeter.
-- A double click or tap does what a single one does, on the bench and on the bin. So a tap that aims the chisel or leaves a bridge can't be followed by one that cuts, in the same place, for half a second.
+- A double click or tap does what a single one does, on the bench, the bin and the bin's answers. So a tap that aims the chisel or leaves a bridge can't be followed by one that cuts, in the same place, for half a second.
 - Letting go of the chisel doesn't cut if a shortcut or the wheel was used while it was held.
 - The hanging edge can be cut like any other paper. With all of it gone, the whole sheet drops.
 - Tabs share one string, and which banner is on the bench. A change to either clears the other tabs' Undo. A tab that has slept through one drops its own next change, catches up, and says so.
+- If another tab cuts, colors or takes down the banner that the bin is asking about, a yes takes nothing down, and the page says so. If it only chooses or moves one, the banner that's shown comes down.
+- A save that isn't valid JSON, such as one whose text stops partway, can't be read as a whole. Damage to just the ids or the choice loses no banner, and gets no notice. Readable banners past the twelfth count as lost.
+- A tab that's open when the save is damaged keeps its own string, with no notice, if that has every banner that can still be read. Its next save mends the damage.
+- Choosing a banner or aiming isn't unsaved work, so neither makes the browser ask.
 
 ## The code
 
-In site/src, rules/ has the paper's logic, with no page in it. Start at sheet.stet and bridge.stet, which have the main claims. tearing.tests has the slow model of necks. draw/ paints the canvases, and views/ has the markup. studio.stet keeps the banners, aim.stet the cut that's being lined up, and hand.stet the pointer.
+In site/src, rules/ has the paper's logic, with no page in it. Start at sheet.stet and bridge.stet, which have the main claims. tearing.tests has the slow model of necks, and salvage.stet reads a damaged save. draw/ paints the canvases, and views/ has the markup. studio.stet keeps the banners, aim.stet the cut that's being lined up, and hand.stet the pointer.
 
 The page uses Stet's look, icons, dialog, menus, toasts, tooltips, shortcuts, sortable and undo. It leaves out zoomable and gestures, since on the bench a drag moves the chisel and the wheel turns it, and they have no turning. It leaves out tabs and panes, since the bench and its preview have to be seen together, and each fits itself to the window.

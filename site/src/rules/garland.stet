@@ -74,8 +74,8 @@ fn rarest_tissue(banners: [Banner]) -> Tissue {
   Tissue.all.sorted_by(tissue => banners.count(other => other.tissue == tissue))[0]
 }
 
-// An id can be used again, so the banner has to hang just as it was shown. The last banner stays, so
-// that there's always one to work on.
+// An id can be used again, so the banner has to hang just as it was shown. The last banner stays,
+// so that there's always one to work on.
 pub fn Garland.take_down(edit self, shown: Banner) {
   claim if old @banners.size > 1 and old @banners.has(shown) {
     every at, hung in old @banners {

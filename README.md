@@ -13,9 +13,15 @@ Up to twelve banners flutter on the string, and are saved in the browser. **Prin
     stet prove
     stet test           # the page's tests need Chromium
 
-## An open question for the owner
+## Words
 
-- **Whose work should win, if one tab couldn't save and another has saved since?** The first keeps its unsaved string, and its next save that succeeds replaces the other's work. Only the bin refuses to make that save.
+Pick **Words**, beside the chisels, and type up to three lines of 16 characters: A to Z, Á É Í Ó Ú Ü Ñ, digits, spaces, and ¡ ! ¿ ? & - . ♥. Small letters become capitals, and an accent that's typed separately joins its letter. Empty lines, and spaces at a line's ends, don't count. Anything else gets a message, and can't be cut or spelled out.
+
+- **Aim the block like a chisel.** Its size is a capital's height, from 12 to 90 mm, and its lines are centered on each other.
+- **Holes** cuts the letters out. **Paper** cuts a window around each line, and leaves the letters standing in it.
+- **Ties** are narrow strips of uncut paper that hold the middle of an O, or a standing letter, dot or accent. They come with the words, and Take back leaves them. They're checked for necks like any other paper.
+- **Words are one cut,** under the same rules as any other. Over an old hole, a fold or an edge, a tie may hold nothing, and what would drop is striped and offered bridges. The report warns if the words run off the packet, or if the sheet is folded, which mirrors some copies. **Unfold** sets the fold to Flat. Neither warning stops the cut.
+- **Spell it along the string** adds a Lace frame for each character, after the chosen banner, and chooses the first. A space or a line break gets an empty frame, and no new banner has a neighbor's color. If they wouldn't all fit, none is added. One Undo takes them all down.
 
 ## What the owner has decided
 
@@ -23,9 +29,12 @@ Up to twelve banners flutter on the string, and are saved in the browser. **Prin
 - **The bin asks first,** in a dialog that shows the banner. Only that banner can come down, whatever another tab does meanwhile, and Undo brings it back.
 - **The browser asks before unsaved work is left,** from when a change to the banners couldn't be saved until a save succeeds.
 - **An offer doesn't say beforehand that its bridge would be thin.** The warning comes once it's left, before the cut. This cut's necks are painted blue and get a blue and white ring, drawn over the older ones, which get just a small white dot at their narrowest.
-- **A reload leaves the bench as it was:** the fold, the chisel and the limit for necks, as last left in any tab, with no bridges. An open tab keeps its own. If they can't be read, the first visit's are used, with no notice.
+- **A reload leaves the bench as it was:** the fold, the chisel, the words and their style, and the limit for necks, as last left in any tab, with no bridges. An open tab keeps its own. If they can't be read, the first visit's are used, with no notice.
 
-Saving has two accepted limits. A browser that's killed can lose a minute of saves, and two tabs that save within milliseconds of each other can lose one change.
+Saving has three accepted limits:
+- A browser that's killed can lose a minute of saves.
+- Two tabs that save within milliseconds of each other can lose one change.
+- If one tab couldn't save and another has saved since, the later save that succeeds wins. So the first keeps its unsaved string, and its next good save replaces the other's work. Only the bin refuses to make that save.
 
 ## The rules
 

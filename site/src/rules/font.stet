@@ -20,8 +20,8 @@ pub data Glyph { ink: List<Stroke>, ties: List<Stroke>, feet: List<Point>, hooks
 
 pub fn Glyph.moved_by(self, offset: Point) -> Glyph {
   Glyph {
-    ink: @ink.map(line => line.moved_by(offset)),
-    ties: @ties.map(line => line.moved_by(offset)),
+    ink: stroke.moved(@ink, offset),
+    ties: stroke.moved(@ties, offset),
     feet: @feet.map(at => at.plus(offset)),
     hooks: @hooks.map(at => at.plus(offset)),
   }
@@ -134,16 +134,16 @@ pub fn glyph_of(character: Char) -> Glyph {
       hooks: [Point(24.0, 0.0)],
     )
     '&' => letter(
-      "M72 80L20 31C14 25 11 21 11 15C11 5 19 -1 30 -1C41 -1 49 5 49 15C49 26 38 32 24 38"
-        + "C10 44 0 50 0 61C0 73 11 81 26 81C46 81 62 68 69 45",
-      [26],
-      ties: "M30 -12L30 14M26 62L26 92",
+      "M80 80L19 32C12 26 9 22 9 16C9 5 19 -1 32 -1C45 -1 55 5 55 16C55 28 42 33 26 39"
+        + "C10 45 0 51 0 62C0 74 12 81 28 81C52 81 70 68 77 43",
+      [28],
+      ties: "M32 -12L32 14M28 62L28 92",
     )
-    '-' => letter("M0 44L38 44", [], hooks: [Point(19.0, 44.0)])
+    '-' => letter("M0 44L42 44", [], hooks: [Point(21.0, 44.0)])
     '.' => letter("M2 76C5 76 5 80 2 80C-1 80 -1 76 2 76", [2])
     '♥' => letter(
-      "M44 80C30 67 0 48 0 22C0 8 10 -1 22 -1C33 -1 41 7 44 20C47 7 55 -1 66 -1"
-        + "C78 -1 88 8 88 22C88 48 58 67 44 80M22 14L44 44L66 14M16 28L44 60L72 28",
+      "M44 80C32 67 0 48 0 21C0 8 8 -1 19 -1C30 -1 38 10 44 28C50 10 58 -1 69 -1"
+        + "C80 -1 88 8 88 21C88 48 56 67 44 80M18 14L44 48L70 14M16 30L44 60L72 30",
       [44],
     )
     'Á' => accented('A', acute)
@@ -189,7 +189,7 @@ fn accented(base: Char, accent: Accent) -> Glyph {
   middle = Point((reach_of(plain.ink, Point(1.0, 0.0)) - pen_radius) / 2.0, 0.0)
   Glyph {
     ..plain,
-    ink: plain.ink + strokes_of(accent.path, accent.radius).map(line => line.moved_by(middle)),
+    ink: plain.ink + stroke.moved(strokes_of(accent.path, accent.radius), middle),
     hooks: accent.hooks.map(hook => hook.plus(middle)),
   }
 }

@@ -15,7 +15,7 @@ const deepest_seen = 14.0
 const most_overlap = 6.0
 
 // A space is set as if it were a thin I.
-const space = strokes_of("M0 0L0 80", 3.0)
+const space = strokes_of("M0 0L0 80", 8.0)
 
 // A glyph's sides, with half the clearance around them, at levels from the accents down.
 data Profile { levels: List<Span>, left: F64, right: F64 }

@@ -4,7 +4,7 @@ import ./point { Point }
 
 pub data Stroke { points: List<Point>, radius: F64 } where points.size >= 2
 
-const steps_per_curve = 8
+const steps_per_curve = 12
 
 // Reads SVG's notation for a path, of which it knows M, L and C. Each M begins a stroke.
 pub fn strokes_of(path: Str, radius: F64) -> List<Stroke> {
@@ -36,6 +36,10 @@ fn on_curve(controls: [Point; 4], share: F64) -> Point {
 
 pub fn Stroke.moved_by(self, offset: Point) -> Stroke {
   Stroke { ..self, points: @points.map(at => at.plus(offset)) }
+}
+
+pub fn moved(strokes: [Stroke], offset: Point) -> List<Stroke> {
+  strokes.map(line => line.moved_by(offset))
 }
 
 pub fn Stroke.times(self, factor: F64) -> Stroke {

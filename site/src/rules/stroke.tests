@@ -3,8 +3,8 @@ import ./grid { Mask, cell_count }
 test "a path's lines and curves are read, and each M begins a stroke" {
   found = strokes_of("M1 2L3 -4M0 0C0 8 8 8 8 0L9 9", 1.0)
   expect found.size == 2 and found[0].points == [Point(1.0, 2.0), Point(3.0, -4.0)]
-  expect found[1].points[4] == Point(4.0, 6.0)
-  expect found[1].points[8..] == [Point(8.0, 0.0), Point(9.0, 9.0)]
+  expect found[1].points[6] == Point(4.0, 6.0)
+  expect found[1].points[12..] == [Point(8.0, 0.0), Point(9.0, 9.0)]
   expect strokes_of("", 1.0) == []
 }
 

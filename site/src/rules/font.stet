@@ -31,7 +31,7 @@ const ring = "M35 -1C56 -1 70 16 70 40C70 64 56 81 35 81C14 81 0 64 0 40C0 16 14
 
 pub fn glyph_of(character: Char) -> Glyph {
   match character {
-    'A' => letter("M0 80L28 0L38 0L66 80M8 59L58 59", [0, 66], ties: "M33 -12L33 30")
+    'A' => letter("M0 80L28 0L42 0L70 80M7 60L63 60", [0, 70], ties: "M35 -12L35 40")
     'B' => letter(
       "M0 0L0 80L29 80C44 80 53 72 53 59C53 46 43 39 27 39L0 39M0 0L26 0C40 0 48 7 48 19"
         + "C48 31 40 39 27 39",
@@ -101,10 +101,10 @@ pub fn glyph_of(character: Char) -> Glyph {
       [24],
     )
     '6' => letter(
-      "M46 3C42 0 37 -1 32 -1C11 -1 0 17 0 45C0 69 11 81 28 81C43 81 54 71 54 57"
-        + "C54 42 43 33 29 33C16 33 5 40 1 52",
+      "M44 1C40 0 37 -1 33 -1C11 -1 0 17 0 45C0 69 11 81 28 81C43 81 54 72 54 58C54 44 43 35 29 35"
+        + "C16 35 5 42 1 54",
       [28],
-      ties: "M28 57L28 92",
+      ties: "M28 58L28 92",
     )
     '7' => letter("M0 0L52 0L52 2L17 80", [17])
     '8' => letter(
@@ -114,10 +114,10 @@ pub fn glyph_of(character: Char) -> Glyph {
       ties: "M27 -12L27 19M27 59L27 92",
     )
     '9' => letter(
-      "M8 77C12 80 17 81 22 81C43 81 54 63 54 35C54 11 43 -1 26 -1C11 -1 0 9 0 23"
-        + "C0 38 11 47 25 47C38 47 49 40 53 28",
+      "M10 79C14 80 17 81 21 81C43 81 54 63 54 35C54 11 43 -1 26 -1C11 -1 0 8 0 22C0 36 11 45 25 45"
+        + "C38 45 49 38 53 26",
       [22],
-      ties: "M26 -12L26 23",
+      ties: "M26 -12L26 22",
     )
     '!' => letter("M2 0L2 41M2 76C5 76 5 80 2 80C-1 80 -1 76 2 76", [2], hooks: [Point(2.0, 0.0)])
     '¡' => letter("M2 80L2 39M2 0C5 0 5 4 2 4C-1 4 -1 0 2 0", [2], hooks: [Point(2.0, 0.0)])

@@ -30,7 +30,7 @@ pub fn size_knob(tool: Chisel, frame: Framing) -> Point { knob(tool, frame, 1.0)
 
 // A knob is just past one end of the blade, but never leaves the canvas.
 fn knob(tool: Chisel, frame: Framing, end: F64) -> Point {
-  reach = F64(tool.length) / 2.0 + knob_clearance * frame.pixel()
+  reach = tool.half_size().y + knob_clearance * frame.pixel()
   at = tool.at.plus(Point(0.0, end * reach).turned(F64(tool.angle).to_radians()))
   inset = Point(hub_reach, hub_reach)
   at.clamp(frame.to_paper(inset), frame.to_paper(frame.canvas_size.minus(inset)))
@@ -57,6 +57,11 @@ pub fn part_at(tool: Chisel, offers: [Bridge], at: Point, frame: Framing) -> Par
   }
 
   if offer_at(offers, at, frame) is not none { return :bridge }
+  if tool.block is not none {
+    is_on_block = tool.distance_beyond(at) * frame.scale < blade_reach
+    return if is_on_hub or is_on_block { :blade } else { :paper }
+  }
+
   edge = tool.outline()
   is_near = (edge + cells_inside(edge).map(point.center_of)).any(
     steel => at.distance_to(steel) * frame.scale < blade_reach
@@ -71,8 +76,9 @@ pub fn Grip.dragged_to(self, tool: Chisel, to: Point, way: Fold, frame: Framing)
     :paper => Chisel { ..tool, at: snapped(to, way, frame) }
     :blade | :bridge => Chisel { ..tool, at: snapped(to.minus(was), way, frame) }
     :size_knob => {
-      growth = (2.0 * (now.length() - was.length())).round().to_int_clamped()
-      Chisel { ..tool, length: @before.grown_by(growth).length }
+      // The knob stays under the pointer, however many lines tall a block is.
+      growth = 2.0 * (now.length() - was.length()) / (tool.block?.y else 1.0)
+      Chisel { ..tool, length: @before.length }.grown_by(growth.round().to_int_clamped())
     }
     :turn_knob => {
       degrees = F64(@before.angle) + (now.direction() - was.direction()).to_degrees()

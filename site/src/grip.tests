@@ -60,3 +60,32 @@ test "a knob can be dragged even where it lies over a bridge" {
   expect part_at(tool, [offer], turn_knob(tool, frame), frame) == :turn_knob
   expect part_at(tool, [offer], size_knob(tool, frame), frame) == :size_knob
 }
+
+// It's 120 by 60 mm, and turned to lie along the sheet's height.
+const block = Chisel {
+  shape: :round,
+  at: Point(120.0, 90.0),
+  length: 20,
+  angle: 90,
+  block: Point(6.0, 3.0),
+}
+
+fn flat_frame() -> Framing { Framing(Point(480.0, 360.0), Fold.flat.size(), 0.0) }
+
+test "a block of words is held anywhere in its box, and has its knobs above and below" {
+  frame = flat_frame()
+  expect part_at(block, [], Point(148.0, 148.0), frame) == :blade
+  expect part_at(block, [], Point(154.0, 148.0), frame) == :paper
+  expect part_at(block, [], Point(148.0, 154.0), frame) == :paper
+  expect part_at(block, [], Point(165.0, 90.0), frame) == :turn_knob
+  expect part_at(block, [], Point(75.0, 90.0), frame) == :size_knob
+}
+
+test "a block's size knob follows the pointer, from 12 to 90 mm" {
+  frame = flat_frame()
+  held = Grip(block, [], size_knob(block, frame), frame)
+  larger = held.dragged_to(block, Point(60.0, 90.0), :flat, frame)
+  expect larger.length == 30 and size_knob(larger, frame).distance_to(Point(60.0, 90.0)) < 0.01
+  expect held.dragged_to(block, block.at, :flat, frame).length == 12
+  expect held.dragged_to(block, Point(-200.0, 90.0), :flat, frame).length == 90
+}

@@ -86,7 +86,7 @@ pub fn call_off_tap() {
 
 // The wheel turns the chisel if the pointer is near it, and otherwise scrolls the page.
 pub fn roll(event: PointerEvent, frame: Framing) {
-  beyond_tip = place_of(event, frame).distance_to(aim.tool.at) - F64(aim.tool.length) / 2.0
+  beyond_tip = aim.tool.distance_beyond(place_of(event, frame))
   if event.ctrl or beyond_tip * frame.scale > wheel_reach { return }
   event.prevent_default()
   call_off_tap()

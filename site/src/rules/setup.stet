@@ -22,7 +22,7 @@ pub data Setup {
 pub Setup is Json
 
 pub fn Setup.new(fold: Fold, tool: Chisel, neck_limit: NeckLimit) -> Setup {
-  Chisel { shape, at, length, angle } = tool
+  Chisel { shape, at, length, angle, block: _ } = tool
   Setup { fold, neck_limit, shape, at, length, angle }
 }
 

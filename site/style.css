@@ -71,6 +71,18 @@ main { max-width: 1720px; margin: 0 auto; padding: 4px 16px 16px }
 .choices button:hover { background: var(--accent) }
 .choices button[aria-pressed=true] { background: var(--marigold); color: var(--night) }
 
+.choices.chisels { grid-template-columns: repeat(4, minmax(0, 1fr)); gap: 5px 3px }
+.chisels button { font-size: 0.7rem }
+.chisels button.words { grid-area: 1 / 4 / span 2; align-content: center }
+.chisels button.words svg { fill: none }
+
+.words-box { display: grid; gap: 6px; margin-top: 8px }
+.words-box textarea { width: 100%; height: 4.9em; min-height: 0; padding-block: 5px; font-size: 16px; line-height: 1.35; field-sizing: fixed; resize: none }
+.words-box p { margin: 0; color: #ff9d8f; font-size: 0.85rem; line-height: 1.25; overflow-wrap: anywhere }
+.words-box .segmented { display: flex; width: 100% }
+.words-box .segmented button { flex: 1 }
+.words-box button[aria-pressed=true] { background: var(--marigold); color: var(--night) }
+
 .swatches { display: flex; justify-content: space-between; max-width: 260px; margin-top: 8px; padding: 0 3px }
 .swatches button { width: 26px; height: 26px; min-height: 0; border-radius: 50% }
 .swatches button[aria-pressed=true] { box-shadow: 0 0 0 2px var(--panel), 0 0 0 4px var(--cream) }
@@ -156,7 +168,8 @@ main { max-width: 1720px; margin: 0 auto; padding: 4px 16px 16px }
   .masthead small { display: none }
   .workshop { grid-template: "bench opened" auto "bench report" 230px "toolbox toolbox" auto / minmax(0, 1fr) 300px; height: auto }
   .toolbox { display: grid; grid-template-columns: repeat(auto-fit, minmax(min(290px, 100%), 1fr)); gap: 12px 24px }
-  .choices { grid-template-columns: repeat(6, minmax(0, 1fr)) }
+  .choices, .choices.chisels { grid-template-columns: repeat(6, minmax(0, 1fr)); gap: 5px }
+  .chisels button.words { grid-area: 2 / 1 / auto / -1; display: flex; justify-content: center; align-items: center; padding: 4px }
 }
 
 @media (max-width: 680px) {

@@ -1,6 +1,7 @@
 // The cut that's being lined up, and what it would do.
 import storage
 import ./falling
+import ./rules/block { Block, Style }
 import ./rules/bridge { Bridge, leave_gap }
 import ./rules/chisel { Chisel }
 import ./rules/fold { Fold }
@@ -8,8 +9,9 @@ import ./rules/grid { Cell, Mask }
 import ./rules/necks { Neck, find_necks }
 import ./rules/outline { path_of, trace_loops }
 import ./rules/point { Point }
-import ./rules/setup { NeckLimit, Setup }
+import ./rules/setup { NeckLimit, Setup, Wording }
 import ./rules/sheet { Cut }
+import ./rules/words
 import ./studio
 
 // At a first visit, this would drop the whole daisy, which shows at once what bridges are for.
@@ -26,8 +28,31 @@ const first_setup = Setup {
 live last_left = storage.slot("bench", first_setup, shows_notice: false)
 
 pub var folding = @last_left.value.fold
-pub var tool = @last_left.value.tool()
+pub var last_chisel = @last_left.value.tool()
+pub var wording = @last_left.value.wording
 pub var neck_limit: NeckLimit = @last_left.value.neck_limit
+
+// These keep the words from being read and laid out again at every move.
+live typed = @wording.typed
+live style = @wording.style
+pub live reading = words.read(@typed)
+live block = Block(@reading.words.lines, @style)
+
+pub live words_tool = Chisel {
+  ..@last_chisel,
+  length: @wording.size,
+  angle: @wording.angle,
+  block: @block.proportions(),
+}
+
+pub live tool = if @wording.is_picked { @words_tool } else { @last_chisel }
+
+// The words where they lie, if they're picked.
+pub live stencil = if @wording.is_picked {
+  some(@block.placed(@tool.at, @tool.length, angle: @tool.angle))
+} else {
+  none
+}
 
 // The bridges that have been left in this cut. They stay after it's made, so that a second blow
 // doesn't cut through them, and go when the chisel moves.
@@ -43,7 +68,12 @@ task clear_bridges_for_next_banner {
 // To keep a drag quick, bridges aren't looked for and older necks aren't marked until it ends.
 var is_resting = true
 
-live cut = leave_gap(Cut(@folding, @tool.outline()), @gaps)
+live bare_cut = match @stencil {
+  some(drawn) => Cut { fold: @folding, blade: drawn.blade() }
+  none => Cut(@folding, @tool.outline())
+}
+
+live cut = leave_gap(@bare_cut, @gaps)
 
 // Every warning comes from this one value, and so does the cut itself.
 live outcome = studio.sheet.outcome_of(@cut)
@@ -94,7 +124,24 @@ pub fn strike() {
 pub fn hold(placed: Chisel) {
   on_packet = Chisel { ..placed, at: placed.at.clamp(Point(0.0, 0.0), @folding.size()) }
   if on_packet == @tool { return }
-  @tool = on_packet
+  if on_packet.block is none {
+    @last_chisel = on_packet
+    @wording.is_picked = false
+  } else {
+    @last_chisel.at = on_packet.at
+    @wording = Wording { ..@wording, is_picked: true, size: placed.length, angle: placed.angle }
+  }
+
+  clear_bridges()
+  save_setup()
+}
+
+pub fn retype(text: Str) { reword(Wording { ..@wording, typed: text }) }
+pub fn restyle(chosen: Style) { reword(Wording { ..@wording, style: chosen }) }
+
+fn reword(changed: Wording) {
+  if changed == @wording { return }
+  @wording = changed
   clear_bridges()
   save_setup()
 }
@@ -107,4 +154,6 @@ pub fn refold(way: Fold) {
   save_setup()
 }
 
-fn save_setup() { @last_left.set(Setup(@folding, @tool, @neck_limit)) }
+fn save_setup() {
+  @last_left.set(Setup(@folding, @last_chisel, @neck_limit, wording: @wording))
+}

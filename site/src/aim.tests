@@ -1,7 +1,7 @@
 import test_tabs { BrowserTab, TestColor, becomes_true, css, role, wait }
 import ./steps {
   aim_at_marigold, bench_color, findings, mark_of, new_banner, open_page, opened_at, opened_color,
-  reload, take_chisel, take_down, tap_at,
+  reload, settings, take_chisel, take_down, tap_at,
 }
 
 with test_tabs
@@ -241,10 +241,6 @@ test "a crumb is reported too, though it's offered no bridge" {
 
   // The corner is a triangle whose short sides are 4 - √2 mm, which makes 3.3 mm².
   expect findings(tab) == ["1 piece will drop (4 mm²).", "Crumbs this small aren't worth a bridge."]
-}
-
-fn settings(tab: BrowserTab) -> Text {
-  tab.texts(css(".choices [aria-pressed=true], .reading")).join(", ")
 }
 
 test "a reload leaves the bench as it was, with its bridge on offer again" {

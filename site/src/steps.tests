@@ -1,5 +1,8 @@
 // Steps and questions that the page's tests share.
+import json
 import test_tabs { BrowserTab, TestColor, css, open_blank_tab, role, wait }
+import ./rules/garland { Garland }
+import ./rules/grid { Mask }
 
 // The air is still, which saves drawing a frame at every step. `saved` is the string's text.
 pub fn open_page(saved: Str? = none) -> BrowserTab {
@@ -94,6 +97,27 @@ pub fn take_chisel(tab: BrowserTab, shape: Str, length: Int, angle: Int = 0) {
   tab.type(role(:field, "Size"), "{length}")
   tab.type(role(:field, "Turn"), "{angle}")
 }
+
+// On a new blank sheet, which is purple, flat, with upright words at (120, 90).
+pub fn aim_words(tab: BrowserTab, typed: Str, style: Str, size: Int) {
+  new_banner(tab, "Blank sheet")
+  tab.click("Flat")
+  take_chisel(tab, "Words", 12)
+  tap_at(tab, 120.0, 90.0)
+  tab.type("Your words", typed)
+  tab.click(style)
+  tab.type(role(:field, "Size"), "{size}")
+}
+
+pub fn settings(tab: BrowserTab) -> Text {
+  tab.texts(css(".choices [aria-pressed=true], .reading")).join(", ")
+}
+
+pub fn saved_string(tab: BrowserTab) -> Garland {
+  json.try_decode<Garland>(tab.stored(:local, "garland") else "") else panic("nothing is saved")
+}
+
+pub fn saved_paper(tab: BrowserTab) -> Mask { saved_string(tab).chosen().sheet().paper }
 
 pub fn findings(tab: BrowserTab) -> List<Text> { tab.texts(css(".finding")) }
 

@@ -4,6 +4,7 @@ import ../grip
 import ../rules/chisel { Chisel }
 import ../rules/outline { path_data }
 import ../rules/point { Point }
+import ../rules/stencil { Stencil }
 import ./canvas { Pen, circle, cream, fill, ink, segment, stroke }
 import ./framing { Framing }
 
@@ -14,14 +15,35 @@ const size_icon = "M-4 4L4 -4M0 -4H4V0M-4 0V4H0"
 pub fn draw_chisel(pen: Pen, held: Chisel, frame: Framing) {
   pixel = frame.pixel()
   blade = Path2D(path_data([held.outline()]))
-  fill(pen, blade, "#dfe6f533")
-  stroke(pen, blade, ink, 3.5 * pixel)
-  stroke(pen, blade, "#ffffff", 1.5 * pixel)
+  if held.block is none {
+    fill(pen, blade, "#dfe6f533")
+    stroke(pen, blade, ink, 3.5 * pixel)
+    stroke(pen, blade, "#ffffff", 1.5 * pixel)
+  } else {
+    stroke(pen, blade, "#ffffffaa", pixel, dash: 3.0 * pixel)
+  }
 
   draw_knob(pen, held.at, grip.turn_knob(held, frame), turn_icon, pixel)
   draw_knob(pen, held.at, grip.size_knob(held, frame), size_icon, pixel)
   fill(pen, circle(held.at, 5.5 * pixel), ink)
   fill(pen, circle(held.at, 4.0 * pixel), cream)
+}
+
+// This goes on the bare bench, so that words show faintly wherever there's no paper to cut.
+pub fn draw_shadow(pen: Pen, words: Stencil) {
+  pen.save()
+  pen.stroke_style = "#3d3560"
+  for line in words.cut { trace_line(pen, line.points, line.radius) }
+  pen.global_composite_operation = :destination_out
+  for line in words.spared { trace_line(pen, line.points, line.radius) }
+  pen.restore()
+}
+
+fn trace_line(pen: Pen, points: [Point], radius: F64) {
+  pen.begin_path()
+  for at in points { pen.line_to(at.x, at.y) }
+  pen.line_width = 2.0 * radius
+  pen.stroke()
 }
 
 fn draw_knob(pen: Pen, hub: Point, at: Point, icon: Str, pixel: F64) {

@@ -26,3 +26,16 @@ test "a setup that the controls couldn't have made is refused" {
   )
   expect json.try_decode<Setup>(sound.replace(part, spoiled)) is none
 }
+
+test "a setup from before there were words opens with the chisel picked" {
+  loaded = json.decode<Setup>(sound)
+  expect not loaded.wording.is_picked and loaded.wording.typed == ""
+  expect loaded.tool() == Chisel { shape: :petal, at: Point(30.0, 75.5), length: 12, angle: 40 }
+}
+
+test "words come back as they were typed, unless their size couldn't have been set" {
+  wording = Wording { is_picked: true, typed: " ñ [\n\"♥", style: :paper, size: 12, angle: 359 }
+  text = json.encode(Setup { ..json.decode<Setup>(sound), wording })
+  expect json.decode<Setup>(text).wording == wording
+  expect json.try_decode<Setup>(text.replace(`"size":12`, `"size":11`)) is none
+}

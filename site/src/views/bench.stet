@@ -6,7 +6,7 @@ import ../draw/canvas { Pen }
 import ../draw/framing { Framing }
 import ../draw/marks
 import ../draw/packet
-import ../draw/tool { draw_chisel }
+import ../draw/tool { draw_chisel, draw_shadow }
 import ../hand
 import ../keys
 import ../rules/point { Point }
@@ -23,6 +23,7 @@ task repaint {
     studio.tissue,
     aim.folding,
     aim.tool,
+    aim.stencil,
     aim.chips_path,
     aim.new_necks,
     aim.marked_old_necks,
@@ -33,6 +34,7 @@ task repaint {
 }
 
 fn draw(pen: Pen, pixel: F64) {
+  if aim.stencil is some(words) { draw_shadow(pen, words) }
   packet.draw_paper(pen, aim.folding, Path2D(studio.sheet_path), studio.tissue.color)
   packet.label_sides(pen, aim.folding, pixel)
   (loose, chips, spared) = (Path2D(aim.loose_path), Path2D(aim.chips_path), Path2D(aim.offers_path))

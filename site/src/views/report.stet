@@ -25,7 +25,9 @@ pub view Report() {
 }
 
 view Drops() {
-  if not aim.is_over_paper {
+  if aim.wording.is_picked and aim.reading.words.lines.is_empty() {
+    <p class="finding idle">{aim.reading.trouble?.message() else "Type some words to cut."}</p>
+  } else if not aim.is_over_paper {
     <p class="finding idle">
       "There's no paper under the blade. Move the chisel for your next cut."
     </p>

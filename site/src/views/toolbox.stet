@@ -1,11 +1,12 @@
 import ../aim
 import ../rules/banner { Tissue }
-import ../rules/chisel { Chisel, Shape, longest, shortest }
+import ../rules/chisel { Chisel, Shape, longest }
 import ../rules/fold { Fold }
 import ../rules/outline { path_data }
 import ../rules/point { Point }
 import ../rules/setup { highest_limit, lowest_limit }
 import ../studio
+import ./words_box { WordsBox, WordsButton }
 
 pub view Toolbox() {
   <section class="toolbox panel" aria-label="Tools">
@@ -22,22 +23,24 @@ pub view Toolbox() {
     </fieldset>
     <fieldset>
       <legend>"Pick a chisel"</legend>
-      <div class="choices">
+      <div class="choices chisels">
         for shape in Shape.all {
           <button
             class="plain"
-            aria-pressed={shape == aim.tool.shape}
-            on.click={aim.hold(Chisel { ..aim.tool, shape })}
+            aria-pressed={shape == aim.tool.shape and not aim.wording.is_picked}
+            on.click={aim.hold(Chisel { ..aim.last_chisel, shape })}
           >
             <ShapePicture shape={shape}/>
             {shape.label}
           </button>
         }
+        <WordsButton/>
       </div>
+      if aim.wording.is_picked { <WordsBox/> }
       <Slider
         label="Size"
         unit=" mm"
-        low={shortest}
+        low={aim.tool.least_length()}
         high={longest}
         now={aim.tool.length}
         on.slide={aim.hold(Chisel { ..aim.tool, length: value })}

@@ -1,0 +1,157 @@
+import json
+import test_tabs { BrowserTab, css, role, wait }
+import ../rules/block { Block, block_of }
+import ../rules/designs { Design }
+import ../rules/garland { Garland }
+import ../rules/grid { Mask }
+import ../rules/outline { path_of }
+import ../rules/point { Point }
+import ../steps {
+  aim_words, bench_color, findings, on_bench, open_page, opened_at, picture_of, reload, saved_paper,
+  saved_string, settings, take_chisel, tap_at,
+}
+
+with test_tabs
+
+// The sheet that's left by these words, if nothing drops.
+fn paper_around(words: Block, x: F64, y: F64, size: Int, angle: Int = 0) -> Mask {
+  Mask.full().without(words.placed(Point(x, y), size, angle: angle).blade())
+}
+
+test "a name is previewed with its ties, cut, printed, and undone in one step" {
+  set_time_limit(120s)
+  tab = open_page()
+  aim_words(tab, "sofía", "Holes", 30)
+  expect findings(tab) == ["Nothing will drop."]
+
+  // These are the O's side, its middle and its lower tie.
+  expect [89.0, 99.0].map(x => opened_at(tab, x, 97.0)) == ["blade", "purple"]
+  expect opened_at(tab, 99.3, 109.0) == "purple"
+
+  tab.click("Cut")
+  meant = paper_around(block_of("SOFÍA", :holes), 120.0, 90.0, 30)
+  is_as_meant = saved_paper(tab) == meant
+  expect is_as_meant
+
+  tab.click("Print")
+  tab.click("Download this banner as SVG")
+  path = path_of(meant)
+  is_shown = picture_of(tab, "Purple") == path
+    and tab.attribute(css(".patterns path"), "d") == path
+    and tab.downloads()[0].text().contains(path)
+  expect is_shown
+
+  tab.click("Undo")
+  expect saved_string(tab).chosen().runs.value == [480 * 360]
+}
+
+test "a greeting stands in its windows, and a reload brings it back" {
+  set_time_limit(120s)
+  tab = open_page()
+  aim_words(tab, "¡FELIZ\nCUMPLEAÑOS\nJOSÉ!", "Paper", 20)
+  expect findings(tab) == ["Nothing will drop."]
+  tab.click("Cut")
+  greeting = block_of("¡FELIZ\nCUMPLEAÑOS\nJOSÉ!", :paper)
+  is_as_meant = saved_paper(tab) == paper_around(greeting, 120.0, 90.0, 20)
+  expect is_as_meant
+
+  tab.click("Undo")
+  tab.focus(css("#bench"))
+  for key in ["left", "shift+down", "r"] { tab.press(key) }
+  reload(tab)
+  expect settings(tab) == "Flat, Words, 20 mm, 15°, 2 mm"
+  expect tab.value("Your words") == "¡FELIZ\nCUMPLEAÑOS\nJOSÉ!"
+  expect tab.attribute("Paper", "aria-pressed") == "true"
+  tab.click("Cut")
+  is_in_place = saved_paper(tab) == paper_around(greeting, 119.0, 90.5, 20, angle: 15)
+  expect is_in_place
+}
+
+fn cannot_cut(tab: BrowserTab) -> Bool {
+  tab.press_in(css("#bench"), "enter")
+  tab.is_disabled("Cut") and saved_string(tab).chosen().runs.value == [480 * 360]
+}
+
+test "typing sets off no shortcut, and words with trouble can't be cut" {
+  set_time_limit(120s)
+  tab = open_page()
+  aim_words(tab, "", "Holes", 30)
+  tab.focus("Your words")
+  for key in ["b", "a", "r", "enter", "shift+r", "[", "5", "]", "]"] { tab.press(key) }
+  expect tab.value("Your words") == "bar\nR[5]]"
+  expect settings(tab) == "Flat, Words, 30 mm, 0°, 2 mm"
+  tab.press("ctrl+z")
+  expect saved_string(tab).banners.size == 6
+
+  for (typed, message) in [
+    ("bar [5]", "You can't cut “[” or “]”."),
+    ("abcdefghijklmnopq", "Line 1 has 17 characters, and the most is 16."),
+    ("a\nb\nc\nd", "There are 4 lines, and the most is 3."),
+  ] {
+    tab.type("Your words", typed)
+    expect tab.texts(css("#words-trouble, .finding")) == [message, message] and cannot_cut(tab)
+  }
+
+  tab.type("Your words", "   ")
+  expect findings(tab) == ["Type some words to cut."] and cannot_cut(tab)
+  tab.type("Your words", "n\u{303}")
+  expect findings(tab) == ["Nothing will drop."] and not tab.is_visible(css("#words-trouble"))
+}
+
+test "words start upright, and they and the chisel each keep their size and turn" {
+  set_time_limit(120s)
+  tab = open_page()
+  take_chisel(tab, "Round", 5, angle: 40)
+  tab.click("Words")
+  expect settings(tab) == "Rosette, Words, 30 mm, 0°, 2 mm" and tab.is_focused("Your words")
+  tab.type(role(:field, "Size"), "12")
+  tab.press_in(css("#bench"), "[")
+  tab.click("Petal")
+  expect settings(tab) == "Rosette, Petal, 5 mm, 40°, 2 mm" and not tab.is_visible("Your words")
+  expect tab.value(role(:field, "Size")) == "5"
+  reload(tab)
+  tab.click("Words")
+  expect settings(tab) == "Rosette, Words, 12 mm, 0°, 2 mm"
+}
+
+test "on a phone, a finger drags the words by any part, and a tap cuts them" {
+  set_time_limit(120s)
+  tab = open_page()
+  aim_words(tab, "ana", "Paper", 30)
+  tab.resize(360, 740, pixel_ratio: 2.0)
+  expect not tab.overflows_horizontally(css("html"))
+  (from, to) = (on_bench(tab, 150.0, 100.0), on_bench(tab, 160.0, 60.0))
+  tab.finger_down(css("#bench"), from.0, from.1)
+  tab.finger_move(css("#bench"), to.0, to.1)
+  tab.finger_up()
+  wait(1s)
+  tab.finger_down(css("#bench"), to.0, to.1)
+  tab.finger_up()
+  is_moved = saved_paper(tab) == paper_around(block_of("ANA", :paper), 130.0, 50.0, 30)
+  expect is_moved
+}
+
+test "words show faintly where there's no paper under them" {
+  set_time_limit(120s)
+  tab = open_page()
+  aim_words(tab, "I", "Holes", 60)
+  tap_at(tab, 60.0, 170.0)
+  expect bench_color(tab, 63.0, 186.0).a == 255 and bench_color(tab, 75.0, 186.0).a == 0
+}
+
+test "a save from before there were words opens as it was" {
+  set_time_limit(120s)
+  string = json.encode(Garland(:orange, Design.marigold.runs()))
+  tab = open_page(saved: string)
+  tab.store(
+    :local,
+    "bench",
+    `{"fold":"rosette","neck_limit":5,"shape":"crescent","at":{"x":85,"y":75},"length":30,"angle":40}`,
+  )
+  reload(tab)
+  expect settings(tab) == "Rosette, Crescent, 30 mm, 40°, 5 mm"
+  expect tab.texts(css(".drop")) == ["1 piece will drop (13.0 cm²)."]
+  expect tab.texts(css(".neck strong")) == ["16 thin necks", "260 thin necks"]
+  is_kept = tab.stored(:local, "garland") == string
+  expect is_kept
+}

@@ -121,8 +121,10 @@ main { max-width: 1720px; margin: 0 auto; padding: 4px 16px 16px }
 .finding.neck.new strong { color: #a9b8ff }
 .finding.neck.old::before { background: radial-gradient(circle, white 3px, var(--night) 3.75px 4.5px, transparent 5px) }
 .finding.offer::before { content: attr(data-number); border-radius: 50%; background: #12e0a5; color: var(--night); font-weight: 600 }
+.finding.caution::before { content: "!" / ""; background: var(--marigold); color: var(--night); font-weight: 700 }
 .finding button { flex: none; margin-left: auto }
 .finding button:not(.ghost) { border: 0; background: #12e0a5; color: var(--night); font-weight: 600 }
+.finding.caution button { background: var(--marigold) }
 
 .rack { margin-top: 12px }
 .rack ul { margin-top: 10px }

@@ -1,9 +1,10 @@
 // Words where they lie on the packet, and the blade that they make.
 import ./flood { flood }
+import ./fold { Fold }
 import ./grid { Cell, Mask, cell_at, columns, rows }
-import ./point { center_of }
+import ./point { Point, center_of }
 import ./sheet { hanging_edge }
-import ./stroke { Stroke, each_cell }
+import ./stroke { Stroke, each_cell, reach_of }
 import ./trails { is_joined }
 
 // The blade goes through what `cut` covers, except where `spared` does.
@@ -15,6 +16,20 @@ pub fn Stencil.paper(self) -> Mask {
   each_cell(@cut, cell => paper.remove(cell))
   each_cell(@spared, cell => paper.add(cell))
   paper
+}
+
+// A packet has no dents, so whatever is off it is beyond one of its sides.
+pub fn Stencil.runs_off(self, way: Fold) -> Bool {
+  corners = way.corners()
+  for i, from in corners {
+    along = corners[(i + 1) % corners.size].minus(from)
+    outward = Point(along.y, -along.x).times(1.0 / along.length())
+
+    // Words that just touch a side are on the packet, whichever way their sums are rounded.
+    if reach_of(@cut, outward) > from.dot(outward) + 0.001 { return true }
+  }
+
+  false
 }
 
 pub fn Stencil.blade(self) -> Mask { blade_around(@paper()) }

@@ -105,3 +105,23 @@ test "what an edge cuts off isn't mended" {
   drawn = block_of("O", :holes).placed(Point(-6.0, 90.0), 60)
   expect cut_flat(drawn).pieces().size == 1 and added_cells(drawn, cut_flat(drawn)) == 0
 }
+
+fn is_off(x: F64, y: F64, way: Fold, style: Style = :holes, angle: Int = 0) -> Bool {
+  block_of("I", style).placed(Point(x, y), 60, angle: angle).runs_off(way)
+}
+
+// This I is 13 mm wide, and its window is 12 mm larger all round.
+test "words run off when any part of them passes any side of the packet" {
+  for (x, y) in [(7.0, 90.0), (233.0, 90.0), (120.0, 30.0), (120.0, 150.0)] {
+    expect not is_off(x, y, :flat) and is_off(x, y, :flat, style: :paper)
+  }
+
+  for (x, y) in [(6.0, 90.0), (234.0, 90.0), (120.0, 29.5), (120.0, 150.5)] {
+    expect is_off(x, y, :flat)
+  }
+
+  expect is_off(25.0, 90.0, :flat, angle: 90) and not is_off(25.0, 90.0, :flat)
+  expect is_off(115.0, 90.0, :half) and not is_off(113.0, 90.0, :half)
+  expect is_off(55.0, 60.0, :rosette) and not is_off(50.0, 60.0, :rosette)
+  expect not block_of("", :paper).placed(Point(0.0, 0.0), 90).runs_off(:fan)
+}

@@ -9,6 +9,7 @@ pub view Report() {
   <section class="report panel" aria-label="What this cut would do">
     <div class="findings" role="status">
       <Drops/>
+      <WordWarnings/>
       <Bridges/>
       <Necks age="new" lead="This cut leaves" thin={aim.new_necks}/>
       <Necks age="old" lead="The paper already has" thin={aim.old_necks}/>
@@ -40,6 +41,22 @@ view Drops() {
         " ({area_of(aim.pieces.sum(piece => piece.size))})."
       </span>
     </p>
+  }
+}
+
+view WordWarnings() {
+  drawn = aim.stencil else return
+
+  if aim.reading.words.lines.is_empty() { return }
+
+  if drawn.runs_off(aim.folding) {
+    <p class="finding caution">"The words run off the packet."</p>
+  }
+  if aim.folding is not :flat {
+    <div class="finding caution">
+      <span>"The sheet is folded, so some copies will be mirrored."</span>
+      <button class="small" on.click={aim.refold(:flat)}>"Unfold"</button>
+    </div>
   }
 }
 

@@ -3,12 +3,12 @@ import test_tabs { BrowserTab, css, role, wait }
 import ../rules/block { Block, block_of }
 import ../rules/designs { Design }
 import ../rules/garland { Garland }
-import ../rules/grid { Mask }
+import ../rules/grid { Mask, cell_at }
 import ../rules/outline { path_of }
 import ../rules/point { Point }
 import ../steps {
-  aim_words, bench_color, findings, on_bench, open_page, opened_at, picture_of, reload, saved_paper,
-  saved_string, settings, take_chisel, tap_at,
+  new_banner, aim_words, bench_color, findings, on_bench, open_page, opened_at, picture_of, reload,
+  saved_paper, saved_string, settings, take_chisel, tap_at,
 }
 
 with test_tabs
@@ -154,4 +154,86 @@ test "a save from before there were words opens as it was" {
   expect tab.texts(css(".neck strong")) == ["16 thin necks", "260 thin necks"]
   is_kept = tab.stored(:local, "garland") == string
   expect is_kept
+}
+
+const mirror_warning = "The sheet is folded, so some copies will be mirrored. Unfold"
+
+test "a fold mirrors the words, with a warning that offers to unfold" {
+  set_time_limit(120s)
+  tab = open_page()
+  aim_words(tab, "LUZ", "Holes", 20)
+  tab.click("Half")
+  wait(1s)  // This tap is on the same pixel as the last, and mustn't count as a double one.
+  tap_at(tab, 60.0, 90.0)
+  expect findings(tab) == ["Nothing will drop.", mirror_warning]
+  tab.click("Cut")
+  left = paper_around(block_of("LUZ", :holes), 60.0, 90.0, 20)
+  both = saved_paper(tab)
+  is_mirrored = List
+    .filled_by(480 * 360, cell => (cell % 480, cell / 480))
+    .all(((x, y)) => both.has(cell_at(x, y)) == left.has(cell_at(min(x, 479 - x), y)))
+  expect is_mirrored
+
+  tab.click("Undo")
+  tab.click("Unfold")
+  expect settings(tab) == "Flat, Words, 20 mm, 0°, 2 mm" and findings(tab) == ["Nothing will drop."]
+  tab.click("Cut")
+  is_single = saved_paper(tab) == left
+  expect is_single
+}
+
+test "words that run off the sheet can drop a corner, which is offered a bridge" {
+  set_time_limit(120s)
+  tab = open_page()
+  aim_words(tab, "I", "Holes", 60)
+  take_chisel(tab, "Straight", 90)
+  tap_at(tab, 20.0, 135.0)
+  tab.click("Cut")
+  take_chisel(tab, "Words", 60, angle: 90)
+  tap_at(tab, 10.0, 120.0)
+  expect tab.texts(css(".drop strong, .caution"))
+    == ["1 piece will drop", "The words run off the packet."]
+  expect opened_at(tab, 8.0, 170.0) == "dropping" and opened_at(tab, 8.0, 100.0) == "purple"
+  tab.click("Leave bridge 1")
+  tab.click("Cut")
+  expect Point(8.0, 170.0).is_on(saved_paper(tab)) and opened_at(tab, 33.0, 120.0) == "hole"
+}
+
+test "over an old hole, words put no paper back" {
+  set_time_limit(120s)
+  tab = open_page()
+  aim_words(tab, "HOLA", "Paper", 30)
+  take_chisel(tab, "Round", 60)
+  tab.click("Cut")
+  holed = saved_paper(tab)
+  tab.click("Words")
+
+  // The O and the L lie wholly in the hole.
+  expect findings(tab) == ["Nothing will drop."]
+  tab.click("Cut")
+  blade = block_of("HOLA", :paper).placed(Point(120.0, 90.0), 30).blade()
+  is_only_cut = saved_paper(tab) == holed.without(blade)
+  expect is_only_cut
+}
+
+test "a letter whose tie is over a hole is striped, and Take back leaves the other ties" {
+  set_time_limit(120s)
+  tab = open_page()
+  aim_words(tab, "HOLA", "Paper", 30)
+  take_chisel(tab, "Round", 8)
+  tap_at(tab, 106.0, 111.0)
+  tab.click("Cut")
+  tap_at(tab, 120.0, 90.0)
+  tab.click("Words")
+  tab.click("Leave bridge 1")
+  tab.click("Take back")
+
+  // A change to the words clears the bridges too.
+  tab.click("Leave bridge 1")
+  tab.type("Your words", "hola")
+  expect tab.texts(css(".drop strong")) == ["1 piece will drop"]
+  (on_o, on_l) = (Point(96.0, 90.0), Point(128.0, 90.0))
+  expect [on_o, on_l].map(at => opened_at(tab, at.x, at.y)) == ["dropping", "purple"]
+  tab.click("Cut and let it drop")
+  expect not on_o.is_on(saved_paper(tab)) and on_l.is_on(saved_paper(tab))
 }

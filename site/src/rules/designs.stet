@@ -31,7 +31,7 @@ pub fn first_garland() -> Garland {
   first
 }
 
-fn Design.cut_out(self) -> Sheet {
+pub fn Design.cut_out(self) -> Sheet {
   match self {
     :blank => Sheet.uncut()
     :frame => framed(:diamond)

@@ -37,6 +37,8 @@ pub fn Garland.of(given: [Banner], chosen_at: Int) -> Garland {
 pub fn Garland.chosen(self) -> Banner { @banners[@chosen_at] }
 pub fn Garland.is_full(self) -> Bool { @banners.size == most_banners }
 
+pub fn Garland.free_places(self) -> Int { most_banners - @banners.size }
+
 pub fn Garland.has_all_of(self, other: Garland) -> Bool {
   other.banners.all(hung => @banners.has(hung))
 }
@@ -64,6 +66,47 @@ pub fn Garland.add(edit self, take runs: Runs) {
   @banners.insert(@chosen_at, added)
 }
 
+// `count` banners have been hung right after the chosen one, and the first of them is chosen. The
+// others are as they were, in their order.
+pub spec fn adds_after_chosen(before: Garland, after: Garland, count: Int) -> Bool {
+  after.chosen_at == before.chosen_at + 1
+    and after.banners.size == before.banners.size + count
+    and every i, hung in before.banners {
+      after.banners[if i <= before.chosen_at { i } else { i + count }] == hung
+    }
+}
+
+// Hangs them all, or none if they don't fit. The string repeats as it's shown, so the first banner
+// counts as the last one's neighbor.
+pub fn Garland.add_all(edit self, papers: [Runs]) {
+  claim if papers.is_empty() or old @banners.size + papers.size > 12 {
+    self == old self
+  } else {
+    adds_after_chosen(old self, self, papers.size) and every i, runs in papers {
+      @banners[@chosen_at + i].runs.value == runs and @stands_out(@chosen_at + i)
+    }
+  }
+
+  if papers.is_empty() or papers.size > @free_places() { return }
+  first = @chosen_at + 1
+  var banners = @banners
+  for i, runs in papers {
+    at = first + i
+    (left, right) = (banners[at - 1], banners[if at == banners.size { 0 } else { at }])
+    tissue = rarest_tissue_but(banners, left.tissue, right.tissue)
+    banners.insert(at, Banner { id: unused_id(banners), tissue, runs: Frozen.of(runs) })
+  }
+
+  self = Garland { banners, chosen_at: first }
+}
+
+// The banner in this place, which isn't the first, has neither neighbor's color.
+pub spec fn Garland.stands_out(self, at: Int) -> Bool {
+  0 < at < @banners.size
+    and @banners[at].tissue != @banners[at - 1].tissue
+    and @banners[at].tissue != @banners[if at == @banners.size - 1 { 0 } else { at + 1 }].tissue
+}
+
 fn unused_id(banners: [Banner]) -> Int {
   var id = 0
   while banners.any(other => other.id == id) { id += 1 }
@@ -72,6 +115,13 @@ fn unused_id(banners: [Banner]) -> Int {
 
 fn rarest_tissue(banners: [Banner]) -> Tissue {
   Tissue.all.sorted_by(tissue => banners.count(other => other.tissue == tissue))[0]
+}
+
+fn rarest_tissue_but(banners: [Banner], left: Tissue, right: Tissue) -> Tissue {
+  claim result != left and result != right
+
+  allowed = Tissue.all.filter(tissue => tissue != left and tissue != right)
+  allowed.sorted_by(tissue => banners.count(other => other.tissue == tissue))[0]
 }
 
 // An id can be used again, so the banner has to hang just as it was shown. The last banner stays,

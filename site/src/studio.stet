@@ -5,11 +5,13 @@ import storage
 import extra/undo { History }
 import widgets/toasts
 import ./rules/banner { Banner, Runs, Tissue }
+import ./rules/block { Style }
 import ./rules/designs { first_garland }
 import ./rules/garland { Garland }
 import ./rules/outline
 import ./rules/salvage { salvage }
 import ./rules/sheet { Sheet }
+import ./rules/spelling
 
 const most_undo_steps = 200
 
@@ -101,6 +103,16 @@ pub fn set_sheet(cut_sheet: Sheet) -> Bool { change(it => it.set_sheet(cut_sheet
 pub fn set_tissue(color: Tissue) { change(it => it.set_tissue(color)) }
 pub fn add(runs: Runs) { change(it => it.add(runs)) }
 pub fn move(id: Int, to: Size) { change(it => it.move(id, to)) }
+
+pub fn spell(characters: [Char], style: Style) {
+  (needed, free) = (characters.size, @garland.free_places())
+  if change(it => spelling.spell(edit it, characters, style)) and needed > free {
+    toasts.show(
+      "Nothing was added: {needed.with_noun("place is", "places are")} needed on the string, "
+        + "and {free.with_noun("is", "are")} free."
+    )
+  }
+}
 
 pub fn take_down(shown: Banner) {
   if would_save_over_other_work() {

@@ -3,6 +3,7 @@ import icons { Icon }
 import ../aim
 import ../hand
 import ../rules/block { Style }
+import ../studio
 
 pub view WordsButton() {
   fn pick() {
@@ -26,6 +27,13 @@ pub view WordsBox() {
     aim.retype(text)
   }
 
+  // A double click would spell the words again in the middle of themselves.
+  fn spell(event: PointerEvent) {
+    if event.click_count <= 1 {
+      studio.spell(aim.reading.words.characters(), aim.wording.style)
+    }
+  }
+
   <div class="words-box">
     <textarea
       id="words"
@@ -47,5 +55,8 @@ pub view WordsBox() {
         </button>
       }
     </div>
+    <button disabled={aim.reading.words.lines.is_empty()} on.click={spell(event)}>
+      "Spell it along the string"
+    </button>
   </div>
 }

@@ -1,17 +1,20 @@
 import json
 import test_tabs { BrowserTab, css, role, wait }
 import ../rules/block { Block, block_of }
-import ../rules/designs { Design }
+import ../rules/designs { Design, first_garland }
 import ../rules/garland { Garland }
 import ../rules/grid { Mask, cell_at }
 import ../rules/outline { path_of }
 import ../rules/point { Point }
+import ../rules/spelling
 import ../steps {
-  new_banner, aim_words, bench_color, findings, on_bench, open_page, opened_at, picture_of, reload,
-  saved_paper, saved_string, settings, take_chisel, tap_at,
+  chosen, notices, order, new_banner, aim_words, bench_color, findings, on_bench, open_page,
+  opened_at, picture_of, reload, saved_paper, saved_string, settings, take_chisel, tap_at,
 }
 
 with test_tabs
+
+const spell = "Spell it along the string"
 
 // The sheet that's left by these words, if nothing drops.
 fn paper_around(words: Block, x: F64, y: F64, size: Int, angle: Int = 0) -> Mask {
@@ -69,7 +72,9 @@ test "a greeting stands in its windows, and a reload brings it back" {
 
 fn cannot_cut(tab: BrowserTab) -> Bool {
   tab.press_in(css("#bench"), "enter")
-  tab.is_disabled("Cut") and saved_string(tab).chosen().runs.value == [480 * 360]
+  tab.is_disabled("Cut")
+    and tab.is_disabled(spell)
+    and saved_string(tab).chosen().runs.value == [480 * 360]
 }
 
 test "typing sets off no shortcut, and words with trouble can't be cut" {
@@ -236,4 +241,46 @@ test "a letter whose tie is over a hole is striped, and Take back leaves the oth
   expect [on_o, on_l].map(at => opened_at(tab, at.x, at.y)) == ["dropping", "purple"]
   tab.click("Cut and let it drop")
   expect not on_o.is_on(saved_paper(tab)) and on_l.is_on(saved_paper(tab))
+}
+
+test "words are spelled along the string whatever the fold, if they fit, with one Undo" {
+  set_time_limit(120s)
+  tab = open_page()
+  take_chisel(tab, "Words", 12, angle: 90)
+  tab.type("Your words", "Mis 15")
+  tab.click(spell)
+  expect order(tab) == "Pink Purple Pink Yellow Green Blue Purple Orange Yellow Green Blue"
+  expect tab.name_of(css(".rack li:nth-of-type(2) [aria-pressed=true]")) == "Purple banner"
+  var meant = first_garland()
+  spelling.spell(edit meant, ['M', 'I', 'S', ' ', '1', '5'], :holes)
+  is_spelled = saved_string(tab) == meant
+    and meant.banners[4].runs.value == Design.frame.runs()
+    and [meant.banners[0]] + meant.banners[7..] == first_garland().banners
+  expect is_spelled
+
+  // The 1's flag is on its left.
+  one = meant.banners[5].sheet().paper
+  expect not Point(113.0, 88.0).is_on(one) and Point(113.0, 120.0).is_on(one)
+
+  wait(1s)
+  tab.click(spell)
+  expect notices(tab) == ["Nothing was added: 6 places are needed on the string, and 1 is free."]
+  expect tab.count(css(".thumbnail")) == 11
+  tab.click("Undo")
+  is_undone = saved_string(tab) == first_garland()
+  expect is_undone and tab.is_disabled("Undo")
+}
+
+test "a double click spells once, in the chosen style, and another tab sees it" {
+  set_time_limit(120s)
+  (tab, other) = (open_page(), open_page())
+  tab.click("Words")
+  tab.type("Your words", "a\nñ")
+  tab.click("Paper")
+  tab.double_click(spell)
+  wait(300ms)
+  var meant = first_garland()
+  spelling.spell(edit meant, ['A', ' ', 'Ñ'], :paper)
+  is_spelled = saved_string(tab) == meant
+  expect is_spelled and order(other) == order(tab) and not other.is_visible("Your words")
 }

@@ -83,8 +83,18 @@ pub live chips_path = path_of(@outcome.chips)
 pub live loose_path = path_of(@outcome.loose)
 pub live is_over_paper = not @chips_path.is_empty()
 
-live thin_necks =
+// Many letters can make a thousand necks, which take too long to find and draw at every move.
+const most_letters_checked_in_motion = 16
+
+live necks_wait = not @is_resting
+  and @wording.is_picked
+  and @reading.words.characters().size * @folding.layer_count() > most_letters_checked_in_motion
+
+live thin_necks = if @necks_wait {
+  List<Neck>()
+} else {
   find_necks(@outcome.kept.paper, trace_loops(@outcome.kept.paper), F64(@neck_limit))
+}
 
 pub live new_necks = @thin_necks.filter(neck => neck.is_beside(@outcome.chips))
 pub live old_necks = @thin_necks.filter(neck => not neck.is_beside(@outcome.chips))

@@ -8,8 +8,9 @@ import ../rules/outline { path_of }
 import ../rules/point { Point }
 import ../rules/spelling
 import ../steps {
-  chosen, notices, order, new_banner, aim_words, bench_color, findings, on_bench, open_page,
-  opened_at, picture_of, reload, saved_paper, saved_string, settings, take_chisel, tap_at,
+  point_to, chosen, notices, order, new_banner, aim_words, bench_color, findings, on_bench,
+  open_page, opened_at, picture_of, reload, saved_paper, saved_string, settings, take_chisel,
+  tap_at,
 }
 
 with test_tabs
@@ -283,4 +284,20 @@ test "a double click spells once, in the chosen style, and another tab sees it" 
   spelling.spell(edit meant, ['A', ' ', 'Ñ'], :paper)
   is_spelled = saved_string(tab) == meant
   expect is_spelled and order(other) == order(tab) and not other.is_visible("Your words")
+}
+
+test "ties are warned of as necks, which for many letters waits until a drag ends" {
+  set_time_limit(120s)
+  tab = open_page()
+  (typed, count, in_motion) = each(("OO", 4, 1), ("OOOOOO\nOOOOOO\nOOOOO", 34, 0))
+  aim_words(tab, typed, "Holes", 20)
+  tab.type(role(:field, "Under"), "3")
+  expect tab.count(css(".neck.new")) == 1
+  point_to(tab, 125.0, 90.0)
+  tab.pointer_down()
+  point_to(tab, 135.0, 95.0)
+  expect tab.count(css(".neck.new")) == in_motion and tab.is_visible("Nothing will drop.")
+  tab.pointer_up()
+  expect tab.count(css(".neck.new")) == 1
+    and tab.texts(css(".neck.new strong"))[0] == "{count} thin necks"
 }

@@ -96,7 +96,7 @@ test "a speck in a notch is joined on" {
   var meant = Mask.full()
   for cell in polygon.cells_inside(polygon.rectangle(50.0, 50.0, 60.0, 60.0)) { meant.remove(cell) }
   meant.add(cell_at(110, 101))
-  blade = blade_around(meant)
+  blade = Mask.full().without(with_specks_joined(meant))
   expect blade.cells().size == 400 - 2 and not blade.has(cell_at(110, 100))
 }
 

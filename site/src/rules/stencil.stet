@@ -59,9 +59,6 @@ pub proof fn words_drop_nothing(words: Stencil, uncut: Sheet) {
 
   left = with_specks_joined(words.paper())
   pierced = uncut.pierced(Cut { fold: :flat, blade: words.blade() })
-  prove every cell: Cell { Fold.flat.landing(cell) == cell }
-  prove every cell: Cell { words.blade().has(cell) != left.has(cell) }
-  prove every cell: Cell { pierced.has(cell) == left.has(cell) }
   trails.trails_carry_over(left, pierced, border.cells)
   what_reaches_a_whole_border_hangs(pierced)
 }

@@ -3,7 +3,7 @@
 A page for making papel picado, the lacy tissue banners of a Mexican fiesta. It's written in Stet, whose pages are experimental, and has been tried only in Chromium.
 
 1. **Fold** the sheet in one of six ways. You can refold between cuts.
-2. **Aim** one of six chisels: drag it, and turn and size it by its knobs.
+2. **Aim** one of six chisels, or your own words: drag it, and turn and size it by its knobs.
 3. **Look.** Paper that would drop is striped, this cut's thin necks are ringed and older ones dotted, and green bridges show where to leave paper uncut. Tap a bridge to leave it.
 4. **Cut** by tapping the chisel, or with the button or Enter.
 
@@ -67,6 +67,15 @@ The sheet is a grid of half-millimeter cells, and its top row is the hanging edg
 - Proved: taking a banner down removes the one with its id, paper and color, unless it's the last, and no other. If there's no such banner, nothing changes.
 - Only tested: that the dialog shows that banner and waits for a yes, and what happens between tabs.
 
+**Words never lose a part of themselves.**
+- Proved: on a flat, uncut sheet, words that leave its outermost cells alone drop nothing, and all the paper that they're drawn with still hangs. That holds for any drawing, so for any text, style, size, place and turn. Where the grid breaks a speck off the tip of a notch, a hair of paper is left to hold it, and if there's no speck, no paper is added.
+- Only tested: that it's the ties that hold each letter, so that the hairs come to a few cells. So are the letters' shapes, size, spacing and place on the grid, and that upright words of 20 mm or more make no neck at the 2 mm limit. The tests try every character alone, and random words. That the letters are easy to read was judged from pictures.
+- Proved: words have at most three lines, of 1 to 16 characters, and text that gets a message gives no words. Which characters are taken, the messages and the report's two warnings are only tested.
+
+**Spelling adds every character in order, or nothing, and changes no banner that was there.**
+- Proved: if the characters fit among the twelve, each gets a banner, in order and right after the chosen one, and the first is chosen. None has a neighbor's color, and the older banners are the same and in the same order. If they don't fit, nothing changes.
+- Only tested: turning the lines into that list of characters, the message, and Undo. So is what each banner shows: every character, in both styles, is tested to be whole and clear of the lace, and a few for their size and baseline.
+
 **Thin necks are warned of.** This is only tested, mostly against a slow model that tries every short tear.
 - On every design and on random cuts, two holes get a neck just when the model says so, and with the same narrowest width.
 - On small random sheets, each tear that would do harm is found at one end at least, and no harmless one is. How the tears are grouped into necks, and so the count, is tested only on chosen shapes and for symmetry.
@@ -88,10 +97,15 @@ Outlines, patterns, the marks, the controls and saving the bench are only tested
 - If another tab cuts, colors or takes down the banner that the bin is asking about, a yes takes nothing down, and the page says so. If it only chooses or moves one, the banner that's shown comes down.
 - A save that isn't valid JSON, such as one whose text stops partway, can't be read as a whole. Damage to just the ids or the choice loses no banner, and gets no notice. Readable banners past the twelfth count as lost.
 - A tab that's open when the save is damaged keeps its own string, with no notice, if that has every banner that can still be read. Its next save mends the damage.
-- Choosing a banner or aiming isn't unsaved work, so neither makes the browser ask.
+- Choosing a banner, aiming or typing words isn't unsaved work, so none of them makes the browser ask.
+- Words share the chisel's place, but keep their own size and turn, which start at 30 mm and upright. Their place is the middle of the dashed box around them, which takes in accents and windows. A drag anywhere in that box moves them, and a tap there cuts. Changing the text or the style clears the bridges.
+- In Paper, a letter stands on ties at its foot, since ties above it too made it harder to read. Accents, hyphens and the upper parts of ¡ ! ¿ ? hang from the window's top.
+- To keep a drag quick, necks are checked only once it ends if there are over 16 characters, counting each layer's copy. What would drop is shown throughout.
+- The heart that a phone's keyboard types counts as ♥. A tab or a no-break space is refused, and named. A reload brings back the text as it was typed, even if it can't be cut.
+- Spelled letters are 54 mm tall. The string repeats as it's shown, so for colors the first banner counts as the last one's neighbor. A double click spells once.
 
 ## The code
 
-In site/src, rules/ has the paper's logic, with no page in it. Start at sheet.stet and bridge.stet, which have the main claims. tearing.tests has the slow model of necks, and salvage.stet reads a damaged save. draw/ paints the canvases, and views/ has the markup. studio.stet keeps the banners, aim.stet the cut that's being lined up, and hand.stet the pointer.
+In site/src, rules/ has the paper's logic, with no page in it. Start at sheet.stet and bridge.stet, which have the main claims. tearing.tests has the slow model of necks, and salvage.stet reads a damaged save. Words go from words.stet, which reads the text, through font.stet, spacing.stet and block.stet to stencil.stet, which makes the blade, and spelling.stet hangs them along the string. draw/ paints the canvases, and views/ has the markup. studio.stet keeps the banners, aim.stet the cut that's being lined up, and hand.stet the pointer.
 
 The page uses Stet's look, icons, dialog, menus, toasts, tooltips, shortcuts, sortable and undo. It leaves out zoomable and gestures, since on the bench a drag moves the chisel and the wheel turns it, and they have no turning. It leaves out tabs and panes, since the bench and its preview have to be seen together, and each fits itself to the window.

@@ -142,7 +142,7 @@ main { max-width: 1720px; margin: 0 auto; padding: 4px 16px 16px }
 
 .help { width: min(40rem, 100vw - 24px); background: var(--panel) }
 .help h2 { outline: 0 }
-.help ol { margin-block: 8px; padding-left: 1.3em }
+.help :is(ol, ul) { margin-block: 8px; padding-left: 1.3em }
 .help li { margin-block: 6px }
 .help dl.shortcuts { display: grid; grid-template-columns: repeat(auto-fit, minmax(15rem, 1fr)); column-gap: 28px; margin-block: 8px 16px }
 

@@ -93,6 +93,12 @@ pub view Bench() {
         on.pointercancel={hand.cancel()}
       ></canvas>
     </div>
-    <p class="hint">"Drag the chisel, turn and size it by its knobs, then tap it to cut."</p>
+    <p class="hint">
+      if aim.wording.is_picked {
+        "Drag the words, turn and size them by their knobs, then tap to cut."
+      } else {
+        "Drag the chisel, turn and size it by its knobs, then tap it to cut."
+      }
+    </p>
   </section>
 }

@@ -20,6 +20,26 @@ pub view Help(on.close) {
       </li>
       <li><strong>"Cut."</strong> " Tap the chisel, or press Cut."</li>
     </ol>
+    <h3>"Names and greetings"</h3>
+    <ul>
+      <li>
+        <strong>"Words."</strong>
+        " Pick Words, and type up to three lines of 16 characters: A to Z, Á É Í Ó Ú Ü Ñ, digits, spaces, and ¡ ! ¿ ? & - . ♥. Aim them like a chisel. Their size is a capital's height, from 12 to 90 mm, and they're one cut, with one Undo."
+      </li>
+      <li>
+        <strong>"Two styles."</strong>
+        " Holes cuts the letters out. Paper cuts a window around each line, and leaves the letters standing in it."
+      </li>
+      <li>
+        <strong>"Ties."</strong>
+        " Narrow strips of paper are left for you, to hold the middle of an O or a standing letter. Take back leaves them. Over an old hole, a fold or an edge, a tie may hold nothing, so look for stripes. A fold mirrors some copies of the words, and Unfold lays the sheet flat."
+      </li>
+      <li>
+        <strong>"Spell it along the string."</strong>
+        " This adds a lace frame for each character, after the chosen banner, and an empty one for a space or a new line. If they wouldn't all fit among the twelve, it adds none. One Undo takes them all down."
+      </li>
+    </ul>
+    <p>"A reload brings back your words and their style, with the rest of the bench."</p>
     <h3>"Keys, while the bench has the focus"</h3>
     <shortcuts.Sheet commands={keys.all_commands}/>
     <button class="primary" on.click={on.close()}>"Back to the bench"</button>

@@ -86,8 +86,14 @@ test "typing sets off no shortcut, and words with trouble can't be cut" {
   for key in ["b", "a", "r", "enter", "shift+r", "[", "5", "]", "]"] { tab.press(key) }
   expect tab.value("Your words") == "bar\nR[5]]"
   expect settings(tab) == "Flat, Words, 30 mm, 0°, 2 mm"
-  tab.press("ctrl+z")
-  expect saved_string(tab).banners.size == 6
+
+  // The box has its own Undo and Redo.
+  tab.click("Green")
+  tab.click("Undo")
+  for key in ["ctrl+z", "ctrl+shift+z"] {
+    tab.press_in("Your words", key)
+    expect chosen(tab) == "Purple banner"
+  }
 
   for (typed, message) in [
     ("bar [5]", "You can't cut “[” or “]”."),

@@ -23,6 +23,15 @@ Pick **Words**, beside the chisels, and type up to three lines of 16 characters:
 - **Words are one cut,** under the same rules as any other. Over an old hole, a fold or an edge, a tie may hold nothing, and what would drop is striped and offered bridges. The report warns if the words run off the packet, or if the sheet is folded, which mirrors some copies. **Unfold** sets the fold to Flat. Neither warning stops the cut.
 - **Spell it along the string** adds a Lace frame for each character, after the chosen banner, and chooses the first. A space or a line break gets an empty frame, and no new banner has a neighbor's color. If they wouldn't all fit, none is added. One Undo takes them all down.
 
+## Cutting every banner
+
+While the switch **Cut every banner** is on, a tap, Enter or the Cut button makes the cut in every banner on the string, and the button says so. Each is folded as the bench is and gets the same chisel or words, and the blade skips your bridges in each.
+
+- **The cut can be made if any banner has paper under the blade,** even if the chosen one has none. If none has, nothing is cut, and Undo gets no step.
+- **A blow is one step** to undo or redo. It changes no banner's color or place, nor which is chosen.
+- **The preview covers every banner.** The same cut can be harmless in one and drop half of another, so the report shows what the others would lose, and their new thin necks, before the cut.
+- **The switch is off whenever the page opens,** and each tab has its own. It stays as it is when another banner, fold or chisel is chosen. Flipping it keeps the aim and the bridges, and it has no effect on coloring, spelling or the bin.
+
 ## What the owner has decided
 
 - **A damaged banner is lost alone.** Every banner whose paper and color can be read hangs as it was, in its order, and damaged paper isn't guessed at. The chosen one stays chosen, and if it's lost or can't be told, the first is. If nothing can be read, the page starts as on a first visit. A notice says what was lost, until it's dismissed. The damaged text stays in the browser, and moves to `garland.unread` at the next save.

@@ -1,7 +1,7 @@
 // A banner as it's saved: its color, and its paper in a compact form.
 import json { Json }
 import ./grid { Cell, Mask, cell_count }
-import ./sheet { Sheet, hanging_edge }
+import ./sheet { Cut, Sheet, hanging_edge }
 import ./trails
 
 pub table Tissue | label: Str | color: Literal {
@@ -43,6 +43,25 @@ pub proof fn sheet_comes_back(saved: Sheet, banner: Banner) {
   claim every cell: Cell { banner.sheet().paper.has(cell) == saved.paper.has(cell) }
 
   trails.trails_carry_over(saved.paper, from_runs(banner.runs.value), hanging_edge)
+}
+
+// This is `before` with the cut made in it, or just as it was if the blade met none of its paper.
+pub spec fn Banner.is_cut_from(self, before: Banner, cut: Cut) -> Bool {
+  @id == before.id
+    and @tissue == before.tissue
+    and (cut.meets(before.sheet()) or self == before)
+    and every cell: Cell {
+      @sheet().paper.has(cell) == before.sheet().outcome_of(cut).kept.paper.has(cell)
+    }
+}
+
+pub fn Banner.after(self, cut: Cut) -> Banner {
+  claim result.is_cut_from(self, cut)
+
+  before = @sheet()
+  if not cut.meets_any([before]) { return self }
+  kept = before.outcome_of(cut).kept
+  Banner { ..self, runs: Frozen.of(to_runs(kept.paper)) }
 }
 
 pub fn to_runs(paper: Mask) -> Runs {

@@ -2,7 +2,7 @@
 import json { Json }
 import ./banner { Banner, Runs, Tissue }
 import ./grid { Cell }
-import ./sheet { Sheet }
+import ./sheet { Cut, Sheet }
 
 pub const most_banners = 12
 
@@ -184,4 +184,15 @@ pub fn Garland.set_sheet(edit self, cut_sheet: Sheet) {
 
   @banners[@chosen_at].runs = Frozen.of(banner.to_runs(cut_sheet.paper))
   proof banner.sheet_comes_back(cut_sheet, @chosen())
+}
+
+// One blow through the whole stack.
+pub fn Garland.cut_all(edit self, cut: Cut) {
+  claim @chosen_at == old @chosen_at and @banners.size == old @banners.size
+  claim every i, hung in old @banners { @banners[i].is_cut_from(hung, cut) }
+
+  // A blow that meets no paper is no change, and so no step to undo.
+  claim if old @banners.all(hung => not cut.meets(hung.sheet())) { self == old self }
+
+  @banners = @banners.map(hung => hung.after(cut))
 }

@@ -1,4 +1,5 @@
-import ./samples { random_cuts, sheet_after }
+import ./designs { first_garland }
+import ./samples { random_cuts, sheet_after, slot }
 
 fn garland_of(count: Int) -> Garland {
   var made = Garland(:pink, [480 * 360])
@@ -45,4 +46,30 @@ test "moving a banner doesn't change which is chosen" {
   var string = garland_of(3)
   string.move(0, 2)
   expect ids(string) == [1, 2, 0] and string.chosen().id == 2
+}
+
+test "one blow does what choosing and cutting each banner in turn does" {
+  set_time_limit(120s)
+  var stacked = first_garland()
+  stacked.choose(2)
+  var by_turns = copy stacked
+  for cut in random_cuts(u32(each(0..3)), 3) {
+    stacked.cut_all(cut)
+    for id in ids(by_turns) {
+      by_turns.choose(id)
+      by_turns.set_sheet(by_turns.chosen().sheet().outcome_of(cut).kept)
+    }
+  }
+
+  by_turns.choose(2)
+  is_same = stacked == by_turns and stacked != first_garland()
+  expect is_same
+}
+
+test "a banner that the blade misses isn't even written another way" {
+  // Its top ten rows are paper, in two runs where one would do.
+  var string = Garland(:pink, [4000, 0, 800, 168000])
+  string.add([480 * 360])
+  string.cut_all(slot(0.0, 90.0, 240.0, 92.0))
+  expect string.banners.map(hung => hung.runs.value) == [[4000, 0, 800, 168000], [86400, 86400]]
 }

@@ -47,6 +47,23 @@ pub spec fn Cut.is_over(self, cell: Cell) -> Bool {
   any place: Cell { @blade.has(place) and @fold.is_layer_at(place, cell) }
 }
 
+pub spec fn Cut.meets(self, sheet: Sheet) -> Bool {
+  any cell: Cell { sheet.paper.has(cell) and @is_over(cell) }
+}
+
+// Some sheet has paper under the blade. One pass does for them all, so this can follow a drag.
+pub fn Cut.meets_any(self, sheets: [Sheet]) -> Bool {
+  claim result == any sheet in sheets { @meets(sheet) }
+
+  for cell in 0..cell_count {
+    if @blade.has(@fold.landing(cell)) and sheets.any(sheet => sheet.paper.has(cell)) {
+      return true
+    }
+  }
+
+  false
+}
+
 // The paper just after the blade has gone through, and before anything falls.
 pub fn Sheet.pierced(self, cut: Cut) -> Mask {
   // Every layer that lies beneath the blade is cut, and no other paper is.

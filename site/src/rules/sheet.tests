@@ -69,3 +69,11 @@ test "random cuts and refolds agree with the slow way, and their pieces add up" 
     current = outcome.kept
   }
 }
+
+test "the blade meets a stack if any sheet has paper in any layer beneath it" {
+  left_hole = slot(10.0, 10.0, 20.0, 20.0)
+  both_holes = slot(10.0, 10.0, 20.0, 20.0, fold: :half)
+  (holed_once, holed_twice) = (sheet_after([left_hole]), sheet_after([both_holes]))
+  expect not left_hole.meets_any([holed_once, holed_twice])
+  expect both_holes.meets_any([holed_twice, holed_once])
+}

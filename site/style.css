@@ -105,7 +105,10 @@ main { max-width: 1720px; margin: 0 auto; padding: 4px 16px 16px }
 #opened { margin-top: 8px; aspect-ratio: 4 / 3; max-height: 36dvh; border-radius: 8px; background: var(--night) }
 
 .report { grid-area: report; display: flex; flex-direction: column; gap: 8px; min-height: 0 }
-.report > button { flex: none; min-height: 42px; font-size: 1rem }
+.report footer { display: flex; gap: 8px }
+.report footer label { flex: 0 0 6.7rem; display: flex; align-items: center; gap: 7px; margin: 0; font-size: 0.85rem; line-height: 1.15; cursor: pointer }
+.report footer input { flex: none; margin: 0 }
+.report footer button { flex: 1; min-height: 44px; padding: 0 8px; font-size: 1rem; line-height: 1.1; white-space: normal }
 .app button.primary { border: 0; background: var(--marigold); color: var(--night); font-weight: 600 }
 .findings { flex: 1; display: grid; align-content: start; gap: 7px; margin: -4px; padding: 4px; overflow-y: auto }
 

@@ -32,6 +32,9 @@ pub var last_chisel = @last_left.value.tool()
 pub var wording = @last_left.value.wording
 pub var neck_limit: NeckLimit = @last_left.value.neck_limit
 
+// Whether a blow goes through every banner. It isn't saved, so it's off whenever the page opens.
+pub var cuts_all = false
+
 // These keep the words from being read and laid out again at every move.
 live typed = @wording.typed
 live style = @wording.style
@@ -82,6 +85,7 @@ pub live pieces = @outcome.pieces()
 pub live chips_path = path_of(@outcome.chips)
 pub live loose_path = path_of(@outcome.loose)
 pub live is_over_paper = not @chips_path.is_empty()
+pub live can_cut = @is_over_paper or (@cuts_all and @cut.meets_any(studio.sheets))
 
 // Many letters can make a thousand necks, which take too long to find and draw at every move.
 const most_letters_checked_in_motion = 16
@@ -118,6 +122,7 @@ fn spared_by(bridges: [Bridge]) -> Mask {
 pub fn leave_bridges(bridges: [Bridge]) { @gaps += bridges.flat_map(offer => offer.gap) }
 pub fn clear_bridges() { @gaps = [] }
 pub fn set_resting(rests: Bool) { @is_resting = rests }
+pub fn set_cuts_all(is_on: Bool) { @cuts_all = is_on }
 
 pub fn set_neck_limit(limit: NeckLimit) {
   @neck_limit = limit
@@ -125,9 +130,10 @@ pub fn set_neck_limit(limit: NeckLimit) {
 }
 
 pub fn strike() {
-  if not @is_over_paper { return }
+  if not @can_cut { return }
   (chips, dropped) = (@outcome.chips, @pieces)
-  if studio.set_sheet(@outcome.kept) { falling.release(chips, dropped, studio.tissue) }
+  is_made = if @cuts_all { studio.cut_all(@cut) } else { studio.set_sheet(@outcome.kept) }
+  if is_made { falling.release(chips, dropped, studio.tissue) }
 }
 
 // The chisel's middle is kept within the packet's width and height, so that it can't be lost.

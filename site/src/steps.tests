@@ -1,6 +1,7 @@
 // Steps and questions that the page's tests share.
 import json
 import test_tabs { BrowserTab, TestColor, css, open_blank_tab, role, wait }
+import ./rules/designs { Design }
 import ./rules/garland { Garland }
 import ./rules/grid { Mask }
 
@@ -14,6 +15,18 @@ pub fn open_page(saved: Str? = none) -> BrowserTab {
   wait(300ms)
   tab
 }
+
+// A save of these designs, which are pink, orange, yellow and so on. The first is chosen.
+pub fn string_of(designs: [Design]) -> Text {
+  var string = Garland(:pink, designs[0].runs())
+  for design in designs[1..] { string.add(design.runs()) }
+  string.choose(0)
+  json.encode(string)
+}
+
+// While the switch is on, the two can have the same label.
+pub const every_switch = role(:switch, "Cut every banner")
+pub const cut_button = css(".report footer button")
 
 // Names the tissue that a pixel shows, whatever the shading.
 pub fn tissue_of(pixel: TestColor) -> Text {

@@ -10,7 +10,7 @@ import ./rules/designs { first_garland }
 import ./rules/garland { Garland }
 import ./rules/outline
 import ./rules/salvage { salvage }
-import ./rules/sheet { Sheet }
+import ./rules/sheet { Cut, Sheet }
 import ./rules/spelling
 
 const most_undo_steps = 200
@@ -40,6 +40,7 @@ live whole: Garland? = match (@saved.value, @salvaged) {
 pub live garland = @whole else @salvaged?.garland else first_garland()
 pub live tissue = @garland.chosen().tissue
 pub live sheet = @garland.chosen().sheet()
+pub live sheets = @garland.banners.map(hung => hung.sheet())
 pub live sheet_path = outline.path_of(@sheet.paper)
 pub live can_undo = @history.can_undo()
 pub live can_redo = @history.can_redo()
@@ -100,6 +101,7 @@ pub fn redo() { save(it => @history.redo(edit it)) }
 pub fn choose(id: Int) { save(it => it.choose(id)) }
 
 pub fn set_sheet(cut_sheet: Sheet) -> Bool { change(it => it.set_sheet(cut_sheet)) }
+pub fn cut_all(cut: Cut) -> Bool { change(it => it.cut_all(cut)) }
 pub fn set_tissue(color: Tissue) { change(it => it.set_tissue(color)) }
 pub fn add(runs: Runs) { change(it => it.add(runs)) }
 pub fn move(id: Int, to: Size) { change(it => it.move(id, to)) }

@@ -14,24 +14,43 @@ pub view Report() {
       <Necks age="new" lead="This cut leaves" thin={aim.new_necks}/>
       <Necks age="old" lead="The paper already has" thin={aim.old_necks}/>
     </div>
-    <button class="primary" disabled={not aim.is_over_paper} on.click={aim.strike()}>
-      <Icon name={icons.hammer}/>
-      if aim.pieces.is_empty() {
-        "Cut"
-      } else {
-        "Cut and let {if aim.pieces.size == 1 { "it" } else { "them" }} drop"
-      }
-    </button>
+    <footer>
+      <label>
+        <input
+          type="checkbox"
+          role="switch"
+          checked={aim.cuts_all}
+          on.change={aim.set_cuts_all(checked)}
+        />
+        "Cut every banner"
+      </label>
+      <button class="primary" disabled={not aim.can_cut} on.click={aim.strike()}>
+        <Icon name={icons.hammer}/>
+        {cut_label()}
+      </button>
+    </footer>
   </section>
+}
+
+fn cut_label() -> Str {
+  match (aim.cuts_all, aim.pieces.size) {
+    (false, 0) => "Cut"
+    (false, 1) => "Cut and let it drop"
+    (false, _) => "Cut and let them drop"
+    (true, 0) => "Cut every banner"
+    (true, _) => "Cut every banner and let paper drop"
+  }
 }
 
 view Drops() {
   if aim.wording.is_picked and aim.reading.words.lines.is_empty() {
     <p class="finding idle">{aim.reading.trouble?.message() else "Type some words to cut."}</p>
-  } else if not aim.is_over_paper {
+  } else if not aim.can_cut {
     <p class="finding idle">
       "There's no paper under the blade. Move the chisel for your next cut."
     </p>
+  } else if not aim.is_over_paper {
+    <p class="finding idle">"Only other banners have paper under the blade."</p>
   } else if aim.pieces.is_empty() {
     <p class="finding safe">"Nothing will drop."</p>
   } else {
@@ -74,7 +93,7 @@ view Bridges() {
     <p class="finding idle">"Crumbs this small aren't worth a bridge."</p>
   }
 
-  if aim.has_bridges and aim.is_over_paper {
+  if aim.has_bridges and aim.can_cut {
     <div class="finding offer" data-number="✓">
       <span>"The cut will skip your bridges."</span>
       <button class="small ghost" on.click={aim.clear_bridges()}>"Take back"</button>

@@ -109,8 +109,9 @@ main { max-width: 1720px; margin: 0 auto; padding: 4px 16px 16px }
 .report footer label { flex: 0 0 6.7rem; display: flex; align-items: center; gap: 7px; margin: 0; font-size: 0.85rem; line-height: 1.15; cursor: pointer }
 .report footer input { flex: none; margin: 0 }
 .report footer button { flex: 1; min-height: 44px; padding: 0 8px; font-size: 1rem; line-height: 1.1; white-space: normal }
+.report footer small { display: block; color: inherit; font-size: 0.8rem }
 .app button.primary { border: 0; background: var(--marigold); color: var(--night); font-weight: 600 }
-.findings { flex: 1; display: grid; align-content: start; gap: 7px; margin: -4px; padding: 4px; overflow-y: auto }
+.findings { flex: 1; display: grid; grid-template-columns: minmax(0, 1fr); align-content: start; gap: 7px; margin: -4px; padding: 4px; overflow-y: auto }
 
 /* Each finding begins with a swatch of the mark that stands for it on the paper. */
 .finding { display: flex; align-items: center; gap: 9px; margin: 0; line-height: 1.25 }
@@ -128,6 +129,11 @@ main { max-width: 1720px; margin: 0 auto; padding: 4px 16px 16px }
 .finding button { flex: none; margin-left: auto }
 .finding button:not(.ghost) { border: 0; background: #12e0a5; color: var(--night); font-weight: 600 }
 .finding.caution button { background: var(--marigold) }
+
+/* One row, however many there are, so that the findings below stay near. */
+.others { display: flex; gap: 4px; height: max-content; margin: -3px; padding: 3px; overflow-x: auto; scrollbar-width: thin }
+.others button { flex: none; padding: 3px; border-radius: 6px; background: var(--night) }
+.others button svg { display: block; width: 68px; height: 51px }
 
 .rack { margin-top: 12px }
 .rack ul { margin-top: 10px }
@@ -183,7 +189,7 @@ main { max-width: 1720px; margin: 0 auto; padding: 4px 16px 16px }
   #sky { height: 104px }
   main { padding-inline: 8px }
   .panel { padding: 10px }
-  .workshop { grid-template: "opened" auto "bench" 380px "report" 164px "toolbox" auto / minmax(0, 1fr); gap: 8px }
+  .workshop { grid-template: "opened" auto "bench" 380px "report" 184px "toolbox" auto / minmax(0, 1fr); gap: 8px }
   .opened { display: grid; grid-template-columns: 1fr 190px; align-items: center; padding-block: 6px }
   .opened h2 small, .rack h2 small { display: block; margin: 0 }
   #opened { margin: 0 }

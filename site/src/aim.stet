@@ -1,6 +1,8 @@
 // The cut that's being lined up, and what it would do.
 import storage
+import widgets/toasts
 import ./falling
+import ./others
 import ./rules/block { Block, Style }
 import ./rules/bridge { Bridge, leave_gap }
 import ./rules/chisel { Chisel }
@@ -71,12 +73,23 @@ task clear_bridges_for_next_banner {
 // To keep a drag quick, bridges aren't looked for and older necks aren't marked until it ends.
 var is_resting = true
 
+// A slider, the wheel and a held key have no end to wait for, so a pause stands in for one.
+action settle() {
+  restart if running
+
+  // Drawing a step can itself take longer than the pause.
+  _ = await Window.next_frame()
+  await sleep(200ms)
+}
+
+pub live is_still = @is_resting and not settle.running
+
 live bare_cut = match @stencil {
   some(drawn) => Cut { fold: @folding, blade: drawn.blade() }
   none => Cut(@folding, @tool.outline())
 }
 
-live cut = leave_gap(@bare_cut, @gaps)
+pub live cut = leave_gap(@bare_cut, @gaps)
 
 // Every warning comes from this one value, and so does the cut itself.
 live outcome = studio.sheet.outcome_of(@cut)
@@ -121,8 +134,12 @@ fn spared_by(bridges: [Bridge]) -> Mask {
 
 pub fn leave_bridges(bridges: [Bridge]) { @gaps += bridges.flat_map(offer => offer.gap) }
 pub fn clear_bridges() { @gaps = [] }
-pub fn set_resting(rests: Bool) { @is_resting = rests }
 pub fn set_cuts_all(is_on: Bool) { @cuts_all = is_on }
+
+pub fn set_resting(rests: Bool) {
+  @is_resting = rests
+  settle.stop()
+}
 
 pub fn set_neck_limit(limit: NeckLimit) {
   @neck_limit = limit
@@ -131,6 +148,18 @@ pub fn set_neck_limit(limit: NeckLimit) {
 
 pub fn strike() {
   if not @can_cut { return }
+
+  // No paper drops before the preview has shown it, so a blow that comes too soon only shows it.
+  if others.are_waiting {
+    set_resting(true)
+    if not others.losses.is_empty() {
+      toasts.show(
+        "Nothing was cut yet, since paper would drop from other banners. Look, and cut again."
+      )
+      return
+    }
+  }
+
   (chips, dropped) = (@outcome.chips, @pieces)
   is_made = if @cuts_all { studio.cut_all(@cut) } else { studio.set_sheet(@outcome.kept) }
   if is_made { falling.release(chips, dropped, studio.tissue) }
@@ -148,6 +177,7 @@ pub fn hold(placed: Chisel) {
     @wording = Wording { ..@wording, is_picked: true, size: placed.length, angle: placed.angle }
   }
 
+  settle()
   clear_bridges()
   save_setup()
 }
@@ -158,6 +188,7 @@ pub fn restyle(chosen: Style) { reword(Wording { ..@wording, style: chosen }) }
 fn reword(changed: Wording) {
   if changed == @wording { return }
   @wording = changed
+  settle()
   clear_bridges()
   save_setup()
 }

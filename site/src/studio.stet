@@ -41,6 +41,7 @@ pub live garland = @whole else @salvaged?.garland else first_garland()
 pub live tissue = @garland.chosen().tissue
 pub live sheet = @garland.chosen().sheet()
 pub live sheets = @garland.banners.map(hung => hung.sheet())
+pub live sheet_paths = @sheets.map(each_sheet => outline.path_of(each_sheet.paper))
 pub live sheet_path = outline.path_of(@sheet.paper)
 pub live can_undo = @history.can_undo()
 pub live can_redo = @history.can_redo()

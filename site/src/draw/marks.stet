@@ -7,8 +7,8 @@ import ./canvas { Pen, circle, fill, ink, stroke }
 
 // The report's swatches, in style.css, have the same colors.
 const steel = "#dfe6f5"
-const dark_red = "#5c0a1c"
-const salmon = "#ff9d8f"
+pub const dark_red = "#5c0a1c"
+pub const salmon = "#ff9d8f"
 const white = "#ffffff"
 const cobalt = "#1f3dff"
 const mint = "#12e0a5"

@@ -1,14 +1,18 @@
 // Says in words what the cut would do, and has the button that makes it.
 import icons { Icon }
 import ../aim
+import ../others
 import ../rules/bridge { is_crumb }
 import ../rules/grid { in_square_mm }
 import ../rules/necks { Neck }
+import ../studio
+import ./other_pictures { LossPictures }
 
 pub view Report() {
   <section class="report panel" aria-label="What this cut would do">
     <div class="findings" role="status">
       <Drops/>
+      <OtherDrops/>
       <WordWarnings/>
       <Bridges/>
       <Necks age="new" lead="This cut leaves" thin={aim.new_necks}/>
@@ -26,23 +30,30 @@ pub view Report() {
       </label>
       <button class="primary" disabled={not aim.can_cut} on.click={aim.strike()}>
         <Icon name={icons.hammer}/>
-        {cut_label()}
+        <CutLabel/>
       </button>
     </footer>
   </section>
 }
 
-fn cut_label() -> Str {
-  match (aim.cuts_all, aim.pieces.size) {
-    (false, 0) => "Cut"
-    (false, 1) => "Cut and let it drop"
-    (false, _) => "Cut and let them drop"
-    (true, 0) => "Cut every banner"
-    (true, _) => "Cut every banner and let paper drop"
+view CutLabel() {
+  if aim.cuts_all {
+    <span>
+      "Cut every banner"
+      if not (aim.pieces.is_empty() and others.losses.is_empty()) {
+        <small>" and let paper drop"</small>
+      }
+    </span>
+  } else if aim.pieces.is_empty() {
+    "Cut"
+  } else {
+    "Cut and let {if aim.pieces.size == 1 { "it" } else { "them" }} drop"
   }
 }
 
 view Drops() {
+  whence = if aim.cuts_all { " from this banner" } else { "" }
+
   if aim.wording.is_picked and aim.reading.words.lines.is_empty() {
     <p class="finding idle">{aim.reading.trouble?.message() else "Type some words to cut."}</p>
   } else if not aim.can_cut {
@@ -52,14 +63,32 @@ view Drops() {
   } else if not aim.is_over_paper {
     <p class="finding idle">"Only other banners have paper under the blade."</p>
   } else if aim.pieces.is_empty() {
-    <p class="finding safe">"Nothing will drop."</p>
+    <p class="finding safe">"Nothing will drop{whence}."</p>
   } else {
     <p class="finding drop">
       <span>
         <strong>"{aim.pieces.size.with_noun("piece", "pieces")} will drop"</strong>
-        " ({area_of(aim.pieces.sum(piece => piece.size))})."
+        "{whence} ({area_of(aim.pieces.sum(piece => piece.size))})."
       </span>
     </p>
+  }
+}
+
+view OtherDrops() {
+  if not aim.cuts_all or not aim.can_cut or studio.garland.banners.size == 1 { return }
+
+  if others.are_waiting {
+    <p class="finding idle">"The others are checked when the chisel rests."</p>
+  } else if others.losses.is_empty() {
+    <p class="finding safe">"Nothing will drop from the others."</p>
+  } else {
+    <p class="finding drop">
+      <span>
+        <strong>"Paper will drop from {others.losses.size.with_noun("other", "others")}"</strong>
+        " ({area_of(others.losses.sum(loss => loss.area))})."
+      </span>
+    </p>
+    <LossPictures/>
   }
 }
 
@@ -112,7 +141,7 @@ view Necks(age: Literal, lead: Str, thin: [Neck]) {
   </p>
 }
 
-fn area_of(cells: Int) -> Text {
+pub fn area_of(cells: Int) -> Text {
   area = in_square_mm(cells)
   if area < 100.0 { "{area.ceil().to_fixed(0)} mm²" } else { "{(area / 100.0).to_fixed(1)} cm²" }
 }

@@ -1,6 +1,5 @@
 import json
 import test_tabs { BrowserTab, css, role, wait }
-import ../rules/banner { Banner }
 import ../rules/block { block_of }
 import ../rules/designs { Design, first_garland }
 import ../rules/garland { Garland }
@@ -79,7 +78,8 @@ test "a cut that was tried on one banner can be given to the rest, but only once
   expect losses(first_garland(), saved_string(tab)) == only_pink and tab.is_disabled("Cut")
 
   tab.click(every_switch)
-  expect findings(tab)[0] == "Only other banners have paper under the blade."
+  expect findings(tab)
+    == ["Only other banners have paper under the blade.", "Nothing will drop from the others."]
   tab.click(cut_button)
   expect losses(first_garland(), saved_string(tab)) == List.filled(5, (1, 28.0))
   expect tab.is_disabled(cut_button)

@@ -1,0 +1,50 @@
+// Small pictures of the other banners that a blow would harm. Pressing one brings it to the bench.
+import ../draw/marks { dark_red, salmon }
+import ../others
+import ../rules/point { sheet_height, sheet_width }
+import ../studio
+import ./report { area_of }
+
+pub view LossPictures() {
+  <div class="others">
+    for loss in others.losses {
+      <Picture
+        place={loss.place}
+        warning="{loss.pieces.with_noun("piece", "pieces")} will drop ({area_of(loss.area)})"
+      >
+        <pattern id="stripes-{loss.place}" width="20" height="20" patternUnits="userSpaceOnUse">
+          <rect width="20" height="20" fill={dark_red}/>
+          <path d="M-10 20L10 0M0 30L30 0" stroke={salmon} stroke-width="4"/>
+        </pattern>
+
+        // The dark rim makes even a crumb show.
+        <path
+          d={loss.loose_path}
+          fill="none"
+          stroke={dark_red}
+          stroke-width="12"
+          stroke-linejoin="round"
+        />
+        <path
+          class="loose"
+          d={loss.loose_path}
+          fill="url(#stripes-{loss.place})"
+          stroke={salmon}
+          stroke-width="3"
+        />
+      </Picture>
+    }
+  </div>
+}
+
+view Picture(place: Int, warning: Str, children: view()) {
+  hung = studio.garland.banners.get(place) else return
+  label = "Banner {place + 1}, {hung.tissue.name}: {warning}"
+
+  <button class="plain" aria-label={label} data-tip={label} on.click={studio.choose(hung.id)}>
+    <svg viewBox="0 0 {sheet_width} {sheet_height}" aria-hidden="true">
+      <path d={studio.sheet_paths[place]} fill={hung.tissue.color}/>
+      children()
+    </svg>
+  </button>
+}

@@ -1,17 +1,15 @@
 // What a blow would do to the banners that aren't on the bench, while it goes through them all.
 import ./aim
 import ./rules/forecast { Forecast, forecasts_for }
-import ./rules/outline { path_of }
+import ./rules/necks { Neck, find_necks }
+import ./rules/outline { path_of, trace_loops }
 import ./studio
 
 // Eleven more sheets are too slow to work out at every move, so they wait for the aim to be still.
 pub live are_waiting = aim.cuts_all and not aim.is_still
+live are_shown = aim.cuts_all and aim.is_still
 
-live forecasts = if aim.cuts_all and aim.is_still {
-  forecasts_for(studio.garland, aim.cut)
-} else {
-  List<Forecast>()
-}
+live forecasts = if @are_shown { forecasts_for(studio.garland, aim.cut) } else { List<Forecast>() }
 
 // A banner that paper would drop from. `area` is in cells.
 pub data Loss { key place: Int, pieces: Int, area: Int, loose_path: Text }
@@ -26,3 +24,26 @@ pub live losses = @forecasts.filter_map(made => {
     loose_path: path_of(made.outcome.loose),
   })
 })
+
+// A banner that the blow would leave new thin necks in.
+pub data Thinning { key place: Int, necks: List<Neck> }
+
+var found = List<Thinning>()
+pub live thinnings = if @are_shown { @found } else { List<Thinning>() }
+
+// Necks can be slow to find, so the page gets a frame between one banner and the next.
+task find_thinnings {
+  run while @are_shown
+
+  // The forecasts follow from these, and would take far longer to compare at each frame.
+  restart on studio.garland, aim.cut, aim.neck_limit
+
+  @found = []
+  for made in @forecasts {
+    _ = await Window.next_frame()
+    paper = made.outcome.kept.paper
+    necks = find_necks(paper, trace_loops(paper), F64(aim.neck_limit))
+      .filter(neck => neck.is_beside(made.outcome.chips))
+    if not necks.is_empty() { @found.push(Thinning { place: made.place, necks }) }
+  }
+}

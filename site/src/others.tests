@@ -139,3 +139,22 @@ test "such a blow is made at once if the others would drop nothing" {
   tab.press("enter")
   expect tab.is_enabled("Undo") and tab.is_disabled(cut_button) and notices(tab) == []
 }
+
+test "thin necks that only the other banners would get are warned of, at the limit that's set" {
+  set_time_limit(120s)
+
+  // This leaves 2.5 mm on each side of a flap.
+  tab = aim_across_flaps(15)
+  wait(1s)
+  expect tab.texts(css(".neck")) == []
+  tab.type(role(:field, "Under"), "3")
+  wait(1s)
+  expect tab.texts(css(".neck")) == ["In 2 others it leaves 4 thin necks, down to 2.5 mm."]
+  expect pictures(tab) == ["Banner 2, orange: 2 thin necks", "Banner 4, green: 2 thin necks"]
+
+  // The warning goes with the switch, and once the necks are no longer this cut's.
+  tab.click(each(every_switch, cut_button))
+  expect tab.texts(css(".neck")) == [] and pictures(tab) == []
+  wait(1s)
+  expect tab.texts(css(".neck")) == []
+}

@@ -9,8 +9,8 @@ import ./canvas { Pen, circle, fill, ink, stroke }
 const steel = "#dfe6f5"
 pub const dark_red = "#5c0a1c"
 pub const salmon = "#ff9d8f"
-const white = "#ffffff"
-const cobalt = "#1f3dff"
+pub const white = "#ffffff"
+pub const cobalt = "#1f3dff"
 const mint = "#12e0a5"
 
 pub fn draw_chips(pen: Pen, chips: Path2D, pixel: F64) {

@@ -1,5 +1,5 @@
 // Small pictures of the other banners that a blow would harm. Pressing one brings it to the bench.
-import ../draw/marks { dark_red, salmon }
+import ../draw/marks { cobalt, dark_red, salmon, white }
 import ../others
 import ../rules/point { sheet_height, sheet_width }
 import ../studio
@@ -32,6 +32,22 @@ pub view LossPictures() {
           stroke={salmon}
           stroke-width="3"
         />
+      </Picture>
+    }
+  </div>
+}
+
+pub view NeckPictures() {
+  <div class="others">
+    for thinning in others.thinnings {
+      <Picture place={thinning.place} warning={thinning.necks.size.with_noun("thin neck", "thin necks")}>
+        // A line of no length is drawn as its round ends.
+        spots = thinning.necks
+          .map(neck => neck.narrowest.middle())
+          .map(at => "M{at.x} {at.y}h0")
+          .join("")
+        <path d={spots} stroke={white} stroke-width="24" stroke-linecap="round"/>
+        <path class="necks" d={spots} stroke={cobalt} stroke-width="16" stroke-linecap="round"/>
       </Picture>
     }
   </div>

@@ -6,7 +6,7 @@ import ../rules/bridge { is_crumb }
 import ../rules/grid { in_square_mm }
 import ../rules/necks { Neck }
 import ../studio
-import ./other_pictures { LossPictures }
+import ./other_pictures { LossPictures, NeckPictures }
 
 pub view Report() {
   <section class="report panel" aria-label="What this cut would do">
@@ -16,6 +16,7 @@ pub view Report() {
       <WordWarnings/>
       <Bridges/>
       <Necks age="new" lead="This cut leaves" thin={aim.new_necks}/>
+      <OtherNecks/>
       <Necks age="old" lead="The paper already has" thin={aim.old_necks}/>
     </div>
     <footer>
@@ -128,6 +129,17 @@ view Bridges() {
       <button class="small ghost" on.click={aim.clear_bridges()}>"Take back"</button>
     </div>
   }
+}
+
+view OtherNecks() {
+  if others.thinnings.is_empty() { return }
+
+  <Necks
+    age="new"
+    lead="In {others.thinnings.size.with_noun("other", "others")} it leaves"
+    thin={others.thinnings.flat_map(thinning => thinning.necks)}
+  />
+  <NeckPictures/>
 }
 
 view Necks(age: Literal, lead: Str, thin: [Neck]) {

@@ -59,9 +59,20 @@ pub fn Banner.after(self, cut: Cut) -> Banner {
   claim result.is_cut_from(self, cut)
 
   before = @sheet()
-  if not cut.meets_any([before]) { return self }
+  if not cut.meets_any([before]) {
+    // Paper that the blade misses hangs by the same trails as it did.
+    prove every cell: Cell { before.pierced(cut).has(cell) == before.paper.has(cell) } by {
+      prove not before.outcome_of(cut).chips.has(cell)
+    }
+
+    proof trails.trails_carry_over(before.paper, before.pierced(cut), hanging_edge)
+    return self
+  }
+
   kept = before.outcome_of(cut).kept
-  Banner { ..self, runs: Frozen.of(to_runs(kept.paper)) }
+  struck = Banner { ..self, runs: Frozen.of(to_runs(kept.paper)) }
+  proof sheet_comes_back(kept, struck)
+  struck
 }
 
 pub fn to_runs(paper: Mask) -> Runs {

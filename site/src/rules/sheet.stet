@@ -56,6 +56,10 @@ pub fn Cut.meets_any(self, sheets: [Sheet]) -> Bool {
   claim result == any sheet in sheets { @meets(sheet) }
 
   for cell in 0..cell_count {
+    invariant every sheet in sheets {
+      every done in 0..cell { not (sheet.paper.has(done) and @is_over(done)) }
+    }
+
     if @blade.has(@fold.landing(cell)) and sheets.any(sheet => sheet.paper.has(cell)) {
       return true
     }

@@ -40,12 +40,13 @@ pub view LossPictures() {
 pub view NeckPictures() {
   <div class="others">
     for thinning in others.thinnings {
-      <Picture place={thinning.place} warning={thinning.necks.size.with_noun("thin neck", "thin necks")}>
+      <Picture
+        place={thinning.place}
+        warning={thinning.necks.size.with_noun("thin neck", "thin necks")}
+      >
         // A line of no length is drawn as its round ends.
-        spots = thinning.necks
-          .map(neck => neck.narrowest.middle())
-          .map(at => "M{at.x} {at.y}h0")
-          .join("")
+        spots =
+          thinning.necks.map(neck => neck.narrowest.middle()).map(at => "M{at.x} {at.y}h0").join("")
         <path d={spots} stroke={white} stroke-width="24" stroke-linecap="round"/>
         <path class="necks" d={spots} stroke={cobalt} stroke-width="16" stroke-linecap="round"/>
       </Picture>

@@ -104,7 +104,7 @@ main { max-width: 1720px; margin: 0 auto; padding: 4px 16px 16px }
 .opened { grid-area: opened }
 #opened { margin-top: 8px; aspect-ratio: 4 / 3; max-height: 36dvh; border-radius: 8px; background: var(--night) }
 
-.report { grid-area: report; display: flex; flex-direction: column; gap: 8px; min-height: 0 }
+.report { grid-area: report; display: flex; flex-direction: column; gap: 8px; min-height: 0; container-type: inline-size }
 .report footer { display: flex; gap: 8px }
 .report footer label { flex: 0 0 6.7rem; display: flex; align-items: center; gap: 7px; margin: 0; font-size: 0.85rem; line-height: 1.15; cursor: pointer }
 .report footer input { flex: none; margin: 0 }
@@ -112,6 +112,10 @@ main { max-width: 1720px; margin: 0 auto; padding: 4px 16px 16px }
 .report footer small { display: block; color: inherit; font-size: 0.8rem }
 .app button.primary { border: 0; background: var(--marigold); color: var(--night); font-weight: 600 }
 .findings { flex: 1; display: grid; grid-template-columns: minmax(0, 1fr); align-content: start; gap: 7px; margin: -4px; padding: 4px; overflow-y: auto }
+
+@container (max-width: 320px) {
+  .report footer svg { display: none }
+}
 
 /* Each finding begins with a swatch of the mark that stands for it on the paper. */
 .finding { display: flex; align-items: center; gap: 9px; margin: 0; line-height: 1.25 }
@@ -146,7 +150,7 @@ main { max-width: 1720px; margin: 0 auto; padding: 4px 16px 16px }
 .take-down [role=img] { margin-block: 12px; padding: 12px; border-radius: 8px; background: var(--night) }
 .take-down svg { display: block; width: 100%; max-height: 40dvh }
 
-/* A warning stays until it's dismissed, so it goes over the sky, and not over the Cut button. */
+/* A warning can stay until it's dismissed, or be about the report, so it goes over the sky. */
 .toasts:has([data-kind=warning]) { --toasts-inset: 108px 1rem auto auto }
 
 .help { width: min(40rem, 100vw - 24px); background: var(--panel) }

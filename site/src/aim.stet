@@ -154,7 +154,8 @@ pub fn strike() {
     set_resting(true)
     if not others.losses.is_empty() {
       toasts.show(
-        "Nothing was cut yet, since paper would drop from other banners. Look, and cut again."
+        "Nothing was cut yet, since paper would drop from other banners. Look, and cut again.",
+        kind: :warning,
       )
       return
     }

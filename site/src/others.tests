@@ -31,9 +31,11 @@ fn aim_across_flaps(length: Int) -> BrowserTab {
 }
 
 fn pictures(tab: BrowserTab) -> List<Text> {
-  List.filled_by(
-    tab.count(css(".others button")),
-    i => tab.name_of(css(".others button:nth-of-type({i + 1})")),
+  [".drop + .others", ".neck + .others"].flat_map(
+    row => List.filled_by(
+      tab.count(css("{row} button")),
+      i => tab.name_of(css("{row} button:nth-of-type({i + 1})")),
+    )
   )
 }
 
@@ -157,4 +159,22 @@ test "thin necks that only the other banners would get are warned of, at the lim
   expect tab.texts(css(".neck")) == [] and pictures(tab) == []
   wait(1s)
   expect tab.texts(css(".neck")) == []
+}
+
+test "in lace, each banner gets the warnings that it would get on the bench" {
+  set_time_limit(120s)
+  tab = open_page()
+  tab.type(role(:field, "Under"), "3")
+  var drops = List<Text>(), necks = List<Text>()
+  for i, color in ["Orange", "Yellow", "Green", "Blue"] {
+    tab.click("{color} banner")
+    name = "Banner {i + 2}, {color.lower_ascii()}"
+    drops += tab.texts(css(".drop span")).map(text => "{name}: {text.replace(").", ")")}")
+    necks += tab.texts(css(".neck.new strong")).map(text => "{name}: {text}")
+  }
+
+  tab.click("Pink banner")
+  tab.click(every_switch)
+  wait(1s)
+  expect drops.size == 4 and necks.size > 0 and pictures(tab) == drops + necks
 }

@@ -17,20 +17,20 @@ pub view LossPictures() {
           <path d="M-10 20L10 0M0 30L30 0" stroke={salmon} stroke-width="4"/>
         </pattern>
 
-        // The dark rim makes even a crumb show.
+        // The white rim makes even a crumb show among the holes of lace.
         <path
           d={loss.loose_path}
           fill="none"
-          stroke={dark_red}
-          stroke-width="12"
+          stroke={white}
+          stroke-width="14"
           stroke-linejoin="round"
         />
         <path
           class="loose"
           d={loss.loose_path}
           fill="url(#stripes-{loss.place})"
-          stroke={salmon}
-          stroke-width="3"
+          stroke={dark_red}
+          stroke-width="5"
         />
       </Picture>
     }

@@ -52,7 +52,8 @@ The sheet is a grid of half-millimeter cells, and its top row is the hanging edg
 **Paper falls exactly when it has no connection left to the hanging edge, and the preview shows this first.**
 - Proved: after any cut, a cell stays if and only if a trail of paper leads to it from the hanging edge, which is the whole top row. The preview marks every cell that will go, as punched out or as dropping, and marks none that will stay.
 - Proved: each of the pieces that the report counts is one whole, connected piece of what drops. Every cell that drops is counted once, and the largest piece comes first.
-- Only tested: drawing the preview, turning cells into mm², and that Cut keeps the sheet that was previewed.
+- Proved: in a blow through every banner, a cell goes from a banner that's off the bench if and only if the preview that's worked out for that banner marks it.
+- Only tested: drawing the preview, turning cells into mm², and that Cut keeps the sheet that was previewed. So are the other banners' pictures, and that a blow waits for them.
 
 **Every cut goes through all the layers beneath it.**
 - Proved: a cell of paper is punched out if and only if it's one of the layers at a place under the blade. Each fold puts each cell at just one place on the packet, as given by a separate list of every place's mirror images.
@@ -64,9 +65,13 @@ The sheet is a grid of half-millimeter cells, and its top row is the hanging edg
 - Only tested: that a bridge is found for each piece, that it's well placed, and when the page keeps or clears the bridges.
 
 **A banner keeps its paper.**
-- Proved: the sheet that's kept after a cut comes back from its banner the same, cell for cell. Cutting or coloring changes only the chosen banner. Adding or taking down one leaves the rest as they were, and choosing or moving one changes none. A moved banner goes to the place that was asked for, and the rest keep their order.
+- Proved: the sheet that's kept after a cut comes back from its banner the same, cell for cell. Coloring, or cutting with the switch off, changes only the chosen banner. Adding or taking down one leaves the rest as they were, and choosing or moving one changes none. A moved banner goes to the place that was asked for, and the rest keep their order.
 - Checked on loading: a saved string counts as damaged unless each banner covers the whole grid and has its own id, and one of them is chosen.
 - Only tested: the trip through JSON and the browser's storage, Undo, sharing between tabs, and asking before leaving.
+
+**One blow cuts every banner, and changes nothing else.**
+- Proved: each banner keeps just the paper that the same cut would leave in it alone. The colors, the order and the choice stay as they were. A banner with no paper under the blade doesn't change at all, and the check for paper under the blade says yes if and only if some sheet has any.
+- Only tested: the switch, the button's label, and that a blow is one step of Undo and Redo.
 
 **A saved banner that can be read comes back, whatever is wrong with the others.**
 - Proved: the banners that were read from a damaged save all hang, up to twelve, in order and with the same paper and color, and no others do. The chosen one stays chosen if it's among them, and otherwise the first is.
@@ -109,12 +114,16 @@ Outlines, patterns, the marks, the controls and saving the bench are only tested
 - Choosing a banner, aiming or typing words isn't unsaved work, so none of them makes the browser ask.
 - Words share the chisel's place, but keep their own size and turn, which start at 30 mm and upright. Their place is the middle of the dashed box around them, which takes in accents and windows. A drag anywhere in that box moves them, and a tap there cuts. Changing the text or the style clears the bridges.
 - In Paper, a letter stands on ties at its foot, since ties above it too made it harder to read. Accents, hyphens and the upper parts of ¡ ! ¿ ? hang from the window's top.
-- To keep a drag quick, necks are checked only once it ends if there are over 16 characters, counting each layer's copy. What would drop is shown throughout.
+- To keep a drag quick, necks are checked only once it ends if there are over 16 characters, counting each layer's copy. What would drop from the chosen banner is shown throughout.
 - The heart that a phone's keyboard types counts as ♥. A tab or a no-break space is refused, and named. A reload brings back the text as it was typed, even if it can't be cut.
 - Spelled letters are 54 mm tall. The string repeats as it's shown, so for colors the first banner counts as the last one's neighbor. A double click spells once.
+- With Cut every banner on, the bench and the open sheet still show the chosen banner. The report totals what would drop from the others, and their new necks, with a small picture of each banner that's harmed. Pressing one chooses it. Their older necks aren't listed.
+- To keep aiming smooth, the others are checked when a drag ends, or a fifth of a second after the last step of a slider, the wheel, a key or typing. Their necks follow, a banner to a frame.
+- **No paper drops unseen, even if that takes a second blow.** A blow that comes before the others are checked, such as Enter during a drag, is made at once unless it would drop paper from one of them. Then it only brings up their preview, with a notice, and the next blow cuts. A blow doesn't wait for their necks.
+- Bridges are offered for the chosen banner alone. One that's left is skipped in every banner, but may hold nothing in another, and the report then shows what that one still drops. Choosing another banner clears the bridges, with the switch on too.
 
 ## The code
 
-In site/src, rules/ has the paper's logic, with no page in it. Start at sheet.stet and bridge.stet, which have the main claims. tearing.tests has the slow model of necks, and salvage.stet reads a damaged save. Words go from words.stet, which reads the text, through font.stet, spacing.stet and block.stet to stencil.stet, which makes the blade, and spelling.stet hangs them along the string. draw/ paints the canvases, and views/ has the markup. studio.stet keeps the banners, aim.stet the cut that's being lined up, and hand.stet the pointer.
+In site/src, rules/ has the paper's logic, with no page in it. Start at sheet.stet and bridge.stet, which have the main claims. tearing.tests has the slow model of necks, and salvage.stet reads a damaged save. Words go from words.stet, which reads the text, through font.stet, spacing.stet and block.stet to stencil.stet, which makes the blade, and spelling.stet hangs them along the string. draw/ paints the canvases, and views/ has the markup. studio.stet keeps the banners, aim.stet the cut that's being lined up, others.stet what it would do to the other banners (from rules/forecast.stet), and hand.stet the pointer.
 
 The page uses Stet's look, icons, dialog, menus, toasts, tooltips, shortcuts, sortable and undo. It leaves out zoomable and gestures, since on the bench a drag moves the chisel and the wheel turns it, and they have no turning. It leaves out tabs and panes, since the bench and its preview have to be seen together, and each fits itself to the window.

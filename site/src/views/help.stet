@@ -20,6 +20,17 @@ pub view Help(on.close) {
       </li>
       <li><strong>"Cut."</strong> " Tap the chisel, or press Cut."</li>
     </ol>
+    <h3>"The whole string in one blow"</h3>
+    <ul>
+      <li>
+        <strong>"Cut every banner."</strong>
+        " While this switch is on, a tap, Enter or the button cuts every banner on the string, with the same fold, the same chisel or words, and your bridges. You can try a cut on one banner, and then give it to the rest. One Undo mends them all. The switch is off whenever the page opens."
+      </li>
+      <li>
+        <strong>"Look at the others."</strong>
+        " A cut that's harmless in one banner can drop part of another. Once the chisel rests, the report has a small picture of each one that would lose paper or get thin necks. Press a picture to bring that banner to the bench, where it's offered bridges."
+      </li>
+    </ul>
     <h3>"Names and greetings"</h3>
     <ul>
       <li>

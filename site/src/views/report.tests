@@ -198,3 +198,10 @@ test "a tab that slept through another's save doesn't strike a string that it ha
   expect tab.stored(:local, "garland") == string_of([:blank, :blank])
   expect order(tab) == "Pink Orange" and tab.is_disabled("Undo")
 }
+
+test "Help explains the switch" {
+  set_time_limit(120s)
+  tab = open_page()
+  tab.click("Help")
+  expect tab.has_text(css(".help"), "Cut every banner. While this switch is on")
+}

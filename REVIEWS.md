@@ -1,0 +1,36 @@
+# Reviews
+
+## 2027-01-08, of 915016a
+
+I drove the built page in headless Chromium, in real time, with mouse, wheel, key and touch events. Phones were only emulated.
+
+These showed nothing wrong:
+- 97 random blows through five banners, with random folds and chisels, against a separate model of folding and falling. Every cell agreed, and so did the report's counts and areas, and Undo. In the 45 that were offered bridges, leaving them saved all but crumbs of the chosen banner.
+- Twelve banners with three full lines of words on a Fan, at the 5 mm limit. The longest pause was the blow's, at 1.4 s.
+- Cutting off the whole hanging edge, and all but 1 mm of it. Words in both styles, odd characters, and a paste of 110,000. Spelling by a double click and a held Enter. A drag that ends off the bench, two tabs, a reload, the SVG, and twelve patterns on A4 and Letter.
+
+### Bugs
+
+In all three, paper drops from a banner that's off the bench before any preview has shown it. SPEC.md says that "the preview shows this before the cut", and README.md that "No paper drops unseen, even if that takes a second blow". Undo brings the paper back, if the loss is noticed before a reload.
+
+They start from the same place:
+1. At a first visit, add a Blank sheet and fold Flat. Cut with the 40 mm Crescent at (120, 90), turned 0°.
+2. Add another Blank sheet, turn on Cut every banner, and set Turn to 165°. The report says "Nothing will drop from the others."
+3. Give the bench the focus. R, or a notch of the wheel, will now close the ring in the first Blank sheet.
+
+The right answer is the one that R, and Enter 0.1 s later, does get. Nothing is cut, the report says "Paper will drop from 2 others (9.3 cm²)", and a notice says to look and cut again.
+
+**1. Enter drops paper unseen if it comes a little later.** Press R, and Enter 0.3 s after it. Every banner is cut, and the ring's middle, of 9.3 cm², drops from the first Blank sheet, with no notice. The report goes from "The others are checked when the chisel rests" straight to "There's no paper under the blade", and no frame has the warning. With five more Lace frames, which makes twelve banners, it happens at both 0.3 and 0.4 s. In another string of twelve it happened at 0.5 s too.
+
+**2. A tap on the chisel doesn't wait for the others.** With the pointer on the chisel's middle, roll the wheel one notch or press R, and click 0.1 s later. The report says "The others are checked when the chisel rests" when the click comes, yet every banner is cut, and the same 9.3 cm² drops, with no warning or notice. That happened in five tries of five, with the press from 0.05 to 0.15 s after the turn.
+
+**3. A double click on Cut counts as both blows.** With the pointer on the Cut button, press R, and double click 0.08 s later. Every banner is cut and the 9.3 cm² drops, with no frame of warning. The page then shows "Nothing was cut yet… Look, and cut again", which is false. Holding Enter down 0.1 s after R also cuts, at the key's first repeat, and leaves that notice up. There the warning shows for 0.4 s first.
+
+### For the owner to decide
+
+- **On a phone, the others' warning can be off the screen while a tap cuts them.** At 390 × 844, at a first visit, turn the switch on, scroll to the top, and tap the green bridge. Nothing is striped, and the screen ends with "Nothing will drop from this banner." The warning is just below its edge. A tap on the chisel then drops 97 cm² from the other four. Nothing on the bench shows that the switch is on.
+- **Bridges can't be left for two banners in one blow,** as README.md says. In the case above, pressing a harmed banner's picture to give it a bridge clears the pink one's. And after a bridged cut in one banner, choosing another and giving the cut to them all goes through the first one's bridges. The report does warn of that.
+- **A blow doesn't wait for the others' necks,** as README.md says. At a first visit, with the switch on, aim a 26 mm Crescent at (69, 60), and press Right and then Enter 0.1 s later. That leaves 30 necks in three other banners, down to 0.5 mm, with no warning.
+- **A save that lacks just its last character loses every banner,** as README.md says, though all their paper is in the text. There's a notice, and the text is kept.
+- **Choosing a banner in another tab clears this tab's Undo,** as README.md says. So a look at another banner there makes a blow through the whole string final.
+- **The red heart ❤️ (U+2764) is refused,** with "You can't cut “❤️”." The card suit ♥️ is taken. README.md says that "the heart that a phone's keyboard types counts as ♥", and most people would take that to mean the red one.

@@ -47,21 +47,23 @@ Saving has three accepted limits:
 
 ## The rules
 
-The sheet is a grid of half-millimeter cells, and its top row is the hanging edge. Cells are connected if they share a side. The proofs are about that grid, and stop at site/src/rules. That the page gives those rules the right sheet and cut, and shows their answers, is only tested.
+The sheet is a grid of half-millimeter cells, and its top row is the hanging edge. Cells are connected if they share a side. The proofs are about that grid, and cover only the code in site/src/rules. It's only tested that the page gives that code the right sheet and cut, and shows its answers.
 
 **Paper falls exactly when it has no connection left to the hanging edge, and the preview shows this first.**
 - Proved: after any cut, a cell stays if and only if a trail of paper leads to it from the hanging edge, which is the whole top row. The preview marks every cell that will go, as punched out or as dropping, and marks none that will stay.
 - Proved: each of the pieces that the report counts is one whole, connected piece of what drops. Every cell that drops is counted once, and the largest piece comes first.
-- Proved: in a blow through every banner, a cell goes from a banner that's off the bench if and only if the preview that's worked out for that banner marks it.
-- Only tested: drawing the preview, turning cells into mm², and that Cut keeps the sheet that was previewed. So are the other banners' pictures, and that a blow waits for them.
+- Proved: with Cut every banner on, the preview that's worked out for each of the other banners marks exactly the paper that it will lose.
+- Only tested: drawing the preview and the other banners' pictures, turning cells into mm², and that Cut makes the cut that was previewed.
+- Not proved, and not always so: that the other banners' preview is on the screen before the blow. A blow within about half a second of aiming can drop their paper unseen. REVIEWS.md has the cases.
 
 **Every cut goes through all the layers beneath it.**
-- Proved: a cell of paper is punched out if and only if it's one of the layers at a place under the blade. Each fold puts each cell at just one place on the packet, as given by a separate list of every place's mirror images.
+- Proved: a cell of paper is punched out if and only if it's one of the layers at a place under the blade. Each cell lies at just one place on the folded packet. The layers at a place are its mirror images, which the proof lists separately from the code that folds.
 - Only tested: that those are the layers that folding by hand makes, and that the bench's creases match them, both for every cell and fold. So are the blades' shapes.
 
 **A suggested bridge always reattaches the part it was offered for.**
-- Checked on every call: the cut is tried with each bridge before that's offered. It's proved that no offer gets past this check unless it saves the whole of a piece of 8 mm² or more, and that it names exactly the paper that would drop without it and hangs with it.
-- Proved: a bridge never saves just a part of a piece, and what it saves stays on whichever other bridges are left too.
+- Checked on every call: the cut is tried with each bridge before that's offered. It's proved that an offer passes this check only if it saves the whole of a piece of 8 mm² or more. The paper that it's said to save is exactly what would drop without it and hangs with it.
+- Proved: a bridge never saves just a part of a piece, and leaving more bridges never drops what it saves.
+- All this is about the chosen banner. With Cut every banner on, the same bridge may hold nothing in the others.
 - Only tested: that a bridge is found for each piece, that it's well placed, and when the page keeps or clears the bridges.
 
 **A banner keeps its paper.**
@@ -70,21 +72,22 @@ The sheet is a grid of half-millimeter cells, and its top row is the hanging edg
 - Only tested: the trip through JSON and the browser's storage, Undo, sharing between tabs, and asking before leaving.
 
 **One blow cuts every banner, and changes nothing else.**
-- Proved: each banner keeps just the paper that the same cut would leave in it alone. The colors, the order and the choice stay as they were. A banner with no paper under the blade doesn't change at all, and the check for paper under the blade says yes if and only if some sheet has any.
+- Proved: each banner keeps just the paper that the same cut would leave in it alone. The colors, the order and the choice stay as they were. A banner with no paper under the blade doesn't change at all.
+- Proved: the check that allows a blow finds paper under the blade if and only if some banner has paper there.
 - Only tested: the switch, the button's label, and that a blow is one step of Undo and Redo.
 
 **A saved banner that can be read comes back, whatever is wrong with the others.**
 - Proved: the banners that were read from a damaged save all hang, up to twelve, in order and with the same paper and color, and no others do. The chosen one stays chosen if it's among them, and otherwise the first is.
-- Only tested: reading each banner from the text, the notice and its count, and keeping the damaged text.
+- Only tested: reading each banner from the text, the notice and its count, and keeping the damaged text. If the text isn't valid JSON, as when it stops partway, no banner is read.
 
 **The bin takes down only the banner that was shown.**
 - Proved: taking a banner down removes the one with its id, paper and color, unless it's the last, and no other. If there's no such banner, nothing changes.
 - Only tested: that the dialog shows that banner and waits for a yes, and what happens between tabs.
 
 **Words never lose a part of themselves.**
-- Proved: on a flat, uncut sheet, words that leave its outermost cells alone drop nothing, and all the paper that they're drawn with still hangs. That holds for any drawing, so for any text, style, size, place and turn. Where the grid breaks a speck off the tip of a notch, a hair of paper is left to hold it, and if there's no speck, no paper is added.
-- Only tested: that it's the ties that hold each letter, so that the hairs come to a few cells. So are the letters' shapes, size, spacing and place on the grid, and that upright words of 20 mm or more make no neck at the 2 mm limit. The tests try every character alone, and random words. That the letters are easy to read was judged from pictures.
-- Proved: words have at most three lines, of 1 to 16 characters, and text that gets a message gives no words. Which characters are taken, the messages and the report's two warnings are only tested.
+- Proved: on a flat, uncut sheet, words that keep half a millimeter inside its edges drop nothing, whatever their text, style, size, place and turn. All the paper that's meant to stay in and around the letters still hangs. That's because any part that would come loose, such as a speck at the tip of a V's notch, is joined on by a hair of paper, half a millimeter wide. If no part would, no hair is left.
+- Only tested: that it's the ties that hold each letter, and the hairs hold only specks. So are the letters' shapes, size, spacing and place on the grid, and that upright words of 20 mm or more make no neck at the 2 mm limit. The tests try every character alone, and random words. That the letters are easy to read was judged from pictures.
+- Proved: words have at most three lines, of 1 to 16 characters, and text that gets a message gives no words. It's only tested that the words are what was typed, and which characters are taken. So are the messages and the report's two warnings.
 
 **Spelling adds every character in order, or nothing, and changes no banner that was there.**
 - Proved: if the characters fit among the twelve, each gets a banner, in order and right after the chosen one, and the first is chosen. None has a neighbor's color, and the older banners are the same and in the same order. If they don't fit, nothing changes.

@@ -34,3 +34,43 @@ The right answer is the one that R, and Enter 0.1 s later, does get. Nothing is 
 - **A save that lacks just its last character loses every banner,** as README.md says, though all their paper is in the text. There's a notice, and the text is kept.
 - **Choosing a banner in another tab clears this tab's Undo,** as README.md says. So a look at another banner there makes a blow through the whole string final.
 - **The red heart ❤️ (U+2764) is refused,** with "You can't cut “❤️”." The card suit ♥️ is taken. README.md says that "the heart that a phone's keyboard types counts as ♥", and most people would take that to mean the red one.
+
+## 2027-01-08, of da96bbb
+
+The code is the same as in the review above, so its three bugs still stand. I looked where it didn't: dialogs and menus, two fingers, the string across the top, the rack, Fiesta, Back, and a full store. I drove the built page in headless Chromium. Phones were only emulated.
+
+These showed nothing wrong:
+- 351 random steps of aiming, cutting, spelling, adding, coloring, moving, the bin, the switch, Undo and Redo. There was no panic, and each Undo and Redo gave the right banners. After each step, the chosen banner's pattern matched its saved paper, cell for cell.
+- 1,200 random cuts in the seven designs, a quarter of them words, at all four limits, through the rules alone. Taking the offers always saved every piece of 8 mm² or more.
+- Dragging banners along the rack, Caps Lock, an accent typed by a dead key, keys behind dialogs, a tap on the chisel to close a menu, printing from behind a dialog, and a store that's full and then freed.
+
+### Bugs
+
+After either of the first two, Undo brings the paper back, if the loss is noticed before a reload.
+
+**1. A double tap that closes Help can cut.** On a screen of 375 × 667, at a first visit, fold Flat, pick Words, type "FELIZ", and tap (120, 120) to put it there. Scroll to the top, open Help, and double tap "Back to the bench".
+- Right: Help closes and nothing else happens, as with a single tap. Nobody asked for a cut, and README.md promises just this for the bin's answers.
+- Seen: FELIZ is cut in the pink banner, which loses 13.5 cm², and that's saved. With Cut every banner on, all five are cut. It happened in four tries of four, with 0.1 to 0.25 s between the taps.
+- If the button is over some other part of the bench, the chisel jumps there instead. At 1366 × 650, leave the first visit's bridge, open Help, and double click the button: the chisel goes from (89, 83) to (23.5, 96), and the bridge is gone. Undo doesn't bring those back. Fiesta's "Back to the bench" at 375 × 667 and "Copy of this banner" at 820 × 1180 move the chisel too.
+
+**2. A pinch can cut.** On a screen of 390 × 844, at a first visit, rest one finger on the chisel's middle. Put a second on the bench, spread it about 110 pixels over half a second, as if to zoom, and lift both. The first finger strays under 4 pixels.
+- Right: nothing is cut. README.md says that a tap cuts, and a pinch isn't one.
+- Seen: the cut is made, and the daisy, of 56.6 cm², drops. With Cut every banner on, 206 cm² drops from the other four as well. It happened in three tries of three.
+
+**3. A double click on the string chooses the wrong banner.** At 1440 × 900, at a first visit, double click the orange banner in the string across the top, just right of the pink one.
+- Right: the orange one comes to the bench, as with a single click.
+- Seen: the yellow one does, with 0.1 or 0.25 s between the clicks. A double click on the yellow one brings the blue one.
+
+**4. A bridge that covers the whole cut gets a false report, and no Take back.** At a first visit, leave the bridge and cut. Aim a 6 mm Round at (70.5, 75.5), which is on that bridge, and set the limit for necks to 5 mm. The report says that 56.9 cm² will drop, and offers a bridge. Leave it.
+- Right: the report says that the cut will skip the bridge, and offers Take back, as it does for a 5 mm Round at the 2 mm limit.
+- Seen: it says "There's no paper under the blade", though the blade is over paper. Cut is disabled, and there's no Take back. This is rare, since none of the 1,200 random cuts had such a bridge.
+
+**5. With the breeze off, Fiesta doesn't follow another tab.** Turn Breeze off, which it already is for anyone who asks for reduced motion, and open Fiesta. In a second tab, color the pink banner purple.
+- Right: it turns purple in Fiesta, as it does with the breeze on. README.md says that tabs share one string.
+- Seen: Fiesta's picture hadn't changed 3 s later. A cut doesn't show there either.
+
+### For the owner to decide
+
+- **Back brings the page up with Cut every banner still on.** Turn it on, go to another page, and press Back. If the browser has kept the page in memory, the switch is on, and the button says so. If it loads the page again, it's off. The ticket says that it's "off whenever the page opens".
+- **Giving up a drag loses the bridges.** At a first visit, leave the bridge, drag the chisel a little, and press Escape. The chisel goes back exactly, but the bridge is gone, so the next blow drops the daisy. The report does warn of that.
+- **On a phone, the report can hide every warning of thin necks.** At 390 × 844, at a first visit, pick Words, type "ANA", and turn the switch on. The report shows what will drop and the others' pictures. The necks, the bridges and "The words run off the packet" have to be scrolled to inside it, while Cut stays in view.

@@ -1,0 +1,122 @@
+import json
+import test_tabs { BrowserTab, css, role, wait }
+import ./rules/chisel { Chisel }
+import ./rules/designs { Design, first_garland }
+import ./rules/garland { Garland }
+import ./rules/point { Point }
+import ./rules/sheet { Cut }
+import ./steps {
+  cut_button, every_switch, findings, notices, open_page, point_to, saved_string, take_chisel,
+  tap_at,
+}
+
+with test_tabs
+
+const ring_drops = "Paper will drop from 2 others (9.3 cm²)."
+
+// The first visit's five, a blank sheet with half a ring cut in it, and a whole one, which is
+// chosen.
+fn with_half_a_ring(frames: Int) -> Garland {
+  var string = first_garland()
+  string.add(Design.blank.runs())
+  crescent = Chisel { shape: :crescent, at: Point(120.0, 90.0), length: 40 }
+  string.set_sheet(string.chosen().sheet().outcome_of(Cut(:flat, crescent.outline())).kept)
+  for _ in 0..frames { string.add(Design.frame.runs()) }
+  string.add(Design.blank.runs())
+  string
+}
+
+// A turn to 180° will close the ring. The bench has the focus.
+fn aim_beside_ring(frames: Int = 0) -> BrowserTab {
+  tab = open_page(saved: json.encode(with_half_a_ring(frames)))
+  tab.resize(1440, 900)
+  tab.click("Flat")
+  tap_at(tab, 120.0, 90.0)
+  tab.click(every_switch)
+  tab.type(role(:field, "Turn"), "165")
+  tab.focus(css("#bench"))
+  wait(1s)
+  expect findings(tab)[1] == "Nothing will drop from the others."
+  tab
+}
+
+fn is_held_back(tab: BrowserTab) -> Bool {
+  tab.is_disabled("Undo")
+    and notices(tab)
+      == ["Nothing was cut yet, since paper would drop from other banners. Look, and cut again."]
+}
+
+fn changed_count(before: Garland, tab: BrowserTab) -> Int {
+  saved_string(tab).banners.count(hung => not before.banners.has(hung))
+}
+
+test "Enter cuts only once the warning has shown for half a second, and the notice then goes" {
+  set_time_limit(240s)
+  frames = each(0, 5)
+  tab = aim_beside_ring(frames: frames)
+  before = saved_string(tab)
+  for delay in [100ms, 200ms, 300ms, 400ms] {
+    tab.press_in(css("#bench"), "r")
+    wait(delay)
+    tab.press("enter")
+    expect is_held_back(tab) and findings(tab)[1] == ring_drops and changed_count(before, tab) == 0
+    if delay < 400ms {
+      tab.click("Dismiss")
+      tab.press_in(css("#bench"), "shift+r")
+    }
+
+    wait(1s)
+  }
+
+  tab.press("enter")
+  expect changed_count(before, tab) == 7 + frames and notices(tab) == []
+}
+
+test "a quick click, a double click on Cut and a held Enter are each one blow, which is held back" {
+  set_time_limit(240s)
+  tab = aim_beside_ring()
+  for way in ["click", "double click", "slow double click", "held Enter", "Enter held on Cut"] {
+    for is_by_wheel in [false, true] {
+      if is_by_wheel { tab.scroll_by(css("#bench"), 0.0, 300.0) } else { tab.press("r") }
+      wait(100ms)
+      match way {
+        "click" => tap_at(tab, 120.0, 90.0)
+        "double click" => tab.double_click(cut_button)
+        "slow double click" => {
+          wait(400ms)
+          tab.click(cut_button)
+          wait(480ms)
+          tab.click(cut_button)
+        }
+        else => {
+          tab.focus(if way == "held Enter" { css("#bench") } else { cut_button })
+          tab.key_down("enter")
+          for _ in 0..4 {
+            wait(500ms)
+            tab.key_repeat("enter")
+          }
+
+          tab.key_up("enter")
+        }
+      }
+
+      expect (way, is_held_back(tab)) == (way, true) and findings(tab)[1] == ring_drops
+      tab.click("Dismiss")
+      tab.press_in(css("#bench"), "shift+r")
+      wait(600ms)  // Or the next click would be the second half of a double one.
+    }
+  }
+}
+
+test "a blow that drops nothing from the others cuts them all at once" {
+  set_time_limit(120s)
+  tab = open_page()
+  tab.click(every_switch)
+  tab.click("Fan")
+  take_chisel(tab, "Round", 4)
+  tap_at(tab, 14.0, 7.0)
+  tab.press("right")
+  wait(100ms)
+  tab.press("enter")
+  expect changed_count(first_garland(), tab) == 5 and notices(tab) == []
+}

@@ -6,8 +6,8 @@ import ./rules/garland { Garland }
 import ./rules/point { Point }
 import ./rules/sheet { Cut }
 import ./steps {
-  cut_button, every_switch, findings, notices, open_page, point_to, saved_string, take_chisel,
-  tap_at,
+  cut_button, every_switch, findings, new_banner, notices, open_page, point_to, saved_string,
+  string_of, take_chisel, tap_at,
 }
 
 with test_tabs
@@ -119,4 +119,39 @@ test "a blow that drops nothing from the others cuts them all at once" {
   wait(100ms)
   tab.press("enter")
   expect changed_count(first_garland(), tab) == 5 and notices(tab) == []
+}
+
+test "however a warning comes to be, having read the one before it doesn't count" {
+  set_time_limit(240s)
+  tab = open_page(saved: string_of([:blank, :daisy, :sun]))
+  tab.click(every_switch)
+  ways = [
+    "switch", "bridge", "take back", "choice", "other tab", "size", "nudge", "drag", "fold", "add",
+  ]
+  for way in ways {
+    wait(1s)
+    match way {
+      "switch" => for _ in 0..2 { tab.click(every_switch) }
+      "bridge" => tab.click("Leave bridge 1")
+      "take back" => tab.click("Take back")
+      "choice" => tab.click("Orange banner")
+      "other tab" => tab.store(:local, "garland", string_of([:blank, :sun]))
+      "size" => tab.type(role(:field, "Size"), "42")
+      "nudge" => tab.press_in(css("#bench"), "left")
+      "drag" => tap_at(tab, 117.0, 90.0)
+      "fold" => tab.click("Quarters")
+      else => new_banner(tab, "Blank sheet")
+    }
+
+    before = tab.stored(:local, "garland")
+    wait(400ms)
+    tab.press_in(css("#bench"), "enter")
+    is_whole = tab.stored(:local, "garland") == before
+    expect (way, is_whole, notices(tab).size) == (way, true, 1)
+    tab.click("Dismiss")
+  }
+
+  wait(1s)
+  tab.press_in(css("#bench"), "enter")
+  expect tab.is_disabled(cut_button)
 }

@@ -1,6 +1,5 @@
 // The cut that's being lined up, and what it would do.
 import storage
-import widgets/toasts
 import ./falling
 import ./others
 import ./rules/block { Block, Style }
@@ -15,6 +14,7 @@ import ./rules/setup { NeckLimit, Setup, Wording }
 import ./rules/sheet { Cut }
 import ./rules/words
 import ./studio
+import ./warning
 
 // At a first visit, this would drop the whole daisy, which shows at once what bridges are for.
 const first_setup = Setup {
@@ -146,24 +146,26 @@ pub fn set_neck_limit(limit: NeckLimit) {
   save_setup()
 }
 
-pub fn strike() {
+// `at` is when the person struck, which on a busy page can be well before now.
+pub fn strike(at: F64) {
   if not @can_cut { return }
+  (chips, dropped) = (@outcome.chips, @pieces)
+  is_made = if @cuts_all { strike_all(at) } else { studio.set_sheet(@outcome.kept) }
+  if not is_made { return }
+  warning.ask_to_look.stop()
+  falling.release(chips, dropped, studio.tissue)
+}
 
-  // No paper drops before the preview has shown it, so a blow that comes too soon only shows it.
-  if others.are_waiting {
-    set_resting(true)
-    if not others.losses.is_empty() {
-      toasts.show(
-        "Nothing was cut yet, since paper would drop from other banners. Look, and cut again.",
-        kind: :warning,
-      )
-      return
-    }
+// No paper drops before the preview has shown it, so a blow that comes too soon only shows it.
+fn strike_all(at: F64) -> Bool {
+  set_resting(true)
+  outlook = others.outlook else panic("the others are checked once the chisel rests")
+  blow = outlook.allowed_blow(warning.sighting, at) else {
+    warning.ask_to_look()
+    return false
   }
 
-  (chips, dropped) = (@outcome.chips, @pieces)
-  is_made = if @cuts_all { studio.cut_all(@cut) } else { studio.set_sheet(@outcome.kept) }
-  if is_made { falling.release(chips, dropped, studio.tissue) }
+  studio.cut_all(blow)
 }
 
 // The chisel's middle is kept within the packet's width and height, so that it can't be lost.

@@ -8,7 +8,7 @@ import ./rules/point { Point }
 const tap_slack = 4.0
 
 // A press is the second half of a double one if it's this soon after the first, and this near.
-const double_press_ms = 500.0
+pub const double_press_ms = 500.0
 const double_press_pixels = 20.0
 
 const wheel_reach = 45.0
@@ -75,7 +75,7 @@ pub fn lift(event: PointerEvent, frame: Framing) {
   if grip.offer_at(aim.offers, hold.grasp.pressed_at, frame) is some(offer) {
     aim.leave_bridges([offer])
   } else if hold.grasp.part is :blade {
-    aim.strike()
+    aim.strike(event.time_stamp)
   }
 }
 

@@ -46,7 +46,7 @@ pub fn press(event: KeyEvent, commands: [Command<Deed>]) {
   deed = @listener.press(event, commands) else return
   hand.call_off_tap()
   match deed {
-    :cut => aim.strike()
+    :cut => if not event.repeat { aim.strike(event.time_stamp) }
     :bridge => aim.leave_bridges(aim.offers)
     :nudge(right, down) => aim.hold(aim.tool.moved_by(right, down))
     :turn(degrees) => aim.hold(aim.tool.turned_by(degrees))

@@ -1,15 +1,16 @@
 // What a blow would do to the banners that aren't on the bench, while it goes through them all.
 import ./aim
-import ./rules/forecast { Forecast, forecasts_for }
 import ./rules/necks { Neck, find_necks }
 import ./rules/outline { path_of, trace_loops }
+import ./rules/outlook { Outlook }
 import ./studio
 
 // Eleven more sheets are too slow to work out at every move, so they wait for the aim to be still.
 pub live are_waiting = aim.cuts_all and not aim.is_still
 live are_shown = aim.cuts_all and aim.is_still
 
-live forecasts = if @are_shown { forecasts_for(studio.garland, aim.cut) } else { List<Forecast>() }
+pub live outlook = if @are_shown { some(Outlook(studio.garland, aim.cut)) } else { none }
+live forecasts = @outlook?.forecasts else []
 
 // A banner that paper would drop from. `area` is in cells.
 pub data Loss { key place: Int, pieces: Int, area: Int, loose_path: Text }

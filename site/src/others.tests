@@ -56,6 +56,7 @@ test "what the other banners would lose is shown before the cut, and is what the
   expect tab.texts(cut_button) == ["Cut every banner and let paper drop"]
 
   striped = tab.attribute(css(".others button:first-of-type .loose"), "d")
+  wait(1s)
   tab.click(cut_button)
   struck = saved_string(tab).banners.map(hung => hung.sheet().paper)
   slit = grid.Mask.full().without(struck[0])
@@ -129,6 +130,7 @@ test "a blow that comes before its preview drops nothing, but shows it" {
   expect tab.is_disabled("Undo") and findings(tab) == both_flaps_drop
   expect notices(tab)
     == ["Nothing was cut yet, since paper would drop from other banners. Look, and cut again."]
+  wait(1s)
   tab.press("enter")
   expect tab.is_enabled("Undo") and tab.is_disabled(cut_button)
 }

@@ -1,14 +1,31 @@
 // Says in words what the cut would do, and has the button that makes it.
 import icons { Icon }
 import ../aim
+import ../hand
 import ../others
 import ../rules/bridge { is_crumb }
 import ../rules/grid { in_square_mm }
 import ../rules/necks { Neck }
+import ../rules/sheet { Cut }
 import ../studio
+import ../warning
 import ./other_pictures { LossPictures, NeckPictures }
 
 pub view Report() {
+  var last_blow: (Cut, F64)? = none
+
+  // A double click is one blow, unless the aim has changed between its halves. Not every browser
+  // counts a finger's taps, so one that follows a blow that was held back is timed too.
+  fn strike(click: PointerEvent) {
+    if @last_blow is some((cut, at)) and click.click_count > 0 and cut == aim.cut {
+      is_hasty = warning.ask_to_look.running and click.time_stamp - at < hand.double_press_ms
+      if click.click_count > 1 or is_hasty { return }
+    }
+
+    @last_blow = (aim.cut, click.time_stamp)
+    aim.strike(click.time_stamp)
+  }
+
   <section class="report panel" aria-label="What this cut would do">
     <div class="findings" role="status">
       <Drops/>
@@ -29,7 +46,7 @@ pub view Report() {
         />
         "Cut every banner"
       </label>
-      <button class="primary" disabled={not aim.can_cut} on.click={aim.strike()}>
+      <button class="primary" disabled={not aim.can_cut} on.click={strike(event)}>
         <Icon name={icons.hammer}/>
         <CutLabel/>
       </button>

@@ -193,6 +193,7 @@ test "a tab that slept through another's save doesn't strike a string that it ha
   set_time_limit(120s)
   tab = open_page()
   tab.click(every_switch)
+  wait(1s)
   tab.store(:local, "garland", string_of([:blank, :blank]), is_heard: false)
   tab.click(cut_button)
   expect tab.stored(:local, "garland") == string_of([:blank, :blank])

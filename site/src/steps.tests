@@ -6,8 +6,9 @@ import ./rules/garland { Garland }
 import ./rules/grid { Mask }
 
 // The air is still, which saves drawing a frame at every step. `saved` is the string's text.
-pub fn open_page(saved: Str? = none) -> BrowserTab {
+pub fn open_page(saved: Str? = none, has_touch_screen: Bool = false) -> BrowserTab {
   tab = open_blank_tab()
+  if has_touch_screen { tab.add_touch_screen() }
   if saved is not none { tab.store(:local, "garland", saved) }
   tab.set_frame_rate(10)
   tab.set_reduced_motion(true)
@@ -78,6 +79,18 @@ pub fn tap_at(tab: BrowserTab, x: F64, y: F64) {
   point_to(tab, x, y)
   tab.pointer_down()
   tab.pointer_up()
+}
+
+pub fn touch_at(tab: BrowserTab, x: F64, y: F64) {
+  (left, top) = on_bench(tab, x, y)
+  tab.finger_down(css("#bench"), left, top)
+  tab.finger_up()
+}
+
+// Scrolls the page to this many pixels from its top.
+pub fn scroll_to(tab: BrowserTab, y: F64) {
+  tab.scroll_by(css("h1"), 0.0, -9999.0)
+  if y > 0.0 { tab.scroll_by(css("h1"), 0.0, y) }
 }
 
 pub fn opened_color(tab: BrowserTab, x: F64, y: F64) -> TestColor {

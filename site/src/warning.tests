@@ -7,7 +7,7 @@ import ./rules/point { Point }
 import ./rules/sheet { Cut }
 import ./steps {
   cut_button, every_switch, findings, new_banner, notices, open_page, point_to, saved_string,
-  string_of, take_chisel, tap_at,
+  string_of, take_chisel, tap_at, touch_at, scroll_to,
 }
 
 with test_tabs
@@ -154,4 +154,28 @@ test "however a warning comes to be, having read the one before it doesn't count
   wait(1s)
   tab.press_in(css("#bench"), "enter")
   expect tab.is_disabled(cut_button)
+}
+
+// Some paragraph that has these words is wholly within a screen of this height.
+fn can_read(tab: BrowserTab, words: Str, height: Int) -> Bool {
+  lines = css("p", showing: words)
+  tab.count(lines) > 0
+    and tab.bounding_boxes(lines)
+      .any(box => box.y >= 0.0 and box.y + box.height <= F64(height) + 1.0)
+}
+
+test "on a phone, the bench says that the blow cuts every banner, and what the others would lose" {
+  set_time_limit(120s)
+  (width, height) = each((390, 844), (375, 667))
+  tab = open_page(has_touch_screen: true)
+  tab.resize(width, height)
+  tab.tap(css(".report label"))
+  scroll_to(tab, 0.0)
+  bench = tab.bounding_box(css("#bench"))
+  scroll_to(tab, bench.y + bench.height - F64(height))
+  touch_at(tab, 70.5, 75.5)
+  wait(1s)
+  expect ["cuts every banner", "97.0 cm²", "4 others"].all(words => can_read(tab, words, height))
+  touch_at(tab, 89.0, 83.0)
+  expect changed_count(first_garland(), tab) == 5
 }

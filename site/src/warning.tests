@@ -6,8 +6,8 @@ import ./rules/garland { Garland }
 import ./rules/point { Point }
 import ./rules/sheet { Cut }
 import ./steps {
-  cut_button, every_switch, findings, new_banner, notices, open_page, point_to, saved_string,
-  string_of, take_chisel, tap_at, touch_at, scroll_to,
+  cut_button, every_switch, findings, new_banner, notices, on_bench, open_page, point_to,
+  saved_string, string_of, take_chisel, tap_at, touch_at, scroll_to,
 }
 
 with test_tabs
@@ -178,4 +178,78 @@ test "on a phone, the bench says that the blow cuts every banner, and what the o
   expect ["cuts every banner", "97.0 cm²", "4 others"].all(words => can_read(tab, words, height))
   touch_at(tab, 89.0, 83.0)
   expect changed_count(first_garland(), tab) == 5
+}
+
+test "however the page is scrolled, a blow cuts if its warning can be read, and else shows it" {
+  set_time_limit(240s)
+  (width, height) = each((320, 568), (667, 375), (844, 390), (1366, 650))
+  tab = open_page(saved: string_of([:blank, :blank]), has_touch_screen: true)
+  tab.resize(width, height)
+  tab.tap(css(".report label"))
+  tab.focus(css("#bench"))
+  for y in [0.0, 350.0, 9999.0] {
+    scroll_to(tab, y)
+    wait(1s)
+    if not can_read(tab, "1 other", height) {
+      tab.press("enter")
+      wait(200ms)
+      expect is_held_back(tab) and can_read(tab, "1 other", height)
+      wait(1s)
+    }
+
+    tab.press("enter")
+    expect tab.is_disabled(cut_button)
+    tab.press("ctrl+z")
+  }
+}
+
+test "wherever the chisel can be tapped, the switch and the others' loss can be read" {
+  set_time_limit(240s)
+  tab = open_page(saved: string_of([:blank, :blank]), has_touch_screen: true)
+  tab.click(every_switch)
+  for (width, height) in [(320, 568), (667, 375), (844, 390), (820, 1180), (1366, 650)] {
+    tab.resize(width, height)
+    for y in 0..900 by 150 {
+      scroll_to(tab, F64(y))
+      hub = tab.bounding_box(css("#bench")).y + on_bench(tab, 89.0, 83.0).1
+      if 0.0 <= hub <= F64(height) {
+        expect can_read(tab, "cuts every banner", height) and can_read(tab, "1 other", height)
+      }
+    }
+  }
+}
+
+test "time that a warning spends covered, scrolled away or in a hidden tab doesn't count" {
+  set_time_limit(120s)
+  tab = open_page(saved: string_of([:blank, :blank]))
+  tab.resize(375, 667)
+  tab.click(every_switch)
+  for way in ["covered", "scrolled", "hidden"] {
+    tab.focus(css("#bench"))
+    tab.press("r")
+    match way {
+      "covered" => {
+        tab.click("Fiesta")
+        wait(1s)
+        tab.press("escape")
+      }
+      "scrolled" => {
+        scroll_to(tab, 9999.0)
+        wait(1s)
+        scroll_to(tab, 100.0)
+      }
+      else => {
+        wait(500ms)
+        tab.hide()
+        wait(1s)
+        tab.show()
+      }
+    }
+
+    wait(200ms)
+    tab.press_in(css("#bench"), "enter")
+    expect (way, is_held_back(tab)) == (way, true)
+    tab.click("Dismiss")
+    tab.press_in(css("#bench"), "shift+r")
+  }
 }

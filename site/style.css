@@ -92,7 +92,7 @@ main { max-width: 1720px; margin: 0 auto; padding: 4px 16px 16px }
 .slider input { width: 100%; min-width: 0 }
 .slider .reading { color: var(--dim); font-size: 0.8rem; text-align: right }
 
-.bench { grid-area: bench; display: flex; flex-direction: column; gap: 8px }
+.bench { grid-area: bench; display: flex; flex-direction: column; gap: 8px; container-type: inline-size }
 .board { position: relative; flex: 1; border-radius: 8px; background: var(--night) }
 #bench { position: absolute; height: 100%; border-radius: 8px; touch-action: none }
 #bench.over-paper { cursor: crosshair }
@@ -100,6 +100,16 @@ main { max-width: 1720px; margin: 0 auto; padding: 4px 16px 16px }
 #bench:is(.over-turn_knob, .over-size_knob) { cursor: grab }
 
 .hint { margin: 0; color: var(--dim); font-size: 0.85rem; text-align: center }
+
+/* This stays on the screen while any of the bench does. It keeps one height whatever it says, so
+   that the paper doesn't shift in a drag. */
+.blow { position: sticky; bottom: 0; display: flex; justify-content: center; column-gap: 0.3em; background: var(--panel); white-space: nowrap }
+.blow strong { color: var(--marigold) }
+.blow .others-loss { color: #ff9d8f; font-weight: 600 }
+
+@container (max-width: 500px) {
+  .blow { flex-direction: column; align-items: center }
+}
 
 .opened { grid-area: opened }
 #opened { margin-top: 8px; aspect-ratio: 4 / 3; max-height: 36dvh; border-radius: 8px; background: var(--night) }

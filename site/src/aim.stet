@@ -160,8 +160,9 @@ pub fn strike(at: F64) {
 fn strike_all(at: F64) -> Bool {
   set_resting(true)
   outlook = others.outlook else panic("the others are checked once the chisel rests")
-  blow = outlook.allowed_blow(warning.sighting, at) else {
+  blow = outlook.allowed_blow(warning.seen(), at) else {
     warning.ask_to_look()
+    warning.bring_into_view()
     return false
   }
 

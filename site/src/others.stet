@@ -26,6 +26,8 @@ pub live losses = @forecasts.filter_map(made => {
   })
 })
 
+pub live lost_area = @losses.sum(loss => loss.area)
+
 // A banner that the blow would leave new thin necks in.
 pub data Thinning { key place: Int, necks: List<Neck> }
 

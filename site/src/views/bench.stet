@@ -9,10 +9,12 @@ import ../draw/packet
 import ../draw/tool { draw_chisel, draw_shadow }
 import ../hand
 import ../keys
+import ../others
 import ../rules/point { Point }
 import ../studio
 import ./bin { Bin }
 import ./icon_button { IconButton }
+import ./report { area_of }
 
 var size = Point(0.0, 0.0)
 live frame = Framing(@size, aim.folding.size(), 36.0)
@@ -58,7 +60,7 @@ fn follow_size(element: HTMLCanvasElement) {
 }
 
 pub view Bench() {
-  <section class="bench panel">
+  <section id="bench-panel" class="bench panel">
     <header>
       <h2>
         "On the bench " <small>{aim.folding.layer_count().with_noun("layer", "layers")}</small>
@@ -93,12 +95,28 @@ pub view Bench() {
         on.pointercancel={hand.cancel()}
       ></canvas>
     </div>
-    <p class="hint">
-      if aim.wording.is_picked {
-        "Drag the words, turn and size them by their knobs, then tap to cut."
-      } else {
-        "Drag the chisel, turn and size it by its knobs, then tap it to cut."
-      }
-    </p>
+    if aim.cuts_all {
+      <BlowWarning/>
+    } else if aim.wording.is_picked {
+      <p class="hint">"Drag the words, turn and size them by their knobs, then tap to cut."</p>
+    } else {
+      <p class="hint">"Drag the chisel, turn and size it by its knobs, then tap it to cut."</p>
+    }
   </section>
+}
+
+// The report can be off the screen while the chisel is on it.
+view BlowWarning() {
+  <p class="hint blow">
+    <strong>"The blow cuts every banner. "</strong>
+    if others.are_waiting {
+      <span>"The others aren't checked yet."</span>
+    } else if others.losses.is_empty() {
+      <span>"Nothing will drop from the others."</span>
+    } else {
+      <span id="bench-loss" class="others-loss">
+        "{area_of(others.lost_area)} will drop from {others.losses.size.with_noun("other", "others")}."
+      </span>
+    }
+  </p>
 }

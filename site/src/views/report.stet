@@ -101,9 +101,9 @@ view OtherDrops() {
     <p class="finding safe">"Nothing will drop from the others."</p>
   } else {
     <p class="finding drop">
-      <span>
+      <span class="others-loss">
         <strong>"Paper will drop from {others.losses.size.with_noun("other", "others")}"</strong>
-        " ({area_of(others.losses.sum(loss => loss.area))})."
+        " ({area_of(others.lost_area)})."
       </span>
     </p>
     <LossPictures/>

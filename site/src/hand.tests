@@ -1,5 +1,7 @@
 import test_tabs { BrowserTab, css, wait }
-import ./steps { on_bench, open_page, point_to, take_chisel, tap_at }
+import ./steps {
+  every_switch, on_bench, open_page, point_to, scroll_to, take_chisel, tap_at, touch_at,
+}
 
 with test_tabs
 
@@ -145,4 +147,29 @@ test "whatever is done while the chisel is held, letting go changes nothing, and
   wait(1s)
   tap_at(tab, 60.0, 48.0)
   expect tab.is_disabled("Cut")
+}
+
+fn open_phone() -> BrowserTab {
+  tab = open_page(has_touch_screen: true)
+  tab.resize(390, 844)
+  tab
+}
+
+test "a pinch with one finger resting on the chisel doesn't cut, and a tap after it does" {
+  set_time_limit(120s)
+  tab = open_phone()
+  if each(false, true) { tab.click(every_switch) }
+  scroll_to(tab, 0.0)
+  wait(1s)
+  (x, y) = on_bench(tab, 89.0, 83.0)
+  tab.finger_down(css("#bench"), x, y)
+  tab.finger_down(css("#bench"), x - 60.0, y - 40.0, finger: 2)
+  wait(500ms)
+  tab.finger_move(css("#bench"), x - 150.0, y - 103.0, finger: 2)
+  tab.finger_up(finger: 2)
+  tab.finger_up()
+  expect tab.is_disabled("Undo")
+  wait(1s)
+  touch_at(tab, 89.0, 83.0)
+  expect tab.is_enabled("Undo")
 }

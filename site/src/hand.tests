@@ -1,6 +1,7 @@
 import test_tabs { BrowserTab, css, wait }
 import ./steps {
-  every_switch, on_bench, open_page, point_to, scroll_to, take_chisel, tap_at, touch_at,
+  cut_button, every_switch, findings, on_bench, open_page, point_to, scroll_to, take_chisel, tap_at,
+  touch_at,
 }
 
 with test_tabs
@@ -169,6 +170,50 @@ test "a pinch with one finger resting on the chisel doesn't cut, and a tap after
   tab.finger_up(finger: 2)
   tab.finger_up()
   expect tab.is_disabled("Undo")
+  wait(1s)
+  touch_at(tab, 89.0, 83.0)
+  expect tab.is_enabled("Undo")
+}
+
+test "no touch of two fingers cuts or leaves a bridge, wherever they land and in whatever order" {
+  set_time_limit(240s)
+  tab = open_phone()
+  tab.resize(390, 1100)
+  (hub, bridge) = (on_bench(tab, 89.0, 83.0), on_bench(tab, 70.5, 75.5))
+  (bench, report) = (css("#bench"), css(".report"))
+  (panel, button) = (tab.bounding_box(report), tab.bounding_box("Leave bridge 1"))
+  offer = (button.x - panel.x + 20.0, button.y - panel.y + 15.0)
+  before = findings(tab)
+  for rests in [(bench, hub), (bench, bridge), (cut_button, (20.0, 20.0)), (report, offer)] {
+    for other in [(bench, on_bench(tab, 20.0, 50.0)), (css("#opened"), (50.0, 50.0))] {
+      for (lands_first, lifts_first) in [(1, 1), (1, 2), (2, 1), (2, 2)] {
+        for finger in [lands_first, 3 - lands_first] {
+          (target, (x, y)) = if finger == 1 { rests } else { other }
+          tab.finger_down(target, x, y, finger: finger)
+        }
+
+        // Sliding outside the bench hands the touch to the browser, so half of them keep still.
+        (target, (x, y)) = other
+        if lands_first != lifts_first { tab.finger_move(target, x - 30.0, y, finger: 2) }
+        for finger in [lifts_first, 3 - lifts_first] { tab.finger_up(finger: finger) }
+        expect tab.is_disabled("Undo") and findings(tab) == before
+        wait(600ms)
+      }
+    }
+  }
+}
+
+test "a pinch that begins on bare paper leaves the chisel and its bridge where they were" {
+  set_time_limit(120s)
+  tab = open_phone()
+  touch_at(tab, 70.5, 75.5)
+  wait(1s)
+  ((x, y), hub) = (on_bench(tab, 40.0, 60.0), on_bench(tab, 89.0, 83.0))
+  tab.finger_down(css("#bench"), x, y)
+  tab.finger_down(css("#bench"), hub.0, hub.1, finger: 2)
+  tab.finger_move(css("#bench"), x - 90.0, y - 63.0)
+  for finger in [1, 2] { tab.finger_up(finger: finger) }
+  expect tab.is_disabled("Undo") and tab.is_visible("Take back")
   wait(1s)
   touch_at(tab, 89.0, 83.0)
   expect tab.is_enabled("Undo")

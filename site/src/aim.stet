@@ -61,7 +61,7 @@ pub live stencil = if @wording.is_picked {
 
 // The bridges that have been left in this cut. They stay after it's made, so that a second blow
 // doesn't cut through them, and go when the chisel moves.
-var gaps = List<Cell>()
+pub var gaps = List<Cell>()
 
 // A bridge is left for a piece of one banner, and on another it would only be a break in the cut.
 task clear_bridges_for_next_banner {
@@ -133,6 +133,7 @@ fn spared_by(bridges: [Bridge]) -> Mask {
 }
 
 pub fn leave_bridges(bridges: [Bridge]) { @gaps += bridges.flat_map(offer => offer.gap) }
+pub fn restore_bridges(left: [Cell]) { @gaps = left }
 pub fn clear_bridges() { @gaps = [] }
 pub fn set_cuts_all(is_on: Bool) { @cuts_all = is_on }
 

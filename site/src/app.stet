@@ -2,6 +2,7 @@ import icons { Icon }
 import widgets/toasts
 import widgets/tooltips
 import ./keys
+import ./presses
 import ./views/bench { Bench }
 import ./views/fiesta { Fiesta }
 import ./views/help { Help }
@@ -17,7 +18,7 @@ view Page() {
   var shows_help = false
   var shows_fiesta = false
 
-  <div class="app dark" on.keydown={keys.press(event, keys.page_commands)}>
+  <div class="app dark" on.mount={presses.listen()} on.keydown={keys.press(event, keys.page_commands)}>
     <header class="masthead">
       <h1>"Papel Picado " <small>"Cut paper fiesta banners"</small></h1>
       <NewBanner/>

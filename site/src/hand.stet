@@ -2,6 +2,7 @@
 import ./aim
 import ./draw/framing { Framing }
 import ./grip { Grip, Part }
+import ./rules/grid { Cell }
 import ./rules/point { Point }
 
 // A press that strays fewer pixels than this is still a tap.
@@ -14,10 +15,12 @@ const double_press_pixels = 20.0
 const wheel_reach = 45.0
 const wheel_pixels_per_degree = 20.0
 
-// A tap acts when it's lifted, and a rest doesn't. Either becomes a drag if it strays.
-type Gesture = tap | rest | drag
+// A tap acts when it's lifted, and a rest doesn't. A jump brings the chisel to bare paper. Each
+// becomes a drag if it strays.
+type Gesture = tap | rest | jump | drag
 
-data Hold { pointer: Int, grasp: Grip, gesture: Gesture }
+// `gaps` are the bridges that had been left when the pointer went down.
+data Hold { pointer: Int, grasp: Grip, gesture: Gesture, gaps: List<Cell> }
 data Press { pixel: Point, ms: F64 }
 
 var held: Hold? = none
@@ -36,8 +39,8 @@ pub fn press(event: PointerEvent, frame: Framing) {
   // The first half of a double press may have changed the cut, and nobody has seen its preview yet.
   is_double = @last_single_press is some(first) and now.doubles(first)
   if not is_double { @last_single_press = now }
-  gesture: Gesture = if is_double { :rest } else if grasp.part is :paper { :drag } else { :tap }
-  @held = Hold { pointer: event.id, grasp, gesture }
+  gesture: Gesture = if is_double { :rest } else if grasp.part is :paper { :jump } else { :tap }
+  @held = Hold { pointer: event.id, grasp, gesture, gaps: aim.gaps }
   move(event, frame)
 }
 
@@ -60,8 +63,9 @@ pub fn move(event: PointerEvent, frame: Framing) {
   }
 
   if hold.pointer != event.id { return }
-  if hold.gesture is :drag or at.distance_to(hold.grasp.pressed_at) * frame.scale > tap_slack {
-    @held = Hold { ..hold, gesture: :drag }
+  strays = at.distance_to(hold.grasp.pressed_at) * frame.scale > tap_slack
+  if strays { @held = Hold { ..hold, gesture: :drag } }
+  if strays or hold.gesture is :jump | :drag {
     aim.set_resting(false)
     aim.hold(hold.grasp.dragged_to(aim.tool, at, aim.folding, frame))
   }
@@ -82,6 +86,15 @@ pub fn lift(event: PointerEvent, frame: Framing) {
 // Whoever uses a key or the wheel during a press is still aiming, so letting go mustn't cut.
 pub fn call_off_tap() {
   if @held is some(hold) and hold.gesture is :tap { @held = Hold { ..hold, gesture: :rest } }
+}
+
+// Two fingers are no tap, on the chisel or on bare paper. A drag goes on.
+pub fn meet_second_finger() {
+  call_off_tap()
+  if @held is some(hold) and hold.gesture is :jump {
+    cancel()
+    aim.restore_bridges(hold.gaps)
+  }
 }
 
 // The wheel turns the chisel if the pointer is near it, and otherwise scrolls the page.

@@ -1,5 +1,5 @@
 import test_tabs { BrowserTab, css, role, wait }
-import ./steps { open_page, scroll_to, take_chisel, tap_at }
+import ./steps { cut_button, on_bench, open_page, scroll_to, take_chisel, tap_at }
 
 with test_tabs
 
@@ -52,4 +52,72 @@ test "a double click that closes Help, Fiesta or a menu leaves the chisel where 
 
   // A new banner clears the bridges, as ever.
   expect tab.is_visible("Take back") == (closer == back)
+}
+
+// This is a point of the window. A dialog's backdrop counts as part of it.
+fn press_at(tab: BrowserTab, x: F64, y: F64, is_by_finger: Bool) {
+  top = css(if tab.count(css("dialog")) > 0 { "dialog" } else { "html" })
+  box = tab.bounding_box(top)
+  if is_by_finger {
+    tab.finger_down(top, x - box.x, y - box.y)
+    tab.finger_up()
+  } else {
+    tab.point_at(top, x - box.x, y - box.y)
+    tab.pointer_down()
+    tab.pointer_up()
+  }
+}
+
+fn middle_of(tab: BrowserTab, target: Str) -> (F64, F64) {
+  box = tab.bounding_box(target)
+  (box.x + box.width / 2.0, box.y + box.height / 2.0)
+}
+
+test "whatever lies under a press that closes a dialog or a menu, its second half does nothing" {
+  set_time_limit(240s)
+  is_by_finger = each(false, true)
+  tab = open_page(has_touch_screen: is_by_finger)
+  tab.resize(1440, 1000)
+  (bench, (left, top)) = (tab.bounding_box(css("#bench")), on_bench(tab, 89.0, 83.0))
+  hub = (bench.x + left, bench.y + top)
+  controls = [
+    cut_button,
+    css(".report label"),
+    role(:field, "Size"),
+    "Flat",
+    "Green",
+    "Leave bridge 1",
+  ]
+  beside_help = controls.map(target => middle_of(tab, target)) + [(100.0, 120.0), (300.0, 500.0)]
+  before = tab.screen()
+  for (opener, places) in [("Help", beside_help), ("Print", beside_help + [hub])] {
+    for (x, y) in places {
+      tab.click(opener)
+      wait(600ms)
+      press_at(tab, x, y, is_by_finger)
+      wait(150ms)
+
+      // A finger seldom lands twice on one spot.
+      press_at(tab, x + if is_by_finger { 10.0 } else { 1.0 }, y, is_by_finger)
+      expect setup(tab) is none and tab.is_focused(opener)
+      expect tab.screen() == before
+    }
+  }
+
+  wait(1s)
+  press_at(tab, hub.0, hub.1, is_by_finger)
+  expect tab.is_enabled("Undo")
+}
+
+test "a double tap that dismisses a notice doesn't reach the bench, though the finger slips" {
+  set_time_limit(120s)
+  tab = open_page(saved: "hello", has_touch_screen: true)
+  tab.resize(375, 667)
+  scroll_to(tab, 420.0)
+  (bench, (x, y)) = (tab.bounding_box(css("#bench")), middle_of(tab, "Dismiss"))
+  tab.tap("Dismiss")
+  wait(150ms)
+  tab.finger_down(css("#bench"), x - bench.x - 30.0, y - bench.y)
+  tab.finger_up()
+  expect setup(tab) is none
 }

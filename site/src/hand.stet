@@ -10,7 +10,7 @@ const tap_slack = 4.0
 
 // A press is the second half of a double one if it's this soon after the first, and this near.
 pub const double_press_ms = 500.0
-const double_press_pixels = 20.0
+pub const double_press_pixels = 20.0
 
 const wheel_reach = 45.0
 const wheel_pixels_per_degree = 20.0
@@ -43,9 +43,6 @@ pub fn press(event: PointerEvent, frame: Framing) {
   @held = Hold { pointer: event.id, grasp, gesture, gaps: aim.gaps }
   move(event, frame)
 }
-
-// If a press closes a dialog, the second half of a double one lands on the bench.
-pub fn note_press_above(event: PointerEvent) { @last_single_press = Press(event) }
 
 fn Press.new(event: PointerEvent) -> Press {
   Press { pixel: Point(event.client_x, event.client_y), ms: event.time_stamp }

@@ -1,7 +1,6 @@
 // The button that takes a banner down, and the question that it asks first.
 import icons
 import widgets/dialog { AlertDialog }
-import ../hand
 import ../rules/banner { Banner }
 import ../studio
 import ./icon_button { IconButton }
@@ -26,7 +25,6 @@ pub view Bin() {
     <AlertDialog
       class="take-down"
       aria-label="Take this banner down?"
-      on.pointerdown={hand.note_press_above(event)}
       on.close={@asked_about = none}
     >
       <h2>"Take this banner down?"</h2>

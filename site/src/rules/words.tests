@@ -17,6 +17,15 @@ test "an accent that's typed separately joins its letter, and they count as one"
 
 test "a phone's heart is a heart" { expect lines_of("a♥\u{fe0f}b") == ["A♥B"] }
 
+test "the red heart counts as one character, and other hearts are refused by name" {
+  heart = each("\u{2764}\u{fe0f}", "\u{2764}")
+  expect lines_of("I {heart} U") == ["I ♥ U"]
+  expect lines_of(heart.repeat(16)) == ["♥".repeat(16)]
+  expect message_for(heart.repeat(17)) == "Line 1 has 17 characters, and the most is 16."
+  other = each("💙", "\u{2764}\u{fe0f}\u{200d}🔥", "\u{2764}\u{200d}🩹", "\u{2763}\u{fe0f}")
+  expect message_for("{heart}{other}") == "You can't cut “{other}”."
+}
+
 test "empty lines, and spaces at a line's ends, don't count" {
   expect lines_of("\n  a  b \n\n \r\nc\n   abcdefghijklmnop   \n\n")
     == ["A  B", "C", "ABCDEFGHIJKLMNOP"]

@@ -307,3 +307,22 @@ test "ties are warned of as necks, which for many letters waits until a drag end
   expect tab.count(css(".neck.new")) == 1
     and tab.texts(css(".neck.new strong"))[0] == "{count} thin necks"
 }
+
+test "the red heart is cut and spelled just as ♥ is" {
+  set_time_limit(240s)
+  style = each("Holes", "Paper")
+  tab = open_page()
+  aim_words(tab, "", style, 30)
+  var saves = List<Text?>()
+  for typed in ["I ♥ U", "I \u{2764}\u{fe0f} U", "I \u{2764} U"] {
+    tab.type("Your words", typed)
+    expect findings(tab) == ["Nothing will drop."]
+    for control in ["Cut", spell] { tab.click(control) }
+    expect tab.count(css(".thumbnail")) == 11
+    saves.push(tab.stored(:local, "garland"))
+    for _ in 0..2 { tab.click("Undo") }
+  }
+
+  are_same = saves.all(save => save == saves[0])
+  expect are_same
+}

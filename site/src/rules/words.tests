@@ -52,3 +52,33 @@ test "whatever is typed, the words have only characters that can be cut" (typed:
 test "a line break is spelled as a space" {
   expect read("a b\n\n c").words.characters() == ['A', ' ', 'B', ' ', 'C']
 }
+
+type Key = heart(is_red: Bool, drawn_as: Drawn) | letter | space | line_break | stranger
+type Drawn = plain | emoji | text
+
+test "however a keyboard writes its hearts, the text reads as it does with ♥" (keys: List<Key>) {
+  var typed = "", plain = ""
+  for key in keys {
+    character = match key {
+      :heart(_, _) => "♥"
+      :letter => "ñ"
+      :space => " "
+      :line_break => "\n"
+      :stranger => "\u{2764}\u{fe0f}\u{200d}🔥"
+    }
+
+    plain.add(character)
+    if key is :heart(is_red, drawn_as) {
+      typed.add(if is_red { "\u{2764}" } else { "♥" })
+      typed.add(match drawn_as {
+        :plain => ""
+        :emoji => "\u{fe0f}"
+        :text => "\u{fe0e}"
+      })
+    } else {
+      typed.add(character)
+    }
+  }
+
+  expect read(typed) == read(plain)
+}

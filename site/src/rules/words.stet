@@ -32,10 +32,8 @@ pub data Reading { words: Words, trouble: Trouble? }
 pub fn read(typed: Str) -> Reading {
   claim result.trouble is none or result.words.lines.is_empty()
 
-  // A phone's keyboard follows a heart with a code that says how to draw it.
-  plain = unicode.nfc(typed).replace("♥\u{fe0f}", "♥").replace("♥\u{fe0e}", "♥")
   var lines = List<List<Char>>(), strangers = Set<Text>(), too_long: Trouble? = none
-  for i, typed_line in plain.lines() {
+  for i, typed_line in unicode.nfc(typed).lines() {
     var line = List<Char>()
     for character in unicode.graphemes(unicode.trim_where(typed_line, c => c == ' ')) {
       if capital_of(character) is some(capital) {
@@ -62,7 +60,10 @@ fn refusal(take trouble: Trouble) -> Reading { Reading { words: Words { lines: [
 
 // Unicode's own capitals would let in others, such as ß for SS.
 fn capital_of(character: Str) -> Char? {
-  [typed] = character.chars.list() else return none
+  // A phone's keyboard types the red heart, and may follow either with a code for how to draw it.
+  codes = character.chars.list()
+  if codes is ['♥' | '\u{2764}'] | ['♥' | '\u{2764}', '\u{fe0e}' | '\u{fe0f}'] { return '♥' }
+  [typed] = codes else return none
   alphabet.first_where(capital => typed == capital or typed == unicode.lower_char(capital))
 }
 

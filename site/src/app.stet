@@ -18,7 +18,11 @@ view Page() {
   var shows_help = false
   var shows_fiesta = false
 
-  <div class="app dark" on.mount={presses.listen()} on.keydown={keys.press(event, keys.page_commands)}>
+  <div
+    class="app dark"
+    on.mount={presses.listen()}
+    on.keydown={keys.press(event, keys.page_commands)}
+  >
     <header class="masthead">
       <h1>"Papel Picado " <small>"Cut paper fiesta banners"</small></h1>
       <NewBanner/>

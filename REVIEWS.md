@@ -1,5 +1,7 @@
 # Reviews
 
+Of what's below, only bugs 3, 4 and 5 of the second review are still open. The other bugs are fixed, and so are the phone's warning and the red heart. The owner has settled the other questions by keeping things as they are.
+
 ## 2027-01-08, of 915016a
 
 I drove the built page in headless Chromium, in real time, with mouse, wheel, key and touch events. Phones were only emulated.

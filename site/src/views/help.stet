@@ -18,7 +18,10 @@ pub view Help(on.close) {
         <strong>"Look."</strong>
         " Striped paper would lose its last link to the hanging edge, and drop. Tap a green bridge to keep it. Thin necks could tear: a bold blue and white ring marks each one that this cut would leave, and a small white dot each one that the paper already has."
       </li>
-      <li><strong>"Cut."</strong> " Tap the chisel, or press Cut."</li>
+      <li>
+        <strong>"Cut."</strong>
+        " Tap the chisel, or press Cut. A touch with two fingers never cuts, and a double click or a held Enter is one blow."
+      </li>
     </ol>
     <h3>"The whole string in one blow"</h3>
     <ul>
@@ -30,12 +33,16 @@ pub view Help(on.close) {
         <strong>"Look at the others."</strong>
         " A cut that's harmless in one banner can drop part of another. Once the chisel rests, the report has a small picture of each one that would lose paper or get thin necks. Press a picture to bring that banner to the bench, where it's offered bridges."
       </li>
+      <li>
+        <strong>"No paper drops unseen."</strong>
+        " The line under the bench says how much would drop from the others. If any would, a blow cuts only once that warning has been on the screen for half a second. Until then it just brings the warning into view, so look, and cut again."
+      </li>
     </ul>
     <h3>"Names and greetings"</h3>
     <ul>
       <li>
         <strong>"Words."</strong>
-        " Pick Words, and type up to three lines of 16 characters: A to Z, Á É Í Ó Ú Ü Ñ, digits, spaces, and ¡ ! ¿ ? & - . ♥. Aim them like a chisel. Their size is a capital's height, from 12 to 90 mm, and they're one cut, with one Undo."
+        " Pick Words, and type up to three lines of 16 characters: A to Z, Á É Í Ó Ú Ü Ñ, digits, spaces, and ¡ ! ¿ ? & - . ♥. A phone's red heart counts as ♥. Aim them like a chisel. Their size is a capital's height, from 12 to 90 mm, and they're one cut, with one Undo."
       </li>
       <li>
         <strong>"Two styles."</strong>

@@ -205,4 +205,5 @@ test "Help explains the switch" {
   tab = open_page()
   tab.click("Help")
   expect tab.has_text(css(".help"), "Cut every banner. While this switch is on")
+  expect tab.has_text(css(".help"), "has been on the screen for half a second")
 }

@@ -142,6 +142,16 @@ Outlines, patterns, the marks, the controls and saving the bench are only tested
 - The others' warning is on the screen while all of it can be read, under the bench or in the report. Its half second starts again if the cut or the string changes, or if it's scrolled away, covered or in a hidden tab. So a page that's zoomed in too far for it to fit has to be zoomed out before such a blow.
 - A bridge that's left is skipped in every banner, but may hold nothing in another, and the report then shows what that one still drops. Choosing another banner clears the bridges, with the switch on too.
 
+## Known limits
+
+- A double click on the string across the top chooses the wrong banner.
+- A bridge that covers the whole cut gets "There's no paper under the blade", and no Take back.
+- With the breeze off, Fiesta doesn't follow another tab.
+- In Fiesta, a notice's × lies over its text.
+- The browser's Back can bring the page up with Cut every banner still on.
+- Escape from a drag puts the chisel back without its bridges.
+- On a phone, necks and offers can be out of sight until the report is scrolled.
+
 ## The code
 
 In site/src, rules/ has the paper's logic, with no page in it. Start at sheet.stet and bridge.stet, which have the main claims. tearing.tests has the slow model of necks, and salvage.stet reads a damaged save. Words go from words.stet, which reads the text, through font.stet, spacing.stet and block.stet to stencil.stet, which makes the blade, and spelling.stet hangs them along the string. draw/ paints the canvases, and views/ has the markup. studio.stet keeps the banners, aim.stet the cut that's being lined up, others.stet what it would do to the other banners (from rules/forecast.stet), and hand.stet the pointer. warning.stet times the others' warning, for rules/outlook.stet to judge a blow by, and presses.stet drops the presses that nobody meant.

@@ -1,5 +1,9 @@
 import test_tabs { BrowserTab, css, role, wait }
-import ./steps { cut_button, on_bench, open_page, scroll_to, take_chisel, tap_at }
+import ./rules/designs { first_garland }
+import ./rules/grid
+import ./steps {
+  cut_button, on_bench, open_desktop, open_page, saved_paper, scroll_to, take_chisel, tap_at,
+}
 
 with test_tabs
 
@@ -120,4 +124,25 @@ test "a double tap that dismisses a notice doesn't reach the bench, though the f
   tab.finger_down(css("#bench"), x - bench.x - 30.0, y - bench.y)
   tab.finger_up()
   expect setup(tab) is none
+}
+
+test "a press that closes a menu holds back only those that are both near it and soon after" {
+  set_time_limit(120s)
+  tab = open_desktop()
+  (bench, (left, top)) = (tab.bounding_box(css("#bench")), on_bench(tab, 89.0, 83.0))
+  (x, y) = (bench.x + left, bench.y + top)
+  tab.click("Print")
+  press_at(tab, x - 200.0, y, false)
+  wait(150ms)
+  press_at(tab, x, y, false)
+  lost = first_garland().chosen().sheet().paper.without(saved_paper(tab))
+  expect (grid.in_square_mm(lost.cells().size) / 100.0).to_fixed(1) == "79.5"
+
+  tab.click("Undo")
+  tab.click("Print")
+  press_at(tab, x, y, false)
+  expect tab.is_disabled("Undo") and not tab.is_visible("This banner's pattern")
+  wait(1s)
+  press_at(tab, x, y, false)
+  expect tab.is_enabled("Undo")
 }

@@ -188,3 +188,9 @@ pub fn aim_at_marigold(tab: BrowserTab) {
   tab.type(role(:field, "Under"), "5")
   new_banner(tab, "Marigold")
 }
+
+pub fn open_desktop() -> BrowserTab {
+  tab = open_page()
+  tab.resize(1440, 900)
+  tab
+}

@@ -6,8 +6,8 @@ import ./rules/garland { Garland }
 import ./rules/point { Point }
 import ./rules/sheet { Cut }
 import ./steps {
-  cut_button, every_switch, findings, new_banner, notices, on_bench, open_page, point_to,
-  saved_string, string_of, take_chisel, tap_at, touch_at, scroll_to,
+  cut_button, every_switch, findings, new_banner, notices, on_bench, open_desktop, open_page,
+  point_to, saved_string, string_of, take_chisel, tap_at, touch_at, scroll_to,
 }
 
 with test_tabs
@@ -252,4 +252,18 @@ test "time that a warning spends covered, scrolled away or in a hidden tab doesn
     tab.click("Dismiss")
     tab.press_in(css("#bench"), "shift+r")
   }
+}
+
+test "the notice of a blow that was held back goes by itself, and Enter then cuts" {
+  set_time_limit(120s)
+  tab = open_desktop()
+  tab.click(every_switch)
+  tab.press_in(css("#bench"), "enter")
+  expect is_held_back(tab)
+  wait(4s)
+  expect is_held_back(tab)
+  wait(3s)
+  expect notices(tab) == [] and tab.stored(:local, "garland") is none
+  tab.press("enter")
+  expect changed_count(first_garland(), tab) == 5
 }

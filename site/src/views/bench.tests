@@ -1,5 +1,7 @@
 import test_tabs { css, wait }
-import ../steps { bench_color, open_page, tissue_of }
+import ../steps {
+  bench_color, every_switch, open_desktop, open_page, point_to, take_chisel, tap_at, tissue_of,
+}
 
 with test_tabs
 
@@ -15,4 +17,28 @@ test "the packet is clear where every layer has a hole, and faint where some hav
   expect tab.texts(css(".bench h2 small")) == ["4 layers"]
   expect 200 < bench_color(tab, 23.0, 94.0).a < 230
   expect bench_color(tab, 23.0, 150.0).a > 245
+}
+
+test "the line under the bench says how to cut, or what the other banners would lose" {
+  set_time_limit(120s)
+  (tab, line) = (open_desktop(), css(".bench .hint"))
+  expect tab.texts(line) == ["Drag the chisel, turn and size it by its knobs, then tap it to cut."]
+  tab.click(every_switch)
+  expect tab.texts(line) == ["The blow cuts every banner. 206.0 cm² will drop from 4 others."]
+  expect tab.is_visible("Leave bridge 1")
+
+  point_to(tab, 89.0, 83.0)
+  tab.pointer_down()
+  point_to(tab, 90.0, 84.0)
+  expect tab.texts(line) == ["The blow cuts every banner. The others aren't checked yet."]
+  expect tab.count(css(".drop")) == 1 and not tab.is_visible("Leave bridge 1")
+  tab.pointer_up()
+  expect tab.is_visible("Leave bridge 1")
+
+  tab.click("Fan")
+  take_chisel(tab, "Round", 4)
+  tap_at(tab, 15.0, 7.0)
+  expect tab.texts(line) == ["The blow cuts every banner. Nothing will drop from the others."]
+  for control in [every_switch, "Words"] { tab.click(control) }
+  expect tab.texts(line) == ["Drag the words, turn and size them by their knobs, then tap to cut."]
 }

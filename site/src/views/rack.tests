@@ -1,5 +1,7 @@
-import test_tabs
-import ../steps { middle_of_string, new_banner, open_page, opened_at, order, picture_of, take_down }
+import test_tabs { css }
+import ../steps {
+  middle_of_string, new_banner, open_desktop, open_page, opened_at, order, picture_of, take_down,
+}
 
 with test_tabs
 
@@ -30,4 +32,15 @@ test "a banner is moved along the string" {
   tab = open_page()
   tab.drag("Pink banner", "Yellow banner")
   expect order(tab) == "Orange Yellow Pink Green Blue" and middle_of_string(tab) == "pink"
+}
+
+test "a string of twelve is said to be full, until Undo makes room" {
+  set_time_limit(120s)
+  tab = open_desktop()
+  for _ in 0..7 { new_banner(tab, "Blank sheet") }
+  expect tab.is_disabled("String is full") and not tab.is_visible("New banner")
+  expect tab.texts(css(".rack h2 small"))
+    == ["12 of 12 banners. Pick one to cut, or drag to reorder."]
+  tab.click("Undo")
+  expect tab.is_enabled("New banner") and not tab.is_visible("String is full")
 }

@@ -7,8 +7,8 @@ import ../rules/grid { Mask, cell_at }
 import ../rules/outline { path_of, trace_loops }
 import ../rules/point { Point }
 import ../steps {
-  chosen, cut_button, every_switch, findings, new_banner, on_bench, open_page, order, picture_of,
-  reload, saved_string, settings, string_of, take_chisel, take_down, tap_at,
+  chosen, cut_button, every_switch, findings, new_banner, on_bench, open_desktop, open_page, order,
+  picture_of, reload, saved_string, settings, string_of, take_chisel, take_down, tap_at,
 }
 
 with test_tabs
@@ -206,4 +206,17 @@ test "Help explains the switch" {
   tab.click("Help")
   expect tab.has_text(css(".help"), "Cut every banner. While this switch is on")
   expect tab.has_text(css(".help"), "has been on the screen for half a second")
+}
+
+test "the report and the button speak of several pieces, and of no others if there are none" {
+  set_time_limit(120s)
+  tab = open_desktop()
+  tab.click("Orange banner")
+  expect findings(tab)[0] == "9 pieces will drop (52.0 cm²)."
+  expect tab.texts(cut_button) == ["Cut and let them drop"]
+  for _ in 0..4 { take_down(tab) }
+  tab.click(every_switch)
+  expect order(tab) == "Blue"
+  expect findings(tab)[0] == "5 pieces will drop from this banner (56.9 cm²)."
+  expect not findings(tab).any(finding => finding.contains("other"))
 }

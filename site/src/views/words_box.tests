@@ -9,8 +9,8 @@ import ../rules/point { Point }
 import ../rules/spelling
 import ../steps {
   point_to, chosen, notices, order, new_banner, aim_words, bench_color, findings, on_bench,
-  open_page, opened_at, picture_of, reload, saved_paper, saved_string, settings, take_chisel,
-  tap_at,
+  open_desktop, open_page, opened_at, picture_of, reload, saved_paper, saved_string, settings,
+  take_chisel, tap_at,
 }
 
 with test_tabs
@@ -325,4 +325,27 @@ test "the red heart is cut and spelled just as ♥ is" {
 
   are_same = saves.all(save => save == saves[0])
   expect are_same
+}
+
+test "a bridge in words stays if their style or tool is pressed again, and goes if it changes" {
+  set_time_limit(120s)
+  tab = open_desktop()
+  new_banner(tab, "Blank sheet")
+  tab.click("Flat")
+  take_chisel(tab, "Round", 8)
+  tap_at(tab, 106.0, 111.0)
+  tab.click("Cut")
+  tap_at(tab, 120.0, 90.0)
+  take_chisel(tab, "Words", 30)
+  tab.type("Your words", "HOLA")
+  tab.click("Paper")
+  for (same, other) in [("Paper", "Holes"), ("Words", "Round")] {
+    expect findings(tab)[0] == "1 piece will drop (4.6 cm²)." and not tab.is_visible("Take back")
+    tab.click("Leave bridge 1")
+    tab.click(same)
+    expect findings(tab)[0] == "Nothing will drop." and tab.is_visible("Take back")
+    for control in [other, same] { tab.click(control) }
+  }
+
+  expect findings(tab)[0] == "1 piece will drop (4.6 cm²)." and not tab.is_visible("Take back")
 }

@@ -4,14 +4,14 @@ import ./falling
 import ./others
 import ./rules/block { Block, Style }
 import ./rules/bridge { Bridge, leave_gap }
-import ./rules/chisel { Chisel }
+import ./rules/chisel { Shape }
 import ./rules/fold { Fold }
 import ./rules/grid { Cell, Mask }
 import ./rules/necks { Neck, find_necks }
 import ./rules/outline { path_of, trace_loops }
 import ./rules/point { Point }
 import ./rules/setup { NeckLimit, Setup, Wording }
-import ./rules/sheet { Cut }
+import ./rules/tool { PlacedWords, Pose, Tool }
 import ./rules/words
 import ./studio
 import ./warning
@@ -29,35 +29,26 @@ const first_setup = Setup {
 // Every tab saves its setup here, but reads it only on opening, so no tab moves another's chisel.
 live last_left = storage.slot("bench", first_setup, shows_notice: false)
 
-pub var folding = @last_left.value.fold
-pub var last_chisel = @last_left.value.tool()
-pub var wording = @last_left.value.wording
-pub var neck_limit: NeckLimit = @last_left.value.neck_limit
+var setup = @last_left.value
+pub live folding = @setup.fold
+pub live neck_limit = @setup.neck_limit
 
 // Whether a blow goes through every banner. It isn't saved, so it's off whenever the page opens.
 pub var cuts_all = false
 
 // These keep the words from being read and laid out again at every move.
-live typed = @wording.typed
-live style = @wording.style
+pub live typed = @setup.wording.typed
+pub live style = @setup.wording.style
 pub live reading = words.read(@typed)
 live block = Block(@reading.words.lines, @style)
 
-pub live words_tool = Chisel {
-  ..@last_chisel,
-  length: @wording.size,
-  angle: @wording.angle,
-  block: @block.proportions(),
-}
-
-pub live tool = if @wording.is_picked { @words_tool } else { @last_chisel }
-
-// The words where they lie, if they're picked.
-pub live stencil = if @wording.is_picked {
-  some(@block.placed(@tool.at, @tool.length, angle: @tool.angle))
+pub live tool: Tool = if @setup.wording.is_picked {
+  :words(PlacedWords(@block, @setup.words_pose()))
 } else {
-  none
+  :chisel(@setup.chisel())
 }
+
+pub live pose = @tool.pose()
 
 // The bridges that have been left in this cut. They stay after it's made, so that a second blow
 // doesn't cut through them, and go when the chisel moves.
@@ -84,11 +75,7 @@ action settle() {
 
 pub live is_still = @is_resting and not settle.running
 
-live bare_cut = match @stencil {
-  some(drawn) => Cut { fold: @folding, blade: drawn.blade() }
-  none => Cut(@folding, @tool.outline())
-}
-
+live bare_cut = @tool.cut(@folding)
 pub live cut = leave_gap(@bare_cut, @gaps)
 
 // Every warning comes from this one value, and so does the cut itself.
@@ -104,7 +91,7 @@ pub live can_cut = @is_over_paper or (@cuts_all and @cut.meets_any(studio.sheets
 const most_letters_checked_in_motion = 16
 
 live necks_wait = not @is_resting
-  and @wording.is_picked
+  and @tool is :words(_)
   and @reading.words.characters().size * @folding.layer_count() > most_letters_checked_in_motion
 
 live thin_necks = if @necks_wait {
@@ -142,11 +129,6 @@ pub fn set_resting(rests: Bool) {
   settle.stop()
 }
 
-pub fn set_neck_limit(limit: NeckLimit) {
-  @neck_limit = limit
-  save_setup()
-}
-
 // `at` is when the person struck, which on a busy page can be well before now.
 pub fn strike(at: F64) {
   if not @can_cut { return }
@@ -170,42 +152,43 @@ fn strike_all(at: F64) -> Bool {
   studio.cut_all(blow)
 }
 
-// The chisel's middle is kept within the packet's width and height, so that it can't be lost.
-pub fn hold(placed: Chisel) {
-  on_packet = Chisel { ..placed, at: placed.at.clamp(Point(0.0, 0.0), @folding.size()) }
-  if on_packet == @tool { return }
-  if on_packet.block is none {
-    @last_chisel = on_packet
-    @wording.is_picked = false
-  } else {
-    @last_chisel.at = on_packet.at
-    @wording = Wording { ..@wording, is_picked: true, size: placed.length, angle: placed.angle }
+pub fn pick_chisel(shape: Shape) { adjust(@setup.picking_chisel(shape)) }
+pub fn pick_words() { adjust(@setup.picking_words()) }
+pub fn place(posed: Pose) { adjust(@setup.posed(posed)) }
+
+// Another tool may have been picked since, so this picks the earlier one again.
+pub fn put_back(earlier: Tool) {
+  picked = match earlier {
+    :chisel(held) => @setup.picking_chisel(held.shape)
+    :words(_) => @setup.picking_words()
   }
 
-  settle()
-  clear_bridges()
-  save_setup()
+  adjust(picked.posed(earlier.pose()))
 }
 
-pub fn retype(text: Str) { reword(Wording { ..@wording, typed: text }) }
-pub fn restyle(chosen: Style) { reword(Wording { ..@wording, style: chosen }) }
+pub fn retype(text: Str) { reword(Wording { ..@setup.wording, typed: text }) }
+pub fn restyle(chosen: Style) { reword(Wording { ..@setup.wording, style: chosen }) }
+fn reword(wording: Wording) { adjust(Setup { ..@setup, wording }) }
 
-fn reword(changed: Wording) {
-  if changed == @wording { return }
-  @wording = changed
-  settle()
-  clear_bridges()
-  save_setup()
-}
-
+// A fold is one press, so there's no next step to wait for, unless it has pushed the tool aside.
 pub fn refold(way: Fold) {
   if way == @folding { return }
-  @folding = way
+  refolded = @setup.refolded(way)
+  if refolded.at != @setup.at { settle() }
   clear_bridges()
-  hold(@tool)
-  save_setup()
+  keep(refolded)
 }
 
-fn save_setup() {
-  @last_left.set(Setup(@folding, @last_chisel, @neck_limit, wording: @wording))
+pub fn set_neck_limit(limit: NeckLimit) { keep(Setup { ..@setup, neck_limit: limit }) }
+
+fn adjust(changed: Setup) {
+  if changed == @setup { return }
+  settle()
+  clear_bridges()
+  keep(changed)
+}
+
+fn keep(changed: Setup) {
+  @setup = changed
+  @last_left.set(changed)
 }

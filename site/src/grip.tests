@@ -1,12 +1,16 @@
 import ./keys
+import ./rules/chisel { Chisel }
 import ./rules/samples { sheet_of }
-import ./rules/sheet { Cut }
+import ./rules/stencil { Stencil }
+import ./rules/tool { PlacedWords }
+
+const round_chisel = Tool.chisel(Chisel { shape: :round, at: Point(20.0, 50.0), length: 10 })
 
 // At 4 pixels to the millimeter, a fold pulls from 1.25 mm away.
 fn dropped_at(x: F64, y: F64) -> Point {
   frame = Framing(Point(480.0, 384.0), Fold.rosette.size(), 0.0)
-  tool = Chisel { shape: :round, at: Point(20.0, 50.0), length: 10 }
-  Grip(tool, [], tool.at, frame).dragged_to(tool, Point(x, y), :rosette, frame).at
+  held = Grip(round_chisel, [], round_chisel.pose().at, frame)
+  held.dragged_to(round_chisel, Point(x, y), :rosette, frame).at
 }
 
 test "a chisel is pulled onto a fold or a corner that's near" {
@@ -31,13 +35,14 @@ test "keys can step to wherever a chisel is dropped, from any side" (x: u8, y: u
 
 test "a press anywhere on a bridge finds that bridge, and is never taken for the blade" {
   set_time_limit(120s)
-  (way, tool) = each(
+  (way, held) = each(
     (Fold.rosette, Chisel { shape: :crescent, at: Point(89.0, 83.0), length: 40, angle: 203 }),
     (Fold.fan, Chisel { shape: :round, at: Point(15.0, 60.0), length: 50 }),
     (Fold.fan, Chisel { shape: :tooth, at: Point(15.0, 0.0), length: 70 }),
     (Fold.pleats, Chisel { shape: :straight, at: Point(30.0, 140.0), length: 70, angle: 80 }),
   )
-  (before, cut) = (sheet_of(:marigold), Cut(way, tool.outline()))
+  tool = Tool.chisel(held)
+  (before, cut) = (sheet_of(:marigold), tool.cut(way))
   outcome = before.outcome_of(cut)
   offers = bridge.suggest(before, cut, outcome, outcome.pieces(), each(4.0, 7.0))
   expect not offers.is_empty()
@@ -55,20 +60,17 @@ test "a press anywhere on a bridge finds that bridge, and is never taken for the
 
 test "a knob can be dragged even where it lies over a bridge" {
   frame = Framing(Point(480.0, 384.0), Fold.rosette.size(), 0.0)
-  tool = Chisel { shape: :round, at: Point(20.0, 50.0), length: 10 }
   offer = Bridge { gap: cells_inside(polygon.rectangle(18.0, 30.0, 22.0, 70.0)), saves: [] }
-  expect part_at(tool, [offer], turn_knob(tool, frame), frame) == :turn_knob
-  expect part_at(tool, [offer], size_knob(tool, frame), frame) == :size_knob
+  expect part_at(round_chisel, [offer], turn_knob(round_chisel, frame), frame) == :turn_knob
+  expect part_at(round_chisel, [offer], size_knob(round_chisel, frame), frame) == :size_knob
+}
+
+fn words_at(pose: Pose) -> Tool {
+  :words(PlacedWords { pose, proportions: Point(6.0, 3.0), stencil: Stencil {} })
 }
 
 // It's 120 by 60 mm, and turned to lie along the sheet's height.
-const block = Chisel {
-  shape: :round,
-  at: Point(120.0, 90.0),
-  length: 20,
-  angle: 90,
-  block: Point(6.0, 3.0),
-}
+const block = words_at(Pose { at: Point(120.0, 90.0), length: 20, angle: 90 })
 
 fn flat_frame() -> Framing { Framing(Point(480.0, 360.0), Fold.flat.size(), 0.0) }
 
@@ -85,7 +87,8 @@ test "a block's size knob follows the pointer, from 12 to 90 mm" {
   frame = flat_frame()
   held = Grip(block, [], size_knob(block, frame), frame)
   larger = held.dragged_to(block, Point(60.0, 90.0), :flat, frame)
-  expect larger.length == 30 and size_knob(larger, frame).distance_to(Point(60.0, 90.0)) < 0.01
-  expect held.dragged_to(block, block.at, :flat, frame).length == 12
+  expect larger.length == 30
+  expect size_knob(words_at(larger), frame).distance_to(Point(60.0, 90.0)) < 0.01
+  expect held.dragged_to(block, block.pose().at, :flat, frame).length == 12
   expect held.dragged_to(block, Point(-200.0, 90.0), :flat, frame).length == 90
 }

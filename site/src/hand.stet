@@ -64,7 +64,7 @@ pub fn move(event: PointerEvent, frame: Framing) {
   if strays { @held = Hold { ..hold, gesture: :drag } }
   if strays or hold.gesture is :jump | :drag {
     aim.set_resting(false)
-    aim.hold(hold.grasp.dragged_to(aim.tool, at, aim.folding, frame))
+    aim.place(hold.grasp.dragged_to(aim.tool, at, aim.folding, frame))
   }
 }
 
@@ -101,12 +101,12 @@ pub fn roll(event: PointerEvent, frame: Framing) {
   event.prevent_default()
   call_off_tap()
   degrees = (event.dy.abs() / wheel_pixels_per_degree).ceil().copysign(event.dy)
-  aim.hold(aim.tool.turned_by(degrees.to_int_clamped(-45, 45)))
+  aim.place(aim.pose.turned_by(degrees.to_int_clamped(-45, 45)))
 }
 
 // Puts the chisel back where it was picked up.
 pub fn cancel() {
-  if @held is some(hold) { aim.hold(hold.grasp.before) }
+  if @held is some(hold) { aim.put_back(hold.grasp.before) }
   let_go()
 }
 

@@ -48,9 +48,9 @@ pub fn press(event: KeyEvent, commands: [Command<Deed>]) {
   match deed {
     :cut => if not event.repeat { aim.strike(event.time_stamp) }
     :bridge => aim.leave_bridges(aim.offers)
-    :nudge(right, down) => aim.hold(aim.tool.moved_by(right, down))
-    :turn(degrees) => aim.hold(aim.tool.turned_by(degrees))
-    :grow(millimeters) => aim.hold(aim.tool.grown_by(millimeters))
+    :nudge(right, down) => aim.place(aim.pose.moved_by(right, down))
+    :turn(degrees) => aim.place(aim.pose.turned_by(degrees))
+    :grow(millimeters) => aim.place(aim.tool.sized_to(aim.pose.length + millimeters))
     :cancel => hand.cancel()
     :undo => studio.undo()
     :redo => studio.redo()

@@ -1,10 +1,10 @@
-// Draws the chisel over the packet, with the knobs that turn and size it.
+// Draws the tool over the packet, with the knobs that turn and size it.
 import browser
 import ../grip
-import ../rules/chisel { Chisel }
 import ../rules/outline { path_data }
 import ../rules/point { Point }
 import ../rules/stencil { Stencil }
+import ../rules/tool { Tool }
 import ./canvas { Pen, circle, cream, fill, ink, segment, stroke }
 import ./framing { Framing }
 
@@ -12,21 +12,23 @@ import ./framing { Framing }
 const turn_icon = "M5 1A5 5 0 1 1 3.5 -3.5L5 -2M5 -6V-2H1"
 const size_icon = "M-4 4L4 -4M0 -4H4V0M-4 0V4H0"
 
-pub fn draw_chisel(pen: Pen, held: Chisel, frame: Framing) {
-  pixel = frame.pixel()
-  blade = Path2D(path_data([held.outline()]))
-  if held.block is none {
-    fill(pen, blade, "#dfe6f533")
-    stroke(pen, blade, ink, 3.5 * pixel)
-    stroke(pen, blade, "#ffffff", 1.5 * pixel)
-  } else {
-    stroke(pen, blade, "#ffffffaa", pixel, dash: 3.0 * pixel)
+pub fn draw_tool(pen: Pen, held: Tool, frame: Framing) {
+  (pixel, hub) = (frame.pixel(), held.pose().at)
+  match held {
+    :chisel(chisel) => {
+      blade = Path2D(path_data([chisel.outline()]))
+      fill(pen, blade, "#dfe6f533")
+      stroke(pen, blade, ink, 3.5 * pixel)
+      stroke(pen, blade, "#ffffff", 1.5 * pixel)
+    }
+    :words(placed) =>
+      stroke(pen, Path2D(path_data([placed.box()])), "#ffffffaa", pixel, dash: 3.0 * pixel)
   }
 
-  draw_knob(pen, held.at, grip.turn_knob(held, frame), turn_icon, pixel)
-  draw_knob(pen, held.at, grip.size_knob(held, frame), size_icon, pixel)
-  fill(pen, circle(held.at, 5.5 * pixel), ink)
-  fill(pen, circle(held.at, 4.0 * pixel), cream)
+  draw_knob(pen, hub, grip.turn_knob(held, frame), turn_icon, pixel)
+  draw_knob(pen, hub, grip.size_knob(held, frame), size_icon, pixel)
+  fill(pen, circle(hub, 5.5 * pixel), ink)
+  fill(pen, circle(hub, 4.0 * pixel), cream)
 }
 
 // This goes on the bare bench, so that words show faintly wherever there's no paper to cut.

@@ -92,7 +92,8 @@ test "a bridge in open paper isn't a thin neck, at any limit or slant" {
   set_time_limit(120s)
   half = Chisel { shape: :crescent, at: Point(100.1, 90.2), length: 40, angle: 13 * each(0..14) }
   before = sheet_after([Cut(:flat, half.outline())])
-  expect necks_when_bridged(before, Cut(:flat, half.turned_by(180).outline()), each(2..6)).size == 0
+  other_half = Chisel { ..half, angle: half.angle + 180 }
+  expect necks_when_bridged(before, Cut(:flat, other_half.outline()), each(2..6)).size == 0
 }
 
 test "nor is a bridge up to the hanging edge" {

@@ -1,9 +1,11 @@
-// How the bench was left, as it's saved. Bridges aren't part of it.
+// How the bench is set up, in the form that's saved. It remembers both the chisel and the words,
+// whichever is picked. Bridges aren't part of it.
 import json { Json }
 import ./block { Style }
-import ./chisel { Angle, Chisel, Length, Shape, longest, shortest_words }
+import ./chisel { Angle, Chisel, Length, Shape, longest }
 import ./fold { Fold }
 import ./point { Point }
+import ./tool { Pose, shortest_words }
 
 pub const lowest_limit = 2
 pub const highest_limit = 5
@@ -35,16 +37,35 @@ pub data Setup {
 
 pub Setup is Json
 
-pub fn Setup.new(
-  fold: Fold,
-  tool: Chisel,
-  neck_limit: NeckLimit,
-  wording: Wording = Wording {},
-) -> Setup {
-  Chisel { shape, at, length, angle, block: _ } = tool
-  Setup { fold, neck_limit, shape, at, length, angle, wording }
-}
-
-pub fn Setup.tool(self) -> Chisel {
+pub fn Setup.chisel(self) -> Chisel {
   Chisel { shape: @shape, at: @at, length: @length, angle: @angle }
 }
+
+pub fn Setup.words_pose(self) -> Pose {
+  Pose { at: @at, length: @wording.size, angle: @wording.angle }
+}
+
+pub fn Setup.picking_chisel(self, shape: Shape) -> Setup {
+  Setup { ..self, shape, wording: Wording { ..@wording, is_picked: false } }
+}
+
+pub fn Setup.picking_words(self) -> Setup {
+  Setup { ..self, wording: Wording { ..@wording, is_picked: true } }
+}
+
+// Moves, sizes and turns whichever tool is picked.
+pub fn Setup.posed(self, pose: Pose) -> Setup {
+  at = kept_on(@fold, pose.at)
+  if @wording.is_picked {
+    Setup { ..self, at, wording: Wording { ..@wording, size: pose.length, angle: pose.angle } }
+  } else {
+    Setup { ..self, at, length: pose.length, angle: pose.angle }
+  }
+}
+
+pub fn Setup.refolded(self, way: Fold) -> Setup {
+  Setup { ..self, fold: way, at: kept_on(way, @at) }
+}
+
+// A tool's middle is kept within the packet's width and height, so that it can't be lost.
+fn kept_on(way: Fold, at: Point) -> Point { at.clamp(Point(0.0, 0.0), way.size()) }

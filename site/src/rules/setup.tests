@@ -4,9 +4,8 @@ const sound =
 test "a setup comes back from being saved, anywhere that the chisel can go" {
   way = Fold.all[each(0..Fold.all.size)]
   at = each(Point(0.0, 0.0), Point(12.5, 90.5), way.size())
-  tool = Chisel { shape: :tooth, at, length: 90, angle: 359 }
-  loaded = json.decode<Setup>(json.encode(Setup(way, tool, 3)))
-  expect (loaded.fold, loaded.tool(), loaded.neck_limit) == (way, tool, 3)
+  left = Setup { fold: way, neck_limit: 3, shape: :tooth, at, length: 90, angle: 359 }
+  expect json.decode<Setup>(json.encode(left)) == left
 }
 
 test "a setup that the controls couldn't have made is refused" {
@@ -30,7 +29,7 @@ test "a setup that the controls couldn't have made is refused" {
 test "a setup from before there were words opens with the chisel picked" {
   loaded = json.decode<Setup>(sound)
   expect not loaded.wording.is_picked and loaded.wording.typed == ""
-  expect loaded.tool() == Chisel { shape: :petal, at: Point(30.0, 75.5), length: 12, angle: 40 }
+  expect loaded.chisel() == Chisel { shape: :petal, at: Point(30.0, 75.5), length: 12, angle: 40 }
 }
 
 test "words come back as they were typed, unless their size couldn't have been set" {
@@ -38,4 +37,16 @@ test "words come back as they were typed, unless their size couldn't have been s
   text = json.encode(Setup { ..json.decode<Setup>(sound), wording })
   expect json.decode<Setup>(text).wording == wording
   expect json.try_decode<Setup>(text.replace(`"size":12`, `"size":11`)) is none
+}
+
+test "a pose goes to the tool that's picked, and the other shares just its place" {
+  first = json.decode<Setup>(sound)
+  pose = Pose { at: Point(10.0, 20.0), length: 50, angle: 90 }
+  with_chisel = first.posed(pose)
+  expect with_chisel.chisel() == Chisel { shape: :petal, at: pose.at, length: 50, angle: 90 }
+  expect with_chisel.wording == first.wording
+
+  with_words = first.picking_words().posed(pose)
+  expect with_words.words_pose() == pose and with_words.wording.is_picked
+  expect with_words.chisel() == Chisel { ..first.chisel(), at: pose.at }
 }

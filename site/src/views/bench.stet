@@ -6,7 +6,7 @@ import ../draw/canvas { Pen }
 import ../draw/framing { Framing }
 import ../draw/marks
 import ../draw/packet
-import ../draw/tool { draw_chisel, draw_shadow }
+import ../draw/tool { draw_shadow, draw_tool }
 import ../hand
 import ../keys
 import ../others
@@ -25,7 +25,6 @@ task repaint {
     studio.tissue,
     aim.folding,
     aim.tool,
-    aim.stencil,
     aim.chips_path,
     aim.new_necks,
     aim.marked_old_necks,
@@ -36,7 +35,7 @@ task repaint {
 }
 
 fn draw(pen: Pen, pixel: F64) {
-  if aim.stencil is some(words) { draw_shadow(pen, words) }
+  if aim.tool is :words(placed) { draw_shadow(pen, placed.stencil) }
   packet.draw_paper(pen, aim.folding, Path2D(studio.sheet_path), studio.tissue.color)
   packet.label_sides(pen, aim.folding, pixel)
   (loose, chips, spared) = (Path2D(aim.loose_path), Path2D(aim.chips_path), Path2D(aim.offers_path))
@@ -48,7 +47,7 @@ fn draw(pen: Pen, pixel: F64) {
 
   packet.in_each_layer(pen, aim.folding, () => marks.dot_necks(pen, aim.marked_old_necks, pixel))
   packet.in_each_layer(pen, aim.folding, () => marks.paint_necks(pen, aim.new_necks))
-  draw_chisel(pen, aim.tool, @frame)
+  draw_tool(pen, aim.tool, @frame)
 
   // This cut's necks are beside the blade, so the chisel would hide their rings.
   packet.in_each_layer(pen, aim.folding, () => marks.ring_necks(pen, aim.new_necks, pixel))
@@ -95,14 +94,17 @@ pub view Bench() {
         on.pointercancel={hand.cancel()}
       ></canvas>
     </div>
-    if aim.cuts_all {
-      <BlowWarning/>
-    } else if aim.wording.is_picked {
-      <p class="hint">"Drag the words, turn and size them by their knobs, then tap to cut."</p>
-    } else {
-      <p class="hint">"Drag the chisel, turn and size it by its knobs, then tap it to cut."</p>
-    }
+    if aim.cuts_all { <BlowWarning/> } else { <Hint/> }
   </section>
+}
+
+view Hint() {
+  <p class="hint">
+    match aim.tool {
+      :chisel(_) => "Drag the chisel, turn and size it by its knobs, then tap it to cut."
+      :words(_) => "Drag the words, turn and size them by their knobs, then tap to cut."
+    }
+  </p>
 }
 
 // The report can be off the screen while the chisel is on it.

@@ -72,7 +72,7 @@ view CutLabel() {
 view Drops() {
   whence = if aim.cuts_all { " from this banner" } else { "" }
 
-  if aim.wording.is_picked and aim.reading.words.lines.is_empty() {
+  if aim.tool is :words(_) and aim.reading.words.lines.is_empty() {
     <p class="finding idle">{aim.reading.trouble?.message() else "Type some words to cut."}</p>
   } else if not aim.can_cut {
     <p class="finding idle">
@@ -111,11 +111,11 @@ view OtherDrops() {
 }
 
 view WordWarnings() {
-  drawn = aim.stencil else return
+  :words(placed) = aim.tool else return
 
   if aim.reading.words.lines.is_empty() { return }
 
-  if drawn.runs_off(aim.folding) {
+  if placed.stencil.runs_off(aim.folding) {
     <p class="finding caution">"The words run off the packet."</p>
   }
   if aim.folding is not :flat {

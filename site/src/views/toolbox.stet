@@ -5,6 +5,7 @@ import ../rules/fold { Fold }
 import ../rules/outline { path_data }
 import ../rules/point { Point }
 import ../rules/setup { highest_limit, lowest_limit }
+import ../rules/tool { Pose }
 import ../studio
 import ./words_box { WordsBox, WordsButton }
 
@@ -27,8 +28,8 @@ pub view Toolbox() {
         for shape in Shape.all {
           <button
             class="plain"
-            aria-pressed={shape == aim.tool.shape and not aim.wording.is_picked}
-            on.click={aim.hold(Chisel { ..aim.last_chisel, shape })}
+            aria-pressed={aim.tool is :chisel(picked) and picked.shape == shape}
+            on.click={aim.pick_chisel(shape)}
           >
             <ShapePicture shape={shape}/>
             {shape.label}
@@ -36,22 +37,22 @@ pub view Toolbox() {
         }
         <WordsButton/>
       </div>
-      if aim.wording.is_picked { <WordsBox/> }
+      if aim.tool is :words(_) { <WordsBox/> }
       <Slider
         label="Size"
         unit=" mm"
         low={aim.tool.least_length()}
         high={longest}
-        now={aim.tool.length}
-        on.slide={aim.hold(Chisel { ..aim.tool, length: value })}
+        now={aim.pose.length}
+        on.slide={aim.place(Pose { ..aim.pose, length: value })}
       />
       <Slider
         label="Turn"
         unit="°"
         low={0}
         high={359}
-        now={aim.tool.angle}
-        on.slide={aim.hold(Chisel { ..aim.tool, angle: value })}
+        now={aim.pose.angle}
+        on.slide={aim.place(Pose { ..aim.pose, angle: value })}
       />
     </fieldset>
     <fieldset>

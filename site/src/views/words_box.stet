@@ -7,13 +7,13 @@ import ../studio
 
 pub view WordsButton() {
   fn pick() {
-    aim.hold(aim.words_tool)
+    aim.pick_words()
 
     // On a phone this brings up the keyboard, so it's only done if there's typing to do.
     if aim.reading.words.lines.is_empty() { Window.focus("words") }
   }
 
-  <button class="plain words" aria-pressed={aim.wording.is_picked} on.click={pick()}>
+  <button class="plain words" aria-pressed={aim.tool is :words(_)} on.click={pick()}>
     <Icon name={icons.case_upper}/>
     "Words"
   </button>
@@ -29,9 +29,7 @@ pub view WordsBox() {
 
   // A double click would spell the words again in the middle of themselves.
   fn spell(event: PointerEvent) {
-    if event.click_count <= 1 {
-      studio.spell(aim.reading.words.characters(), aim.wording.style)
-    }
+    if event.click_count <= 1 { studio.spell(aim.reading.words.characters(), aim.style) }
   }
 
   <div class="words-box">
@@ -44,13 +42,13 @@ pub view WordsBox() {
       autocapitalize="characters"
       autocomplete="off"
       spellcheck="false"
-      value={aim.wording.typed}
+      value={aim.typed}
       on.input={retype(value)}
     ></textarea>
     <p id="words-trouble" hidden={@trouble is none}>{@trouble else ""}</p>
     <div class="segmented" role="group" aria-label="Style">
       for style in Style.all {
-        <button aria-pressed={style == aim.wording.style} on.click={aim.restyle(style)}>
+        <button aria-pressed={style == aim.style} on.click={aim.restyle(style)}>
           {style.label}
         </button>
       }

@@ -7,8 +7,8 @@ import ./rules/bridge { Bridge, leave_gap }
 import ./rules/chisel { Shape }
 import ./rules/fold { Fold }
 import ./rules/grid { Cell, Mask }
-import ./rules/necks { Neck, find_necks }
-import ./rules/outline { path_of, trace_loops }
+import ./rules/necks { CutNecks, Neck, necks_after }
+import ./rules/outline { path_of }
 import ./rules/point { Point }
 import ./rules/setup { NeckLimit, Setup, Wording }
 import ./rules/tool { PlacedWords, Pose, Tool }
@@ -94,14 +94,9 @@ live necks_wait = not @is_resting
   and @tool is :words(_)
   and @reading.words.characters().size * @folding.layer_count() > most_letters_checked_in_motion
 
-live thin_necks = if @necks_wait {
-  List<Neck>()
-} else {
-  find_necks(@outcome.kept.paper, trace_loops(@outcome.kept.paper), F64(@neck_limit))
-}
-
-pub live new_necks = @thin_necks.filter(neck => neck.is_beside(@outcome.chips))
-pub live old_necks = @thin_necks.filter(neck => not neck.is_beside(@outcome.chips))
+live necks = if @necks_wait { CutNecks {} } else { necks_after(@outcome, F64(@neck_limit)) }
+pub live new_necks = @necks.new
+pub live old_necks = @necks.older
 pub live marked_old_necks = if @is_resting { @old_necks } else { List<Neck>() }
 
 pub live offers = if @is_resting {

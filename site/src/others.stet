@@ -1,7 +1,7 @@
 // What a blow would do to the banners that aren't on the bench, while it goes through them all.
 import ./aim
-import ./rules/necks { Neck, find_necks }
-import ./rules/outline { path_of, trace_loops }
+import ./rules/necks { Neck, necks_after }
+import ./rules/outline { path_of }
 import ./rules/outlook { Outlook }
 import ./studio
 
@@ -44,9 +44,7 @@ task find_thinnings {
   @found = []
   for made in @forecasts {
     _ = await Window.next_frame()
-    paper = made.outcome.kept.paper
-    necks = find_necks(paper, trace_loops(paper), F64(aim.neck_limit))
-      .filter(neck => neck.is_beside(made.outcome.chips))
+    necks = necks_after(made.outcome, F64(aim.neck_limit)).new
     if not necks.is_empty() { @found.push(Thinning { place: made.place, necks }) }
   }
 }

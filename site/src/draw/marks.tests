@@ -1,7 +1,6 @@
 import test_tabs { css }
 import ../rules/chisel { Chisel }
 import ../rules/necks { find_necks }
-import ../rules/outline { trace_loops }
 import ../rules/point { Point }
 import ../rules/samples { sheet_of }
 import ../rules/sheet { Cut }
@@ -11,7 +10,7 @@ import ../steps { aim_at_marigold, bench_color, mark_of, open_page, opened_at }
 fn neck_places() -> (List<Point>, List<Point>) {
   tool = Chisel { shape: :crescent, at: Point(85.0, 75.0), length: 30, angle: 40 }
   outcome = sheet_of(:marigold).outcome_of(Cut(:rosette, tool.outline()))
-  thin = find_necks(outcome.kept.paper, trace_loops(outcome.kept.paper), 5.0)
+  thin = find_necks(outcome.kept.paper, 5.0)
   (
     thin.filter(neck => neck.is_beside(outcome.chips)).map(neck => neck.narrowest.middle()),
     thin.filter(neck => not neck.is_beside(outcome.chips)).map(neck => neck.narrowest.middle()),

@@ -1,6 +1,5 @@
 import ./chisel { Chisel }
 import ./necks { Neck, find_necks }
-import ./outline { trace_loops }
 import ./point { center_of }
 import ./samples { random_cuts, sheet_after, sheet_of, sheet_with_flap, slot }
 
@@ -79,7 +78,7 @@ fn take_offer(before: Sheet, cut: Cut, limit: Int) -> (List<Neck>, Mask) {
     else panic("expected one offer")
   bridged = before.outcome_of(leave_gap(cut, offer.gap))
   paper = bridged.kept.paper
-  (find_necks(paper, trace_loops(paper), F64(limit)), bridged.chips)
+  (find_necks(paper, F64(limit)), bridged.chips)
 }
 
 // Those that the cut is said to leave.

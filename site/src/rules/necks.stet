@@ -2,8 +2,9 @@
 // holes, or would drop a piece. The tip of a spike is narrow too, but nothing depends on it.
 import ./bridge { crumb_area }
 import ./grid { Cell, Mask, cells_per_mm, columns }
-import ./outline { Edge }
+import ./outline { Edge, trace_loops }
 import ./point { Point, sheet_height, sheet_width }
+import ./sheet { Outcome }
 
 // Tears whose middles are within this many millimeters belong to the same neck.
 const same_neck_distance = 2.5
@@ -32,13 +33,25 @@ pub fn Neck.is_beside(self, chips: Mask) -> Bool {
 // how many of its edges are on the hanging edge. Their differences describe what a tear cuts off.
 data Post { edge: Edge, loop_number: Int, swept: F64, hung: Int }
 
-// The necks that are narrower than `limit` millimeters. `loops` are this paper's outlines.
-pub fn find_necks(paper: Mask, loops: [List<Edge>], limit: F64) -> List<Neck> {
+// The necks that are narrower than `limit` millimeters.
+pub fn find_necks(paper: Mask, limit: F64) -> List<Neck> {
   // A width is rounded to whole cells, and this is the most that rounds to less than the limit.
-  survey = Survey(loops, limit - 0.501 / cells_per_mm)
+  survey = Survey(trace_loops(paper), limit - 0.501 / cells_per_mm)
   var tears = List<Tear>()
   for index in 0..survey.posts.size { tears.append(survey.shortest_tears(paper, index)) }
   group_into_necks(tears)
+}
+
+// The necks in the paper that a cut keeps: those that it has a hand in, and those that it hasn't.
+pub data CutNecks { new: List<Neck> = [], older: List<Neck> = [] }
+
+pub fn necks_after(outcome: Outcome, limit: F64) -> CutNecks {
+  var found = CutNecks {}
+  for neck in take find_necks(outcome.kept.paper, limit) {
+    if neck.is_beside(outcome.chips) { found.new.push(neck) } else { found.older.push(neck) }
+  }
+
+  found
 }
 
 // A neck spreads from tear to near tear, so the order of the tears doesn't matter.

@@ -7,9 +7,7 @@ import ./samples { random_cuts, sheet_after, sheet_of, sheet_with_flap, slot }
 import ./sheet { Cut, Sheet }
 import ./tearing { Rip, Swatch }
 
-fn necks_of(cut_sheet: Sheet, limit: F64 = 2.0) -> List<Neck> {
-  find_necks(cut_sheet.paper, outline.trace_loops(cut_sheet.paper), limit)
-}
+fn necks_of(cut_sheet: Sheet, limit: F64 = 2.0) -> List<Neck> { find_necks(cut_sheet.paper, limit) }
 
 fn widths(cuts: [Cut], limit: F64 = 2.0) -> List<F64> {
   necks_of(sheet_after(cuts), limit: limit).map(neck => neck.width())
@@ -103,7 +101,7 @@ fn spot(at: Point) -> (Int, Int) {
 
 // Those of the model's rips that the page would paint. It may paint nothing else.
 fn marked_among(rips: [Rip], paper: Mask, limit: F64) -> List<Rip> {
-  tears = find_necks(paper, outline.trace_loops(paper), limit).flat_map(neck => neck.tears)
+  tears = find_necks(paper, limit).flat_map(neck => neck.tears)
   ends = Set.of(tears.map(tear => [spot(tear.from.at), spot(tear.to.at)].sorted()))
   marked = rips.filter(rip => ends.has([spot(rip.from.at), spot(rip.to.at)].sorted()))
   expect marked.size == ends.size

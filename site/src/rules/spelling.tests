@@ -2,7 +2,6 @@ import ./banner { Tissue }
 import ./designs { first_garland }
 import ./grid { Mask }
 import ./necks { find_necks }
-import ./outline { trace_loops }
 import ./point { center_of }
 import ./words { alphabet }
 
@@ -17,7 +16,7 @@ test "every character is whole in its frame, and at least 3 mm clear of the lace
     expect (character, is_whole, gone.cells().is_empty()) == (character, true, character == ' ')
 
     // No neck joins the letter to the lace, or is within the letter.
-    necks = find_necks(paper, trace_loops(paper), 3.0).filter(neck => neck.is_beside(gone))
+    necks = find_necks(paper, 3.0).filter(neck => neck.is_beside(gone))
     expect (character, necks.size) == (character, 0)
   }
 }

@@ -1,7 +1,6 @@
 import random
 import ./block { Block, Style, block_of }
 import ./necks { find_necks }
-import ./outline { trace_loops }
 import ./point { Point }
 import ./polygon
 import ./sheet { Cut, Outcome, Sheet }
@@ -15,7 +14,7 @@ fn cut_flat(drawn: Stencil) -> Outcome {
 
 fn necks_in(outcome: Outcome, limit: F64 = 2.0) -> List<Point> {
   paper = outcome.kept.paper
-  find_necks(paper, trace_loops(paper), limit).map(neck => neck.narrowest.middle())
+  find_necks(paper, limit).map(neck => neck.narrowest.middle())
 }
 
 // The paper that was left to join specks on.

@@ -163,7 +163,7 @@ main { max-width: 1720px; margin: 0 auto; padding: 4px 16px 16px }
 /* A warning can stay until it's dismissed, or be about the report, so it goes over the sky. */
 .toasts:has([data-kind=warning]) { --toasts-inset: 108px 1rem auto auto }
 
-/* The notice in warning.stet has no use for its button. */
+/* The notice in blow.stet has no use for its button. */
 .toast button:empty, .toast button:empty + kbd { display: none }
 
 .help { width: min(40rem, 100vw - 24px); background: var(--panel) }

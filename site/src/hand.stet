@@ -1,7 +1,11 @@
 // Follows a pointer on the bench. Only one holds the chisel at a time.
 import ./aim
+import ./blow
+import ./bridges
 import ./draw/framing { Framing }
 import ./grip { Grip, Part }
+import ./motion
+import ./preview
 import ./rules/grid { Cell }
 import ./rules/point { Point }
 
@@ -33,14 +37,14 @@ fn place_of(event: PointerEvent, frame: Framing) -> Point {
 
 pub fn press(event: PointerEvent, frame: Framing) {
   if event.button != 0 or (@held is some(other) and other.pointer != event.id) { return }
-  grasp = Grip(aim.tool, aim.offers, place_of(event, frame), frame)
+  grasp = Grip(aim.tool, preview.offers, place_of(event, frame), frame)
   now = Press(event)
 
   // The first half of a double press may have changed the cut, and nobody has seen its preview yet.
   is_double = @last_single_press is some(first) and now.doubles(first)
   if not is_double { @last_single_press = now }
   gesture: Gesture = if is_double { :rest } else if grasp.part is :paper { :jump } else { :tap }
-  @held = Hold { pointer: event.id, grasp, gesture, gaps: aim.gaps }
+  @held = Hold { pointer: event.id, grasp, gesture, gaps: bridges.gaps }
   move(event, frame)
 }
 
@@ -55,7 +59,7 @@ fn Press.doubles(self, first: Press) -> Bool {
 pub fn move(event: PointerEvent, frame: Framing) {
   at = place_of(event, frame)
   hold = @held else {
-    @part_under = grip.part_at(aim.tool, aim.offers, at, frame)
+    @part_under = grip.part_at(aim.tool, preview.offers, at, frame)
     return
   }
 
@@ -63,7 +67,7 @@ pub fn move(event: PointerEvent, frame: Framing) {
   strays = at.distance_to(hold.grasp.pressed_at) * frame.scale > tap_slack
   if strays { @held = Hold { ..hold, gesture: :drag } }
   if strays or hold.gesture is :jump | :drag {
-    aim.set_resting(false)
+    motion.note_drag()
     aim.place(hold.grasp.dragged_to(aim.tool, at, aim.folding, frame))
   }
 }
@@ -73,10 +77,10 @@ pub fn lift(event: PointerEvent, frame: Framing) {
   if hold.pointer != event.id { return }
   let_go()
   if hold.gesture is not :tap { return }
-  if grip.offer_at(aim.offers, hold.grasp.pressed_at, frame) is some(offer) {
-    aim.leave_bridges([offer])
+  if grip.offer_at(preview.offers, hold.grasp.pressed_at, frame) is some(offer) {
+    bridges.leave([offer])
   } else if hold.grasp.part is :blade {
-    aim.strike(event.time_stamp)
+    blow.strike(event.time_stamp)
   }
 }
 
@@ -90,7 +94,7 @@ pub fn meet_second_finger() {
   call_off_tap()
   if @held is some(hold) and hold.gesture is :jump {
     cancel()
-    aim.restore_bridges(hold.gaps)
+    bridges.restore(hold.gaps)
   }
 }
 
@@ -112,5 +116,5 @@ pub fn cancel() {
 
 fn let_go() {
   @held = none
-  aim.set_resting(true)
+  motion.come_to_rest()
 }

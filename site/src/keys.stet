@@ -1,7 +1,10 @@
 // The keyboard. These lists feed both the keys and the help, so the two can't disagree.
 import widgets/shortcuts { Command, Listener }
 import ./aim
+import ./blow
+import ./bridges
 import ./hand
+import ./preview
 import ./studio
 
 pub type Deed =
@@ -46,8 +49,8 @@ pub fn press(event: KeyEvent, commands: [Command<Deed>]) {
   deed = @listener.press(event, commands) else return
   hand.call_off_tap()
   match deed {
-    :cut => if not event.repeat { aim.strike(event.time_stamp) }
-    :bridge => aim.leave_bridges(aim.offers)
+    :cut => if not event.repeat { blow.strike(event.time_stamp) }
+    :bridge => bridges.leave(preview.offers)
     :nudge(right, down) => aim.place(aim.pose.moved_by(right, down))
     :turn(degrees) => aim.place(aim.pose.turned_by(degrees))
     :grow(millimeters) => aim.place(aim.tool.sized_to(aim.pose.length + millimeters))

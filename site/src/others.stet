@@ -1,16 +1,24 @@
 // What a blow would do to the banners that aren't on the bench, while it goes through them all.
 import ./aim
+import ./motion
+import ./preview
 import ./rules/necks { Neck, necks_after }
 import ./rules/outline { path_of }
 import ./rules/outlook { Outlook }
 import ./studio
 
-// Eleven more sheets are too slow to work out at every move, so they wait for the aim to be still.
-pub live are_waiting = aim.cuts_all and not aim.is_still
-live are_shown = aim.cuts_all and aim.is_still
+// The switch Cut every banner. It isn't saved, so it's off whenever the page opens.
+pub var are_cut_too = false
 
-pub live outlook = if @are_shown { some(Outlook(studio.garland, aim.cut)) } else { none }
-live forecasts = @outlook?.forecasts else []
+pub fn set_switch(is_on: Bool) { @are_cut_too = is_on }
+
+// Eleven more sheets are too slow to work out at every move, so they wait for the aim to rest.
+pub live are_checked = @are_cut_too and not motion.is_changing
+
+// Like any live value, this is worked out only when it's read. Only a blow reads it without
+// waiting.
+pub live outlook = Outlook(studio.garland, preview.cut)
+live forecasts = if @are_checked { @outlook.forecasts } else { [] }
 
 // A banner that paper would drop from. `area` is in cells.
 pub data Loss { key place: Int, pieces: Int, area: Int, loose_path: Text }
@@ -32,14 +40,14 @@ pub live lost_area = @losses.sum(loss => loss.area)
 pub data Thinning { key place: Int, necks: List<Neck> }
 
 var found = List<Thinning>()
-pub live thinnings = if @are_shown { @found } else { List<Thinning>() }
+pub live thinnings = if @are_checked { @found } else { List<Thinning>() }
 
 // Necks can be slow to find, so the page gets a frame between one banner and the next.
 task find_thinnings {
-  run while @are_shown
+  run while @are_checked
 
   // The forecasts follow from these, and would take far longer to compare at each frame.
-  restart on studio.garland, aim.cut, aim.neck_limit
+  restart on studio.garland, preview.cut, aim.neck_limit
 
   @found = []
   for made in @forecasts {

@@ -1,9 +1,8 @@
 // Times how long the warning of what would drop from the other banners has been on the screen. The
 // bench and the report each have it, as an `.others-loss`, and either will do.
 import browser
-import widgets/toasts
-import ./aim
 import ./others
+import ./preview
 import ./rules/outlook { Sighting }
 import ./studio
 
@@ -15,7 +14,7 @@ pub fn seen() -> Sighting? {
 }
 
 task watch {
-  restart on others.are_waiting, aim.cuts_all, aim.cut, studio.garland
+  restart on others.are_checked, preview.cut, studio.garland
 
   @sighting = none
   if others.losses.is_empty() { return }
@@ -31,7 +30,11 @@ task watch {
     if not (is_shown and was_in_sight) {
       @sighting = none
     } else if @sighting is none {
-      @sighting = Sighting { string: studio.garland, cut: aim.cut, since: window.performance.now() }
+      @sighting = Sighting {
+        string: studio.garland,
+        cut: preview.cut,
+        since: window.performance.now(),
+      }
     }
 
     was_in_sight = is_shown
@@ -61,16 +64,4 @@ pub action bring_into_view() {
   // With the whole bench showing, the warning is clear of the notice.
   Window.scroll_into_view("bench-panel")
   Window.scroll_into_view("bench-loss")
-}
-
-// Only a toast that has a button can be taken away early, which stopping this does.
-pub action ask_to_look() {
-  restart if running
-
-  _ = await toasts.show_with_button(
-    "Nothing was cut yet, since paper would drop from other banners. Look, and cut again.",
-    "",
-    kind: :warning,
-    duration: 5s,
-  )
 }

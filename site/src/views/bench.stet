@@ -10,6 +10,7 @@ import ../draw/tool { draw_shadow, draw_tool }
 import ../hand
 import ../keys
 import ../others
+import ../preview
 import ../rules/point { Point }
 import ../studio
 import ./bin { Bin }
@@ -25,10 +26,10 @@ task repaint {
     studio.tissue,
     aim.folding,
     aim.tool,
-    aim.chips_path,
-    aim.new_necks,
-    aim.marked_old_necks,
-    aim.offers_path
+    preview.chips_path,
+    preview.new_necks,
+    preview.marked_old_necks,
+    preview.offers_path
 
   await next_draw()
   draw(canvas.paper_pen(document.element("canvas#bench"), @frame), @frame.pixel())
@@ -38,20 +39,25 @@ fn draw(pen: Pen, pixel: F64) {
   if aim.tool is :words(placed) { draw_shadow(pen, placed.stencil) }
   packet.draw_paper(pen, aim.folding, Path2D(studio.sheet_path), studio.tissue.color)
   packet.label_sides(pen, aim.folding, pixel)
-  (loose, chips, spared) = (Path2D(aim.loose_path), Path2D(aim.chips_path), Path2D(aim.offers_path))
+  (loose, chips, spared) =
+    (Path2D(preview.loose_path), Path2D(preview.chips_path), Path2D(preview.offers_path))
   packet.in_each_layer(pen, aim.folding, () => {
     marks.draw_loose(pen, loose, pixel)
     marks.draw_chips(pen, chips, pixel)
     marks.draw_offers(pen, spared, pixel)
   })
 
-  packet.in_each_layer(pen, aim.folding, () => marks.dot_necks(pen, aim.marked_old_necks, pixel))
-  packet.in_each_layer(pen, aim.folding, () => marks.paint_necks(pen, aim.new_necks))
+  packet.in_each_layer(
+    pen,
+    aim.folding,
+    () => marks.dot_necks(pen, preview.marked_old_necks, pixel),
+  )
+  packet.in_each_layer(pen, aim.folding, () => marks.paint_necks(pen, preview.new_necks))
   draw_tool(pen, aim.tool, @frame)
 
   // This cut's necks are beside the blade, so the chisel would hide their rings.
-  packet.in_each_layer(pen, aim.folding, () => marks.ring_necks(pen, aim.new_necks, pixel))
-  marks.number_offers(pen, aim.offers, pixel)
+  packet.in_each_layer(pen, aim.folding, () => marks.ring_necks(pen, preview.new_necks, pixel))
+  marks.number_offers(pen, preview.offers, pixel)
 }
 
 fn follow_size(element: HTMLCanvasElement) {
@@ -94,7 +100,7 @@ pub view Bench() {
         on.pointercancel={hand.cancel()}
       ></canvas>
     </div>
-    if aim.cuts_all { <BlowWarning/> } else { <Hint/> }
+    if others.are_cut_too { <BlowWarning/> } else { <Hint/> }
   </section>
 }
 
@@ -111,7 +117,7 @@ view Hint() {
 view BlowWarning() {
   <p class="hint blow">
     <strong>"The blow cuts every banner. "</strong>
-    if others.are_waiting {
+    if not others.are_checked {
       <span>"The others aren't checked yet."</span>
     } else if others.losses.is_empty() {
       <span>"Nothing will drop from the others."</span>

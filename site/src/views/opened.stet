@@ -7,6 +7,7 @@ import ../draw/marks
 import ../draw/packet
 import ../draw/scraps { draw_falling }
 import ../falling
+import ../preview
 import ../rules/point { Point, sheet_height, sheet_width }
 import ../studio
 
@@ -19,10 +20,10 @@ task repaint {
     studio.sheet_path,
     studio.tissue,
     aim.folding,
-    aim.chips_path,
-    aim.new_necks,
-    aim.marked_old_necks,
-    aim.offers_path
+    preview.chips_path,
+    preview.new_necks,
+    preview.marked_old_necks,
+    preview.offers_path
 
   await next_draw()
   draw(canvas.paper_pen(document.element("canvas#opened"), @frame), @frame.pixel())
@@ -32,12 +33,12 @@ fn draw(pen: Pen, pixel: F64) {
   packet.draw_sheet(pen, Path2D(studio.sheet_path), studio.tissue.color)
   packet.draw_hanging_edge(pen, sheet_width, pixel)
   packet.draw_border(pen, aim.folding, pixel)
-  marks.draw_loose(pen, Path2D(aim.loose_path), pixel)
-  marks.draw_chips(pen, Path2D(aim.chips_path), pixel)
-  marks.draw_offers(pen, Path2D(aim.offers_path), pixel)
-  marks.dot_necks(pen, aim.marked_old_necks, pixel)
-  marks.paint_necks(pen, aim.new_necks)
-  marks.ring_necks(pen, aim.new_necks, pixel)
+  marks.draw_loose(pen, Path2D(preview.loose_path), pixel)
+  marks.draw_chips(pen, Path2D(preview.chips_path), pixel)
+  marks.draw_offers(pen, Path2D(preview.offers_path), pixel)
+  marks.dot_necks(pen, preview.marked_old_necks, pixel)
+  marks.paint_necks(pen, preview.new_necks)
+  marks.ring_necks(pen, preview.new_necks, pixel)
   if falling.fall is some(fall) {
     draw_falling(pen, fall.freed, fall.tissue.color, fall.seconds, pixel)
   }

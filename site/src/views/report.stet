@@ -1,14 +1,16 @@
 // Says in words what the cut would do, and has the button that makes it.
 import icons { Icon }
 import ../aim
+import ../blow
+import ../bridges
 import ../hand
 import ../others
+import ../preview
 import ../rules/bridge { is_crumb }
 import ../rules/grid { in_square_mm }
 import ../rules/necks { Neck }
 import ../rules/sheet { Cut }
 import ../studio
-import ../warning
 import ./other_pictures { LossPictures, NeckPictures }
 
 pub view Report() {
@@ -17,13 +19,13 @@ pub view Report() {
   // A double click is one blow, unless the aim has changed between its halves. Not every browser
   // counts a finger's taps, so one that follows a blow that was held back is timed too.
   fn strike(click: PointerEvent) {
-    if @last_blow is some((cut, at)) and click.click_count > 0 and cut == aim.cut {
-      is_hasty = warning.ask_to_look.running and click.time_stamp - at < hand.double_press_ms
+    if @last_blow is some((cut, at)) and click.click_count > 0 and cut == preview.cut {
+      is_hasty = blow.is_held_back and click.time_stamp - at < hand.double_press_ms
       if click.click_count > 1 or is_hasty { return }
     }
 
-    @last_blow = (aim.cut, click.time_stamp)
-    aim.strike(click.time_stamp)
+    @last_blow = (preview.cut, click.time_stamp)
+    blow.strike(click.time_stamp)
   }
 
   <section class="report panel" aria-label="What this cut would do">
@@ -32,21 +34,21 @@ pub view Report() {
       <OtherDrops/>
       <WordWarnings/>
       <Bridges/>
-      <Necks age="new" lead="This cut leaves" thin={aim.new_necks}/>
+      <Necks age="new" lead="This cut leaves" thin={preview.new_necks}/>
       <OtherNecks/>
-      <Necks age="old" lead="The paper already has" thin={aim.old_necks}/>
+      <Necks age="old" lead="The paper already has" thin={preview.old_necks}/>
     </div>
     <footer>
       <label>
         <input
           type="checkbox"
           role="switch"
-          checked={aim.cuts_all}
-          on.change={aim.set_cuts_all(checked)}
+          checked={others.are_cut_too}
+          on.change={others.set_switch(checked)}
         />
         "Cut every banner"
       </label>
-      <button class="primary" disabled={not aim.can_cut} on.click={strike(event)}>
+      <button class="primary" disabled={not blow.can_cut} on.click={strike(event)}>
         <Icon name={icons.hammer}/>
         <CutLabel/>
       </button>
@@ -55,47 +57,47 @@ pub view Report() {
 }
 
 view CutLabel() {
-  if aim.cuts_all {
+  if others.are_cut_too {
     <span>
       "Cut every banner"
-      if not (aim.pieces.is_empty() and others.losses.is_empty()) {
+      if not (preview.pieces.is_empty() and others.losses.is_empty()) {
         <small>" and let paper drop"</small>
       }
     </span>
-  } else if aim.pieces.is_empty() {
+  } else if preview.pieces.is_empty() {
     "Cut"
   } else {
-    "Cut and let {if aim.pieces.size == 1 { "it" } else { "them" }} drop"
+    "Cut and let {if preview.pieces.size == 1 { "it" } else { "them" }} drop"
   }
 }
 
 view Drops() {
-  whence = if aim.cuts_all { " from this banner" } else { "" }
+  whence = if others.are_cut_too { " from this banner" } else { "" }
 
   if aim.tool is :words(_) and aim.reading.words.lines.is_empty() {
     <p class="finding idle">{aim.reading.trouble?.message() else "Type some words to cut."}</p>
-  } else if not aim.can_cut {
+  } else if not blow.can_cut {
     <p class="finding idle">
       "There's no paper under the blade. Move the chisel for your next cut."
     </p>
-  } else if not aim.is_over_paper {
+  } else if not preview.is_over_paper {
     <p class="finding idle">"Only other banners have paper under the blade."</p>
-  } else if aim.pieces.is_empty() {
+  } else if preview.pieces.is_empty() {
     <p class="finding safe">"Nothing will drop{whence}."</p>
   } else {
     <p class="finding drop">
       <span>
-        <strong>"{aim.pieces.size.with_noun("piece", "pieces")} will drop"</strong>
-        "{whence} ({area_of(aim.pieces.sum(piece => piece.size))})."
+        <strong>"{preview.pieces.size.with_noun("piece", "pieces")} will drop"</strong>
+        "{whence} ({area_of(preview.pieces.sum(piece => piece.size))})."
       </span>
     </p>
   }
 }
 
 view OtherDrops() {
-  if not aim.cuts_all or not aim.can_cut or studio.garland.banners.size == 1 { return }
+  if not others.are_cut_too or not blow.can_cut or studio.garland.banners.size == 1 { return }
 
-  if others.are_waiting {
+  if not others.are_checked {
     <p class="finding idle">"The others are checked when the chisel rests."</p>
   } else if others.losses.is_empty() {
     <p class="finding safe">"Nothing will drop from the others."</p>
@@ -127,23 +129,23 @@ view WordWarnings() {
 }
 
 view Bridges() {
-  for i, offer in aim.offers key i {
+  for i, offer in preview.offers key i {
     <div class="finding offer" data-number="{i + 1}">
       <span>"A bridge here saves {area_of(offer.saves.size)}."</span>
-      <button class="small" aria-label="Leave bridge {i + 1}" on.click={aim.leave_bridges([offer])}>
+      <button class="small" aria-label="Leave bridge {i + 1}" on.click={bridges.leave([offer])}>
         "Leave bridge"
       </button>
     </div>
   }
 
-  if aim.pieces.first() is some(largest) and is_crumb(largest) {
+  if preview.pieces.first() is some(largest) and is_crumb(largest) {
     <p class="finding idle">"Crumbs this small aren't worth a bridge."</p>
   }
 
-  if aim.has_bridges and aim.can_cut {
+  if bridges.are_any_left and blow.can_cut {
     <div class="finding offer" data-number="✓">
       <span>"The cut will skip your bridges."</span>
-      <button class="small ghost" on.click={aim.clear_bridges()}>"Take back"</button>
+      <button class="small ghost" on.click={bridges.clear()}>"Take back"</button>
     </div>
   }
 }

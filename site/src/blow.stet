@@ -26,7 +26,7 @@ pub fn strike(at: F64) {
 // No paper drops before the preview has shown it, so a blow that comes too soon only shows it.
 fn strike_all(at: F64) -> Bool {
   motion.come_to_rest()  // Or the others' warning would still be waiting to show.
-  allowed = others.outlook.allowed_blow(warning.seen(), at) else {
+  allowed = others.planned.allow(warning.seen(), at) else {
     ask_to_look()
     warning.bring_into_view()
     return false

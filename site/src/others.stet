@@ -4,7 +4,7 @@ import ./motion
 import ./preview
 import ./rules/necks { Neck, necks_after }
 import ./rules/outline { path_of }
-import ./rules/outlook { Outlook }
+import ./rules/planned_blow { PlannedBlow }
 import ./studio
 
 // The switch Cut every banner. It isn't saved, so it's off whenever the page opens.
@@ -15,10 +15,9 @@ pub fn set_switch(is_on: Bool) { @are_cut_too = is_on }
 // Eleven more sheets are too slow to work out at every move, so they wait for the aim to rest.
 pub live are_checked = @are_cut_too and not motion.is_changing
 
-// Like any live value, this is worked out only when it's read. Only a blow reads it without
-// waiting.
-pub live outlook = Outlook(studio.garland, preview.cut)
-live forecasts = if @are_checked { @outlook.forecasts } else { [] }
+// This is worked out only when it's read, which a blow does without waiting.
+pub live planned = PlannedBlow(studio.garland, preview.cut)
+live forecasts = if @are_checked { @planned.forecasts } else { [] }
 
 // A banner that paper would drop from. `area` is in cells.
 pub data Loss { key place: Int, pieces: Int, area: Int, loose_path: Text }

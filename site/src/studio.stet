@@ -9,7 +9,7 @@ import ./rules/block { Style }
 import ./rules/designs { first_garland }
 import ./rules/garland { Garland }
 import ./rules/outline
-import ./rules/outlook { Blow }
+import ./rules/planned_blow { AllowedBlow }
 import ./rules/salvage { salvage }
 import ./rules/sheet { Sheet }
 import ./rules/spelling
@@ -103,7 +103,7 @@ pub fn redo() { save(it => @history.redo(edit it)) }
 pub fn choose(id: Int) { save(it => it.choose(id)) }
 
 pub fn set_sheet(cut_sheet: Sheet) -> Bool { change(it => it.set_sheet(cut_sheet)) }
-pub fn cut_all(blow: Blow) -> Bool { change(it => it.cut_all(blow.cut)) }
+pub fn cut_all(blow: AllowedBlow) -> Bool { change(it => it.cut_all(blow.cut)) }
 pub fn set_tissue(color: Tissue) { change(it => it.set_tissue(color)) }
 pub fn add(runs: Runs) { change(it => it.add(runs)) }
 pub fn move(id: Int, to: Size) { change(it => it.move(id, to)) }

@@ -3,7 +3,7 @@
 import browser
 import ./others
 import ./preview
-import ./rules/outlook { Sighting }
+import ./rules/planned_blow { Sighting }
 import ./studio
 
 var sighting: Sighting? = none

@@ -3,7 +3,7 @@ import ./garland { Garland }
 import ./grid { Cell }
 import ./sheet { Cut, Outcome }
 
-// `place` counts along the string, from 0.
+// What the cut would do to one banner. `place` counts along the string, from 0.
 pub data Forecast { key place: Int, outcome: Outcome }
 
 // There's one for each of them that has paper under the blade.

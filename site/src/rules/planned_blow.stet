@@ -6,16 +6,17 @@ import ./sheet { Cut }
 
 const look_ms = 500.0
 
-// The forecasts keep their string and cut, so that they can't be taken for another's.
-pub type Outlook {
+// A cut that's aimed through a whole string, with a forecast for each other banner that it meets.
+// They're kept together, so that the forecasts can't be taken for another cut's.
+pub type PlannedBlow {
   pub readonly string: Garland,
   pub readonly cut: Cut,
   pub readonly forecasts: List<Forecast>,
 }
   claim @forecasts == forecasts_for(@string, @cut)
 
-pub fn Outlook.new(take string: Garland, take cut: Cut) -> Outlook {
-  Outlook { forecasts: forecasts_for(string, cut), string, cut }
+pub fn PlannedBlow.new(take string: Garland, take cut: Cut) -> PlannedBlow {
+  PlannedBlow { forecasts: forecasts_for(string, cut), string, cut }
 }
 
 // The warning for this cut in this string has been on the screen ever `since`.
@@ -32,10 +33,10 @@ spec fn drops_from_others(string: Garland, cut: Cut) -> Bool {
   }
 }
 
-// A cut that may go through the whole string. Only `Outlook.allowed_blow` makes one.
-pub type Blow { pub readonly cut: Cut }
+// A cut that may go through the whole string. Only `PlannedBlow.allow` makes one.
+pub type AllowedBlow { pub readonly cut: Cut }
 
-pub fn Outlook.allowed_blow(self, seen: Sighting?, at: F64) -> Blow? {
+pub fn PlannedBlow.allow(self, seen: Sighting?, at: F64) -> AllowedBlow? {
   spec has_had_time = seen is some(warning)
     and warning.string == @string
     and warning.cut == @cut
@@ -54,7 +55,7 @@ pub fn Outlook.allowed_blow(self, seen: Sighting?, at: F64) -> Blow? {
     and warning.string == @string
     and warning.cut == @cut
   if is_read or @forecasts.all(made => made.outcome.loose.cells().is_empty()) {
-    Blow { cut: @cut }
+    AllowedBlow { cut: @cut }
   } else {
     none
   }

@@ -2,6 +2,7 @@
 import ./aim
 import ./blow
 import ./bridges
+import ./double_press
 import ./draw/framing { Framing }
 import ./grip { Grip, Part }
 import ./motion
@@ -12,10 +13,6 @@ import ./rules/point { Point }
 // A press that strays fewer pixels than this is still a tap.
 const tap_slack = 4.0
 
-// A press is the second half of a double one if it's this soon after the first, and this near.
-pub const double_press_ms = 500.0
-pub const double_press_pixels = 20.0
-
 const wheel_reach = 45.0
 const wheel_pixels_per_degree = 20.0
 
@@ -25,10 +22,8 @@ type Gesture = tap | rest | jump | drag
 
 // `gaps` are the bridges that had been left when the pointer went down.
 data Hold { pointer: Int, grasp: Grip, gesture: Gesture, gaps: List<Cell> }
-data Press { pixel: Point, ms: F64 }
 
 var held: Hold? = none
-var last_single_press: Press? = none
 pub var part_under = Part.paper
 
 fn place_of(event: PointerEvent, frame: Framing) -> Point {
@@ -38,22 +33,10 @@ fn place_of(event: PointerEvent, frame: Framing) -> Point {
 pub fn press(event: PointerEvent, frame: Framing) {
   if event.button != 0 or (@held is some(other) and other.pointer != event.id) { return }
   grasp = Grip(aim.tool, preview.offers, place_of(event, frame), frame)
-  now = Press(event)
-
-  // The first half of a double press may have changed the cut, and nobody has seen its preview yet.
-  is_double = @last_single_press is some(first) and now.doubles(first)
-  if not is_double { @last_single_press = now }
+  is_double = double_press.judge_on_bench(event)
   gesture: Gesture = if is_double { :rest } else if grasp.part is :paper { :jump } else { :tap }
   @held = Hold { pointer: event.id, grasp, gesture, gaps: bridges.gaps }
   move(event, frame)
-}
-
-fn Press.new(event: PointerEvent) -> Press {
-  Press { pixel: Point(event.client_x, event.client_y), ms: event.time_stamp }
-}
-
-fn Press.doubles(self, first: Press) -> Bool {
-  @ms - first.ms < double_press_ms and @pixel.distance_to(first.pixel) < double_press_pixels
 }
 
 pub fn move(event: PointerEvent, frame: Framing) {

@@ -1,16 +1,11 @@
 // Hears presses before the controls do, wherever they land, and drops those that nobody meant.
 import browser
+import ./double_press
 import ./hand
 import ./rules/point { Point }
 
-// A finger's second tap can land much further from its first than a mouse's second click.
-const double_tap_pixels = 48.0
-
 // Whether the latest press is to do nothing more.
 var is_void = false
-
-// Where a dialog, a menu or a notice was last clicked, which may have closed it.
-var clicked_above = Point(0.0, 0.0)
 
 pub fn listen() {
   window.on_pointerdown(event => press(event), capture: true)
@@ -20,10 +15,8 @@ pub fn listen() {
 }
 
 fn press(event: browser.PointerEvent) {
-  reach = if event.pointer_type == "mouse" { hand.double_press_pixels } else { double_tap_pixels }
-  @is_void = expect_second_half.running
+  @is_void = double_press.follows_click_above(pixel_of(event), event.pointer_type == "mouse")
     and not is_above_page(event)
-    and pixel_of(event).distance_to(@clicked_above) < reach
   if @is_void { drop(event) }
 }
 
@@ -39,23 +32,13 @@ fn click(event: browser.PointerEvent) {
   if @is_void {
     drop(event)
   } else if is_above_page(event) {
-    @clicked_above = pixel_of(event)
-    expect_second_half()
+    double_press.note_click_above(pixel_of(event))
   }
-}
-
-// A busy page hears of a press late, so it's given a frame to catch up at each end of the wait.
-action expect_second_half() {
-  restart if running
-
-  _ = await Window.next_frame()
-  await sleep(500ms)
-  _ = await Window.next_frame()
 }
 
 // A slider follows the touch itself. A listener that can stop that slows scrolling, so it's brief.
 task guard_sliders {
-  run while expect_second_half.running
+  run while double_press.may_follow_click_above
 
   window.on_touchstart(event => if @is_void { drop(event) }, capture: true, passive: false)
 }

@@ -3,29 +3,19 @@ import icons { Icon }
 import ../aim
 import ../blow
 import ../bridges
-import ../hand
+import ../double_press
 import ../others
 import ../preview
 import ../rules/bridge { is_crumb }
 import ../rules/grid { in_square_mm }
 import ../rules/necks { Neck }
-import ../rules/sheet { Cut }
 import ../studio
 import ./other_pictures { LossPictures, NeckPictures }
 
 pub view Report() {
-  var last_blow: (Cut, F64)? = none
-
-  // A double click is one blow, unless the aim has changed between its halves. Not every browser
-  // counts a finger's taps, so one that follows a blow that was held back is timed too.
   fn strike(click: PointerEvent) {
-    if @last_blow is some((cut, at)) and click.click_count > 0 and cut == preview.cut {
-      is_hasty = blow.is_held_back and click.time_stamp - at < hand.double_press_ms
-      if click.click_count > 1 or is_hasty { return }
-    }
-
-    @last_blow = (preview.cut, click.time_stamp)
-    blow.strike(click.time_stamp)
+    is_double = double_press.judge_on_cut(click, preview.cut, blow.is_held_back)
+    if not is_double { blow.strike(click.time_stamp) }
   }
 
   <section class="report panel" aria-label="What this cut would do">

@@ -1,6 +1,7 @@
 // The controls for words: the button that picks them, and the box that they're typed in.
 import icons { Icon }
 import ../aim
+import ../double_press
 import ../hand
 import ../rules/block { Style }
 import ../studio
@@ -29,7 +30,9 @@ pub view WordsBox() {
 
   // A double click would spell the words again in the middle of themselves.
   fn spell(event: PointerEvent) {
-    if event.click_count <= 1 { studio.spell(aim.reading.words.characters(), aim.style) }
+    if not double_press.is_counted_double(event) {
+      studio.spell(aim.reading.words.characters(), aim.style)
+    }
   }
 
   <div class="words-box">

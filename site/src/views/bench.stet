@@ -2,8 +2,6 @@
 import browser
 import icons
 import ../aim
-import ../draw/canvas { Pen }
-import ../draw/framing { Framing }
 import ../draw/marks
 import ../draw/packet
 import ../draw/tool { draw_shadow, draw_tool }
@@ -11,60 +9,38 @@ import ../hand
 import ../keys
 import ../others
 import ../preview
-import ../rules/point { Point }
 import ../studio
 import ./bin { Bin }
+import ./easel { Painting, easel }
 import ./icon_button { IconButton }
 import ./report { area_of }
 
-var size = Point(0.0, 0.0)
-live frame = Framing(@size, aim.folding.size(), 36.0)
-
-task repaint {
-  restart on @frame,
-    studio.sheet_path,
-    studio.tissue,
-    aim.folding,
-    aim.tool,
-    preview.chips_path,
-    preview.new_necks,
-    preview.marked_old_necks,
-    preview.offers_path
-
-  await next_draw()
-  draw(canvas.paper_pen(document.element("canvas#bench"), @frame), @frame.pixel())
-}
-
-fn draw(pen: Pen, pixel: F64) {
+fn draw(painting: Painting) {
+  Painting { pen, frame, scene } = painting
+  (way, pixel) = (scene.fold, frame.pixel())
   if aim.tool is :words(placed) { draw_shadow(pen, placed.stencil) }
-  packet.draw_paper(pen, aim.folding, Path2D(studio.sheet_path), studio.tissue.color)
-  packet.label_sides(pen, aim.folding, pixel)
-  (loose, chips, spared) =
-    (Path2D(preview.loose_path), Path2D(preview.chips_path), Path2D(preview.offers_path))
-  packet.in_each_layer(pen, aim.folding, () => {
+  packet.draw_paper(pen, way, Path2D(scene.sheet_path), scene.tissue.color)
+  packet.label_sides(pen, way, pixel)
+  (loose, chips) = (Path2D(scene.loose_path), Path2D(scene.chips_path))
+  spared = Path2D(scene.offers_path)
+  packet.in_each_layer(pen, way, () => {
     marks.draw_loose(pen, loose, pixel)
     marks.draw_chips(pen, chips, pixel)
     marks.draw_offers(pen, spared, pixel)
   })
 
-  packet.in_each_layer(
-    pen,
-    aim.folding,
-    () => marks.dot_necks(pen, preview.marked_old_necks, pixel),
-  )
-  packet.in_each_layer(pen, aim.folding, () => marks.paint_necks(pen, preview.new_necks))
-  draw_tool(pen, aim.tool, @frame)
+  packet.in_each_layer(pen, way, () => marks.dot_necks(pen, scene.old_necks, pixel))
+  packet.in_each_layer(pen, way, () => marks.paint_necks(pen, scene.new_necks))
+  draw_tool(pen, aim.tool, frame)
 
   // This cut's necks are beside the blade, so the chisel would hide their rings.
-  packet.in_each_layer(pen, aim.folding, () => marks.ring_necks(pen, preview.new_necks, pixel))
+  packet.in_each_layer(pen, way, () => marks.ring_necks(pen, scene.new_necks, pixel))
   marks.number_offers(pen, preview.offers, pixel)
 }
 
-fn follow_size(element: HTMLCanvasElement) {
-  ResizeObserver(_ => @size = canvas.size_of(element)).observe(element)
-}
-
 pub view Bench() {
+  live board = easel(aim.folding.size(), 36.0, aim.tool, on.paint: draw(value))
+
   <section id="bench-panel" class="bench panel">
     <header>
       <h2>
@@ -91,11 +67,11 @@ pub view Bench() {
         tabindex="0"
         aria-label="The folded paper. The arrows move the chisel, R turns it, and Enter cuts."
         class="over-{hand.part_under.name}"
-        on.mount={follow_size(element)}
-        on.pointerdown={hand.press(event, @frame)}
-        on.pointermove={hand.move(event, @frame)}
-        on.pointerup={hand.lift(event, @frame)}
-        on.wheel={hand.roll(event, @frame)}
+        on.mount={@board.mount(element)}
+        on.pointerdown={hand.press(event, @board.frame)}
+        on.pointermove={hand.move(event, @board.frame)}
+        on.pointerup={hand.lift(event, @board.frame)}
+        on.wheel={hand.roll(event, @board.frame)}
         on.keydown={keys.press(event, keys.bench_commands)}
         on.pointercancel={hand.cancel()}
       ></canvas>

@@ -33,7 +33,16 @@ pub live losses = @forecasts.filter_map(made => {
   })
 })
 
-pub live lost_area = @losses.sum(loss => loss.area)
+// What the bench and the report both say of the others. `area` is in cells.
+pub type Verdict = unchecked | nothing_drops | drops(banners: Int, area: Int)
+
+pub live verdict: Verdict = if not @are_checked {
+  :unchecked
+} else if @losses.is_empty() {
+  :nothing_drops
+} else {
+  :drops(@losses.size, @losses.sum(loss => loss.area))
+}
 
 // A banner that the blow would leave new thin necks in.
 pub data Thinning { key place: Int, necks: List<Neck> }

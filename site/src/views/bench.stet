@@ -10,10 +10,10 @@ import ../keys
 import ../others
 import ../preview
 import ../studio
+import ./area { area_of }
 import ./bin { Bin }
 import ./easel { Painting, easel }
 import ./icon_button { IconButton }
-import ./report { area_of }
 
 fn draw(painting: Painting) {
   Painting { pen, frame, scene } = painting
@@ -93,14 +93,14 @@ view Hint() {
 view BlowWarning() {
   <p class="hint blow">
     <strong>"The blow cuts every banner. "</strong>
-    if not others.are_checked {
-      <span>"The others aren't checked yet."</span>
-    } else if others.losses.is_empty() {
-      <span>"Nothing will drop from the others."</span>
-    } else {
-      <span id="bench-loss" class="others-loss">
-        "{area_of(others.lost_area)} will drop from {others.losses.size.with_noun("other", "others")}."
-      </span>
+    match others.verdict {
+      :unchecked => <span>"The others aren't checked yet."</span>
+      :nothing_drops => <span>"Nothing will drop from the others."</span>
+      :drops(banners, area) => {
+        <span id="bench-loss" class="others-loss">
+          "{area_of(area)} will drop from {banners.with_noun("other", "others")}."
+        </span>
+      }
     }
   </p>
 }

@@ -3,7 +3,7 @@ import ../draw/marks { cobalt, dark_red, salmon, white }
 import ../others
 import ../rules/point { sheet_height, sheet_width }
 import ../studio
-import ./report { area_of }
+import ./area { area_of }
 
 pub view LossPictures() {
   <div class="others">

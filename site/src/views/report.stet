@@ -7,9 +7,9 @@ import ../double_press
 import ../others
 import ../preview
 import ../rules/bridge { is_crumb }
-import ../rules/grid { in_square_mm }
 import ../rules/necks { Neck }
 import ../studio
+import ./area { area_of }
 import ./other_pictures { LossPictures, NeckPictures }
 
 pub view Report() {
@@ -87,18 +87,18 @@ view Drops() {
 view OtherDrops() {
   if not others.are_cut_too or not blow.can_cut or studio.garland.banners.size == 1 { return }
 
-  if not others.are_checked {
-    <p class="finding idle">"The others are checked when the chisel rests."</p>
-  } else if others.losses.is_empty() {
-    <p class="finding safe">"Nothing will drop from the others."</p>
-  } else {
-    <p class="finding drop">
-      <span class="others-loss">
-        <strong>"Paper will drop from {others.losses.size.with_noun("other", "others")}"</strong>
-        " ({area_of(others.lost_area)})."
-      </span>
-    </p>
-    <LossPictures/>
+  match others.verdict {
+    :unchecked => <p class="finding idle">"The others are checked when the chisel rests."</p>
+    :nothing_drops => <p class="finding safe">"Nothing will drop from the others."</p>
+    :drops(banners, area) => {
+      <p class="finding drop">
+        <span class="others-loss">
+          <strong>"Paper will drop from {banners.with_noun("other", "others")}"</strong>
+          " ({area_of(area)})."
+        </span>
+      </p>
+      <LossPictures/>
+    }
   }
 }
 
@@ -161,10 +161,3 @@ view Necks(age: Literal, lead: Str, thin: [Neck]) {
     </span>
   </p>
 }
-
-pub fn area_of(cells: Int) -> Text {
-  area = in_square_mm(cells)
-  if area < 100.0 { "{area.ceil().to_fixed(0)} mm²" } else { "{(area / 100.0).to_fixed(1)} cm²" }
-}
-
-expect area_of(1) == "1 mm²" and area_of(1000) == "2.5 cm²"

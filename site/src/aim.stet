@@ -27,14 +27,17 @@ var setup = @last_left.value
 pub live folding = @setup.fold
 pub live neck_limit = @setup.neck_limit
 
-// These keep the words from being read and laid out again at every move.
+// Each of these takes just its own part of the setup, so that a move doesn't lay the words out
+// again, and a new limit for necks doesn't place them again.
 pub live typed = @setup.wording.typed
 pub live style = @setup.wording.style
 pub live reading = words.read(@typed)
 live block = Block(@reading.words.lines, @style)
+live words_pose = @setup.words_pose()
+live placed_words = PlacedWords(@block, @words_pose)
 
 pub live tool: Tool = if @setup.wording.is_picked {
-  :words(PlacedWords(@block, @setup.words_pose()))
+  :words(@placed_words)
 } else {
   :chisel(@setup.chisel())
 }

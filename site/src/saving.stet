@@ -73,8 +73,8 @@ pub helper saved_string(on.replaced) {
     await router.ask_before_leaving("Your latest change isn't saved. Leave anyway?")
   }
 
-  // A tab that was asleep may have missed another's save. A change is then dropped, and this returns
-  // false, since the change was aimed at a string that's no longer there.
+  // A tab that was asleep may have missed another's save. A change is then dropped, and this
+  // returns false, since the change was aimed at a string that's no longer there.
   pub fn change(make_change: fn(edit Garland)) -> ignorable Bool {
     var shown = @garland
     @slot.read_again()

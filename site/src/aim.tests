@@ -1,8 +1,5 @@
 import test_tabs { BrowserTab, TestColor, becomes_true, css, role, wait }
-import ./steps {
-  aim_at_marigold, bench_color, findings, mark_of, new_banner, open_page, opened_at, opened_color,
-  reload, settings, take_chisel, take_down, tap_at,
-}
+import ./steps { aim_at_marigold, bench_color, findings, mark_of, new_banner, open_page, opened_at, opened_color, reload, settings, take_chisel, take_down, tap_at }
 
 with test_tabs
 

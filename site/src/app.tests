@@ -1,16 +1,13 @@
 import test_tabs { css }
-import ./steps { on_bench, open_page }
+import ./steps { narrow_window, open_page, touch_at }
 
 with test_tabs
 
 test "the page fits a phone, where a finger can cut" {
   set_time_limit(120s)
-  tab = open_page()
-  tab.resize(360, 740, pixel_ratio: 2.0)
+  tab = open_page(screen: narrow_window)
   expect not tab.overflows_horizontally(css("html"))
-  (x, y) = on_bench(tab, 89.0, 83.0)
-  tab.finger_down(css("#bench"), x, y)
-  tab.finger_up()
+  touch_at(tab, 89.0, 83.0)
   expect tab.is_enabled("Undo")
 }
 

@@ -1,7 +1,7 @@
 import test_tabs { BrowserTab, css, wait }
 import ./steps {
-  cut_button, every_switch, findings, on_bench, open_page, point_to, scroll_to, take_chisel, tap_at,
-  touch_at,
+  Screen, cut_button, every_switch, findings, hold_at, narrow_window, on_bench, open_page, phone,
+  point_to, rest_finger_at, scroll_to, start_drag, take_chisel, tap_at, touch_at, touch_pixel,
 }
 
 with test_tabs
@@ -21,9 +21,7 @@ fn is_blade_at(tab: BrowserTab, x: F64, y: F64) -> Bool {
 }
 
 fn drag(tab: BrowserTab, from: (F64, F64), to: (F64, F64)) {
-  point_to(tab, from.0, from.1)
-  tab.pointer_down()
-  point_to(tab, to.0, to.1)
+  start_drag(tab, from, to)
   tab.pointer_up()
 }
 
@@ -69,9 +67,7 @@ test "a second finger is ignored, and an interrupted drag puts the chisel back" 
 test "a key turns a chisel that's being dragged, and Escape puts it back" {
   set_time_limit(120s)
   tab = with_straight_chisel()
-  point_to(tab, 50.0, 70.0)
-  tab.pointer_down()
-  point_to(tab, 40.0, 70.0)
+  start_drag(tab, (50.0, 70.0), (40.0, 70.0))
   tab.press("r")
   point_to(tab, 30.0, 70.0)
   expect tab.texts(css(".reading"))[1] == "15°"
@@ -103,13 +99,11 @@ test "anywhere on the bench, a double tap does just what one tap does" {
 
   // These are bare paper, the edge of the bridge's number, the hub and a knob.
   (x, y) = each((50.0, 70.0), (65.0, 74.0), (89.0, 83.0), (102.0, 52.0))
-  tab = open_page()
-  tab.resize(360, 740)
+  tab = open_page(screen: Screen { ..narrow_window, pixel_ratio: 1.0 })
   (left, top) = on_bench(tab, x, y)
   var screens = List<Text>()
   for wobble in [0.0, 3.0] {
-    tab.finger_down(css("#bench"), left - wobble, top)
-    tab.finger_up()
+    touch_pixel(tab, css("#bench"), left - wobble, top)
     wait(200ms)
     screens.push(tab.screen())
   }
@@ -121,8 +115,7 @@ test "anywhere on the bench, a double tap does just what one tap does" {
 test "a chisel that's picked up, turned by a key and let go doesn't cut" {
   set_time_limit(120s)
   tab = open_page()
-  point_to(tab, 89.0, 83.0)
-  tab.pointer_down()
+  hold_at(tab, 89.0, 83.0)
   tab.press("r")
   tab.pointer_up()
   expect tab.texts(css(".reading"))[1] == "218°" and tab.is_disabled("Undo")
@@ -134,7 +127,7 @@ test "whatever is done while the chisel is held, letting go changes nothing, and
   tab.click("Green")
   tap_at(tab, 60.0, 48.0)  // The wheel is turned here, at the bench's middle.
   wait(1s)
-  tab.pointer_down()
+  hold_at(tab, 60.0, 48.0)
   match each("wheel", "shift+r", "]", "left", "b", "ctrl+z") {
     "wheel" => tab.scroll_by(css("#bench"), 0.0, 100.0)
     key => tab.press(key)
@@ -150,15 +143,9 @@ test "whatever is done while the chisel is held, letting go changes nothing, and
   expect tab.is_disabled("Cut")
 }
 
-fn open_phone() -> BrowserTab {
-  tab = open_page(has_touch_screen: true)
-  tab.resize(390, 844)
-  tab
-}
-
 test "a pinch with one finger resting on the chisel doesn't cut, and a tap after it does" {
   set_time_limit(120s)
-  tab = open_phone()
+  tab = open_page(screen: phone)
   if each(false, true) { tab.click(every_switch) }
   scroll_to(tab, 0.0)
   wait(1s)
@@ -177,8 +164,7 @@ test "a pinch with one finger resting on the chisel doesn't cut, and a tap after
 
 test "no touch of two fingers cuts or leaves a bridge, wherever they land and in whatever order" {
   set_time_limit(240s)
-  tab = open_phone()
-  tab.resize(390, 1100)
+  tab = open_page(screen: Screen { ..phone, height: 1100 })
   (hub, bridge) = (on_bench(tab, 89.0, 83.0), on_bench(tab, 70.5, 75.5))
   (bench, report) = (css("#bench"), css(".report"))
   (panel, button) = (tab.bounding_box(report), tab.bounding_box("Leave bridge 1"))
@@ -205,12 +191,12 @@ test "no touch of two fingers cuts or leaves a bridge, wherever they land and in
 
 test "a pinch that begins on bare paper leaves the chisel and its bridge where they were" {
   set_time_limit(120s)
-  tab = open_phone()
+  tab = open_page(screen: phone)
   touch_at(tab, 70.5, 75.5)
   wait(1s)
-  ((x, y), hub) = (on_bench(tab, 40.0, 60.0), on_bench(tab, 89.0, 83.0))
-  tab.finger_down(css("#bench"), x, y)
-  tab.finger_down(css("#bench"), hub.0, hub.1, finger: 2)
+  rest_finger_at(tab, 40.0, 60.0)
+  rest_finger_at(tab, 89.0, 83.0, finger: 2)
+  (x, y) = on_bench(tab, 40.0, 60.0)
   tab.finger_move(css("#bench"), x - 90.0, y - 63.0)
   for finger in [1, 2] { tab.finger_up(finger: finger) }
   expect tab.is_disabled("Undo") and tab.is_visible("Take back")

@@ -4,8 +4,8 @@ import ./rules/banner { to_runs }
 import ./rules/garland { Garland }
 import ./rules/samples { sheet_with_flap }
 import ./steps {
-  chosen, cut_button, every_switch, findings, notices, open_page, opened_at, point_to, saved_string,
-  take_chisel, tap_at,
+  chosen, cut_button, every_switch, findings, notices, open_page, opened_at, saved_string,
+  start_drag, take_chisel, tap_at,
 }
 import ./rules/grid
 
@@ -100,9 +100,7 @@ test "the others wait for a drag to end, or for a pause in sliding" {
   set_time_limit(120s)
   tab = aim_across_flaps(30)
   wait(1s)
-  point_to(tab, 150.0, 120.0)
-  tab.pointer_down()
-  point_to(tab, 50.0, 55.0)
+  start_drag(tab, (150.0, 120.0), (50.0, 55.0))
   wait(1s)
   expect findings(tab) == ["Nothing will drop from this banner.", waiting]
   tab.pointer_up()
@@ -118,13 +116,7 @@ test "a blow that comes before its preview drops nothing, but shows it" {
   set_time_limit(120s)
   tab = aim_across_flaps(30)
   wait(1s)
-  if each(false, true) {
-    point_to(tab, 150.0, 120.0)
-    tab.pointer_down()
-    point_to(tab, 50.0, 55.0)
-  } else {
-    tab.press("left")
-  }
+  if each(false, true) { start_drag(tab, (150.0, 120.0), (50.0, 55.0)) } else { tab.press("left") }
 
   tab.press("enter")
   expect tab.is_disabled("Undo") and findings(tab) == both_flaps_drop

@@ -2,7 +2,8 @@ import test_tabs { BrowserTab, css, role, wait }
 import ./rules/designs { first_garland }
 import ./rules/grid
 import ./steps {
-  cut_button, on_bench, open_desktop, open_page, saved_paper, scroll_to, take_chisel, tap_at,
+  Screen, click_pixel, cut_button, desktop, on_bench, open_page, saved_paper, scroll_to,
+  short_phone, take_chisel, tap_at, touch_pixel,
 }
 
 with test_tabs
@@ -14,8 +15,7 @@ fn setup(tab: BrowserTab) -> Text? { tab.stored(:local, "bench") }
 
 test "a double tap that closes Help doesn't cut the words under its button" {
   set_time_limit(120s)
-  tab = open_page(has_touch_screen: true)
-  tab.resize(375, 667)
+  tab = open_page(screen: short_phone)
   tab.click("Flat")
   tap_at(tab, 120.0, 90.0)
   take_chisel(tab, "Words", 30)
@@ -27,11 +27,10 @@ test "a double tap that closes Help doesn't cut the words under its button" {
   tab.tap("Help")
   wait(1s)
   tab.scroll_by(css(".help"), 0.0, 9999.0)
-  button = tab.bounding_box(back)
+  (x, y) = middle_of(tab, back)
   tab.tap(back)
   wait(150ms)
-  tab.finger_down(css("html"), button.x + button.width / 2.0, button.y + button.height / 2.0)
-  tab.finger_up()
+  touch_pixel(tab, css("html"), x, y)
   expect not tab.is_visible(back) and tab.is_disabled("Undo") and setup(tab) == before
 }
 
@@ -42,8 +41,7 @@ test "a double click that closes Help, Fiesta or a menu leaves the chisel where 
     (375, 667, "Fiesta", back),
     (820, 1180, "New banner", "Copy of this banner"),
   )
-  tab = open_page()
-  tab.resize(width, height)
+  tab = open_page(screen: Screen { width, height })
   tab.click("Leave bridge 1")
   scroll_to(tab, 0.0)
   before = setup(tab)
@@ -63,12 +61,9 @@ fn press_at(tab: BrowserTab, x: F64, y: F64, is_by_finger: Bool) {
   top = css(if tab.count(css("dialog")) > 0 { "dialog" } else { "html" })
   box = tab.bounding_box(top)
   if is_by_finger {
-    tab.finger_down(top, x - box.x, y - box.y)
-    tab.finger_up()
+    touch_pixel(tab, top, x - box.x, y - box.y)
   } else {
-    tab.point_at(top, x - box.x, y - box.y)
-    tab.pointer_down()
-    tab.pointer_up()
+    click_pixel(tab, top, x - box.x, y - box.y)
   }
 }
 
@@ -77,13 +72,17 @@ fn middle_of(tab: BrowserTab, target: Str) -> (F64, F64) {
   (box.x + box.width / 2.0, box.y + box.height / 2.0)
 }
 
+// The first visit's chisel has its middle at this point of the window.
+fn hub_of(tab: BrowserTab) -> (F64, F64) {
+  (bench, (left, top)) = (tab.bounding_box(css("#bench")), on_bench(tab, 89.0, 83.0))
+  (bench.x + left, bench.y + top)
+}
+
 test "whatever lies under a press that closes a dialog or a menu, its second half does nothing" {
   set_time_limit(240s)
   is_by_finger = each(false, true)
-  tab = open_page(has_touch_screen: is_by_finger)
-  tab.resize(1440, 1000)
-  (bench, (left, top)) = (tab.bounding_box(css("#bench")), on_bench(tab, 89.0, 83.0))
-  hub = (bench.x + left, bench.y + top)
+  tab = open_page(screen: Screen { ..desktop, height: 1000, is_touch: is_by_finger })
+  hub = hub_of(tab)
   controls = [
     cut_button,
     css(".report label"),
@@ -115,22 +114,19 @@ test "whatever lies under a press that closes a dialog or a menu, its second hal
 
 test "a double tap that dismisses a notice doesn't reach the bench, though the finger slips" {
   set_time_limit(120s)
-  tab = open_page(saved: "hello", has_touch_screen: true)
-  tab.resize(375, 667)
+  tab = open_page(saved: "hello", screen: short_phone)
   scroll_to(tab, 420.0)
   (bench, (x, y)) = (tab.bounding_box(css("#bench")), middle_of(tab, "Dismiss"))
   tab.tap("Dismiss")
   wait(150ms)
-  tab.finger_down(css("#bench"), x - bench.x - 30.0, y - bench.y)
-  tab.finger_up()
+  touch_pixel(tab, css("#bench"), x - bench.x - 30.0, y - bench.y)
   expect setup(tab) is none
 }
 
 test "a press that closes a menu holds back only those that are both near it and soon after" {
   set_time_limit(120s)
-  tab = open_desktop()
-  (bench, (left, top)) = (tab.bounding_box(css("#bench")), on_bench(tab, 89.0, 83.0))
-  (x, y) = (bench.x + left, bench.y + top)
+  tab = open_page(screen: desktop)
+  (x, y) = hub_of(tab)
   tab.click("Print")
   press_at(tab, x - 200.0, y, false)
   wait(150ms)

@@ -5,10 +5,20 @@ import ./rules/designs { Design }
 import ./rules/garland { Garland }
 import ./rules/grid { Mask }
 
+// A finger works on any of these, but only with `is_touch` can the page tell that it's on a phone.
+pub data Screen { width: Int, height: Int, pixel_ratio: F64 = 1.0, is_touch: Bool = false }
+
+pub const laptop = Screen { width: 1280, height: 800 }
+pub const desktop = Screen { width: 1440, height: 900 }
+pub const phone = Screen { width: 390, height: 844, is_touch: true }
+pub const short_phone = Screen { width: 375, height: 667, is_touch: true }
+pub const narrow_window = Screen { width: 360, height: 740, pixel_ratio: 2.0 }
+
 // The air is still, which saves drawing a frame at every step. `saved` is the string's text.
-pub fn open_page(saved: Str? = none, has_touch_screen: Bool = false) -> BrowserTab {
+pub fn open_page(saved: Str? = none, screen: Screen = laptop) -> BrowserTab {
   tab = open_blank_tab()
-  if has_touch_screen { tab.add_touch_screen() }
+  if screen.is_touch { tab.add_touch_screen() }
+  tab.resize(screen.width, screen.height, pixel_ratio: screen.pixel_ratio)
   if saved is not none { tab.store(:local, "garland", saved) }
   tab.set_frame_rate(10)
   tab.set_reduced_motion(true)
@@ -75,16 +85,44 @@ pub fn point_to(tab: BrowserTab, x: F64, y: F64) {
   tab.point_at(css("#bench"), left, top)
 }
 
-pub fn tap_at(tab: BrowserTab, x: F64, y: F64) {
-  point_to(tab, x, y)
+// These two take pixels from the target's top left corner.
+pub fn click_pixel(tab: BrowserTab, target: Str, x: F64, y: F64) {
+  tab.point_at(target, x, y)
   tab.pointer_down()
   tab.pointer_up()
 }
 
+pub fn touch_pixel(tab: BrowserTab, target: Str, x: F64, y: F64) {
+  tab.finger_down(target, x, y)
+  tab.finger_up()
+}
+
+// The rest take a place on the packet. A tap is by the mouse, and a touch by a finger.
+pub fn tap_at(tab: BrowserTab, x: F64, y: F64) {
+  (left, top) = on_bench(tab, x, y)
+  click_pixel(tab, css("#bench"), left, top)
+}
+
 pub fn touch_at(tab: BrowserTab, x: F64, y: F64) {
   (left, top) = on_bench(tab, x, y)
-  tab.finger_down(css("#bench"), left, top)
-  tab.finger_up()
+  touch_pixel(tab, css("#bench"), left, top)
+}
+
+pub fn hold_at(tab: BrowserTab, x: F64, y: F64) {
+  point_to(tab, x, y)
+  tab.pointer_down()
+}
+
+// The button stays down until `pointer_up`.
+pub fn start_drag(tab: BrowserTab, from: (F64, F64), to: (F64, F64)) {
+  hold_at(tab, from.0, from.1)
+  point_to(tab, to.0, to.1)
+}
+
+// The finger stays down until `finger_up`.
+pub fn rest_finger_at(tab: BrowserTab, x: F64, y: F64, finger: Int = 1) {
+  (left, top) = on_bench(tab, x, y)
+  tab.finger_down(css("#bench"), left, top, finger: finger)
 }
 
 // Scrolls the page to this many pixels from its top.
@@ -187,10 +225,4 @@ pub fn aim_at_marigold(tab: BrowserTab) {
   tap_at(tab, 85.0, 75.0)
   tab.type(role(:field, "Under"), "5")
   new_banner(tab, "Marigold")
-}
-
-pub fn open_desktop() -> BrowserTab {
-  tab = open_page()
-  tab.resize(1440, 900)
-  tab
 }

@@ -1,8 +1,6 @@
 import random
 import test_tabs { css, wait }
-import ./steps {
-  chosen, middle_of_string, new_banner, notices, open_page, opened_at, order, picture_of, reload,
-}
+import ./steps { chosen, middle_of_string, new_banner, notices, open_page, opened_at, order, picture_of, reload }
 
 with test_tabs
 

@@ -6,8 +6,8 @@ import ./rules/garland { Garland }
 import ./rules/point { Point }
 import ./rules/sheet { Cut }
 import ./steps {
-  cut_button, every_switch, findings, new_banner, notices, on_bench, open_desktop, open_page,
-  point_to, saved_string, string_of, take_chisel, tap_at, touch_at, scroll_to,
+  Screen, cut_button, desktop, every_switch, findings, new_banner, notices, on_bench, open_page,
+  phone, saved_string, scroll_to, short_phone, string_of, take_chisel, tap_at, touch_at,
 }
 
 with test_tabs
@@ -28,8 +28,7 @@ fn with_half_a_ring(frames: Int) -> Garland {
 
 // A turn to 180° will close the ring. The bench has the focus.
 fn aim_beside_ring(frames: Int = 0) -> BrowserTab {
-  tab = open_page(saved: json.encode(with_half_a_ring(frames)))
-  tab.resize(1440, 900)
+  tab = open_page(saved: json.encode(with_half_a_ring(frames)), screen: desktop)
   tab.click("Flat")
   tap_at(tab, 120.0, 90.0)
   tab.click(every_switch)
@@ -166,9 +165,8 @@ fn can_read(tab: BrowserTab, words: Str, height: Int) -> Bool {
 
 test "on a phone, the bench says that the blow cuts every banner, and what the others would lose" {
   set_time_limit(120s)
-  (width, height) = each((390, 844), (375, 667))
-  tab = open_page(has_touch_screen: true)
-  tab.resize(width, height)
+  screen = each(phone, short_phone)
+  (tab, height) = (open_page(screen: screen), screen.height)
   tab.tap(css(".report label"))
   scroll_to(tab, 0.0)
   bench = tab.bounding_box(css("#bench"))
@@ -183,8 +181,8 @@ test "on a phone, the bench says that the blow cuts every banner, and what the o
 test "however the page is scrolled, a blow cuts if its warning can be read, and else shows it" {
   set_time_limit(240s)
   (width, height) = each((320, 568), (667, 375), (844, 390), (1366, 650))
-  tab = open_page(saved: string_of([:blank, :blank]), has_touch_screen: true)
-  tab.resize(width, height)
+  screen = Screen { width, height, is_touch: true }
+  tab = open_page(saved: string_of([:blank, :blank]), screen: screen)
   tab.tap(css(".report label"))
   tab.focus(css("#bench"))
   for y in [0.0, 350.0, 9999.0] {
@@ -205,7 +203,7 @@ test "however the page is scrolled, a blow cuts if its warning can be read, and 
 
 test "wherever the chisel can be tapped, the switch and the others' loss can be read" {
   set_time_limit(240s)
-  tab = open_page(saved: string_of([:blank, :blank]), has_touch_screen: true)
+  tab = open_page(saved: string_of([:blank, :blank]), screen: phone)
   tab.click(every_switch)
   for (width, height) in [(320, 568), (667, 375), (844, 390), (820, 1180), (1366, 650)] {
     tab.resize(width, height)
@@ -221,8 +219,11 @@ test "wherever the chisel can be tapped, the switch and the others' loss can be 
 
 test "time that a warning spends covered, scrolled away or in a hidden tab doesn't count" {
   set_time_limit(120s)
-  tab = open_page(saved: string_of([:blank, :blank]))
-  tab.resize(375, 667)
+  tab = open_page(saved: string_of([:blank, :blank]), screen: Screen {
+    ..short_phone,
+    is_touch: false,
+  })
+
   tab.click(every_switch)
   for way in ["covered", "scrolled", "hidden"] {
     tab.focus(css("#bench"))
@@ -256,7 +257,7 @@ test "time that a warning spends covered, scrolled away or in a hidden tab doesn
 
 test "the notice of a blow that was held back goes by itself, and Enter then cuts" {
   set_time_limit(120s)
-  tab = open_desktop()
+  tab = open_page(screen: desktop)
   tab.click(every_switch)
   tab.press_in(css("#bench"), "enter")
   expect is_held_back(tab)

@@ -4,7 +4,7 @@ import ../rules/necks { find_necks }
 import ../rules/point { Point }
 import ../rules/samples { sheet_of }
 import ../rules/sheet { Cut }
-import ../steps { aim_at_marigold, bench_color, mark_of, open_page, opened_at }
+import ../steps { Screen, aim_at_marigold, bench_color, laptop, mark_of, open_page, opened_at }
 
 // Where the new necks and the older ones are on the open sheet, after `aim_at_marigold`.
 fn neck_places() -> (List<Point>, List<Point>) {
@@ -23,8 +23,7 @@ test "on every tissue, this cut's necks are ringed, and the older ones only dott
   in_lattice = older.filter(at => at.x < 45.0 and 35.0 < at.y < 60.0)
   expect fresh.size == 16 and in_lattice.size > 3
 
-  tab = open_page()
-  tab.resize(1280, 800, pixel_ratio: 2.0)
+  tab = open_page(screen: Screen { ..laptop, pixel_ratio: 2.0 })
   aim_at_marigold(tab)
   expect tab.texts(css(".neck.new")) == ["This cut leaves 16 thin necks, down to 1 mm."]
   expect tab.texts(css(".neck.old")) == ["The paper already has 260 thin necks, down to 3 mm."]

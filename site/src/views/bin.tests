@@ -1,7 +1,7 @@
 import test_tabs { css, wait }
 import ../steps {
-  chosen, findings, new_banner, notices, open_page, opened_at, order, picture_of, take_chisel,
-  take_down,
+  chosen, click_pixel, findings, new_banner, notices, open_page, opened_at, order, picture_of,
+  take_chisel, take_down,
 }
 
 with test_tabs
@@ -46,9 +46,7 @@ test "a double click on an answer neither moves the chisel under it, nor cuts" {
     tab.click(bin)
     (button, bench) = (tab.bounding_box(answer), tab.bounding_box(css("#bench")))
     tab.press("escape")
-    tab.point_at(css("#bench"), button.x + button.width / 2.0 - bench.x, button.y - bench.y)
-    tab.pointer_down()
-    tab.pointer_up()
+    click_pixel(tab, css("#bench"), button.x + button.width / 2.0 - bench.x, button.y - bench.y)
     wait(1s)
   }
 
@@ -68,11 +66,7 @@ test "no key works behind the question, wherever the focus has gone" {
     "picture" => tab.click(css("dialog svg"))
     "notice" => tab.focus("Dismiss")
     "nowhere" => tab.click("Dismiss")
-    "outside" => {
-      tab.point_at(css("dialog"), -100.0, 50.0)
-      tab.pointer_down()
-      tab.pointer_up()
-    }
+    "outside" => { click_pixel(tab, css("dialog"), -100.0, 50.0) }
     else => {}
   }
 

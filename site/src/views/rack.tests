@@ -1,6 +1,6 @@
 import test_tabs { css }
 import ../steps {
-  middle_of_string, new_banner, open_desktop, open_page, opened_at, order, picture_of, take_down,
+  desktop, middle_of_string, new_banner, open_page, opened_at, order, picture_of, take_down,
 }
 
 with test_tabs
@@ -36,7 +36,7 @@ test "a banner is moved along the string" {
 
 test "a string of twelve is said to be full, until Undo makes room" {
   set_time_limit(120s)
-  tab = open_desktop()
+  tab = open_page(screen: desktop)
   for _ in 0..7 { new_banner(tab, "Blank sheet") }
   expect tab.is_disabled("String is full") and not tab.is_visible("New banner")
   expect tab.texts(css(".rack h2 small"))

@@ -1,5 +1,5 @@
 import json
-import test_tabs { BrowserTab, css, role, wait }
+import test_tabs { BrowserTab, css, wait }
 import ../rules/block { block_of }
 import ../rules/designs { Design, first_garland }
 import ../rules/garland { Garland }
@@ -7,7 +7,7 @@ import ../rules/grid { Mask, cell_at }
 import ../rules/outline { path_of, trace_loops }
 import ../rules/point { Point }
 import ../steps {
-  chosen, cut_button, every_switch, findings, new_banner, on_bench, open_desktop, open_page, order,
+  Screen, chosen, cut_button, desktop, every_switch, findings, new_banner, open_page, order, phone,
   picture_of, reload, saved_string, settings, string_of, take_chisel, take_down, tap_at,
 }
 
@@ -170,11 +170,10 @@ test "spelling, the bin and the keys do as ever while the switch is on" {
 
 test "a finger cuts twelve banners on a phone, and another tab sees them but keeps its switch" {
   set_time_limit(240s)
-  first = open_page()
+  first = open_page(screen: Screen { ..phone, is_touch: false })
   for _ in 0..7 { new_banner(first, "Lace frame") }
   before = saved_string(first)
   second = open_page()
-  first.resize(390, 844)
   (switch, button) = (first.bounding_box(css(".report label")), first.bounding_box(cut_button))
   expect switch.height >= 44.0 and switch.y == button.y and not switch.overlaps(button)
   first.tap(css(".report label"))
@@ -210,7 +209,7 @@ test "Help explains the switch" {
 
 test "the report and the button speak of several pieces, and of no others if there are none" {
   set_time_limit(120s)
-  tab = open_desktop()
+  tab = open_page(screen: desktop)
   tab.click("Orange banner")
   expect findings(tab)[0] == "9 pieces will drop (52.0 cm²)."
   expect tab.texts(cut_button) == ["Cut and let them drop"]

@@ -1,5 +1,5 @@
 import test_tabs { BrowserTab, css, wait }
-import ../steps { middle_of_string, open_page }
+import ../steps { click_pixel, middle_of_string, open_page }
 
 with test_tabs
 
@@ -13,9 +13,7 @@ test "clicking a banner slides it to the middle" {
   tab = open_page()
   tab.click("Breeze")
   expect middle_of_string(tab) == "pink"
-  tab.point_at(css("#sky"), 450.0, 80.0)
-  tab.pointer_down()
-  tab.pointer_up()
+  click_pixel(tab, css("#sky"), 450.0, 80.0)
   expect middle_of_string(tab) == "blue"
 }
 

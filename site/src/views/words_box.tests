@@ -8,9 +8,9 @@ import ../rules/outline { path_of }
 import ../rules/point { Point }
 import ../rules/spelling
 import ../steps {
-  point_to, chosen, notices, order, new_banner, aim_words, bench_color, findings, on_bench,
-  open_desktop, open_page, opened_at, picture_of, reload, saved_paper, saved_string, settings,
-  take_chisel, tap_at,
+  aim_words, bench_color, chosen, desktop, findings, narrow_window, new_banner, notices, on_bench,
+  open_page, opened_at, order, picture_of, reload, rest_finger_at, saved_paper, saved_string,
+  settings, start_drag, take_chisel, tap_at, touch_at,
 }
 
 with test_tabs
@@ -128,17 +128,15 @@ test "words start upright, and they and the chisel each keep their size and turn
 
 test "on a phone, a finger drags the words by any part, and a tap cuts them" {
   set_time_limit(120s)
-  tab = open_page()
+  tab = open_page(screen: narrow_window)
   aim_words(tab, "ana", "Paper", 30)
-  tab.resize(360, 740, pixel_ratio: 2.0)
   expect not tab.overflows_horizontally(css("html"))
-  (from, to) = (on_bench(tab, 150.0, 100.0), on_bench(tab, 160.0, 60.0))
-  tab.finger_down(css("#bench"), from.0, from.1)
+  rest_finger_at(tab, 150.0, 100.0)
+  to = on_bench(tab, 160.0, 60.0)
   tab.finger_move(css("#bench"), to.0, to.1)
   tab.finger_up()
   wait(1s)
-  tab.finger_down(css("#bench"), to.0, to.1)
-  tab.finger_up()
+  touch_at(tab, 160.0, 60.0)
   is_moved = saved_paper(tab) == paper_around(block_of("ANA", :paper), 130.0, 50.0, 30)
   expect is_moved
 }
@@ -299,9 +297,7 @@ test "ties are warned of as necks, which for many letters waits until a drag end
   aim_words(tab, typed, "Holes", 20)
   tab.type(role(:field, "Under"), "3")
   expect tab.count(css(".neck.new")) == 1
-  point_to(tab, 125.0, 90.0)
-  tab.pointer_down()
-  point_to(tab, 135.0, 95.0)
+  start_drag(tab, (125.0, 90.0), (135.0, 95.0))
   expect tab.count(css(".neck.new")) == in_motion and tab.is_visible("Nothing will drop.")
   tab.pointer_up()
   expect tab.count(css(".neck.new")) == 1
@@ -329,7 +325,7 @@ test "the red heart is cut and spelled just as ♥ is" {
 
 test "a bridge in words stays if their style or tool is pressed again, and goes if it changes" {
   set_time_limit(120s)
-  tab = open_desktop()
+  tab = open_page(screen: desktop)
   new_banner(tab, "Blank sheet")
   tab.click("Flat")
   take_chisel(tab, "Round", 8)

@@ -1,5 +1,8 @@
 import test_tabs { BrowserTab, TestColor, becomes_true, css, role, wait }
-import ./steps { aim_at_marigold, bench_color, findings, mark_of, new_banner, open_page, opened_at, opened_color, reload, settings, take_chisel, take_down, tap_at }
+import ./steps {
+  aim_at_marigold, bench_color, findings, mark_of, new_banner, open_page, opened_at,
+  opened_at_daisy, opened_color, reload, settings, take_chisel, take_down, tap_at,
+}
 
 with test_tabs
 
@@ -26,11 +29,11 @@ test "a cut is previewed in all eight layers, and then made in them" {
 test "what's marked as dropping is what drops" {
   set_time_limit(120s)
   tab = open_page()
-  expect opened_at(tab, 143.0, 105.5) == "dropping" and opened_at(tab, 200.0, 120.0) == "pink"
+  expect opened_at_daisy(tab) == "dropping" and opened_at(tab, 200.0, 120.0) == "pink"
   expect mark_of(bench_color(tab, 79.0, 88.0)) == "dropping"
   tab.click("Cut and let it drop")
   wait(2s)
-  expect opened_at(tab, 143.0, 105.5) == "hole" and opened_at(tab, 200.0, 120.0) == "pink"
+  expect opened_at_daisy(tab) == "hole" and opened_at(tab, 200.0, 120.0) == "pink"
 }
 
 test "the preview follows a change of fold" {
@@ -39,7 +42,7 @@ test "the preview follows a change of fold" {
   expect tab.texts(css(".drop strong")) == ["1 piece will drop"]
   tab.click("Flat")
   expect tab.texts(css(".safe")) == ["Nothing will drop."]
-  expect opened_at(tab, 143.0, 105.5) == "pink"
+  expect opened_at_daisy(tab) == "pink"
 }
 
 test "a thin neck is marked and measured before the cut, and still reported after it" {
@@ -71,7 +74,7 @@ test "a bridge that's left keeps the daisy on, even if the chisel is struck twic
   tap_at(tab, 89.0, 83.0)
   wait(1s)
   tap_at(tab, 89.0, 83.0)
-  expect opened_at(tab, 143.0, 105.5) == "pink" and opened_at(tab, 70.0, 90.0) == "hole"
+  expect opened_at_daisy(tab) == "pink" and opened_at(tab, 70.0, 90.0) == "hole"
 }
 
 test "a bridge is made wider when the limit for necks is raised" {

@@ -1,5 +1,5 @@
 import test_tabs { css }
-import ./steps { open_page, opened_at, take_chisel, tap_at }
+import ./steps { open_page, opened_at, opened_at_daisy, take_chisel, tap_at }
 
 with test_tabs
 
@@ -9,7 +9,7 @@ test "a cut can be aimed, bridged, made and undone by the keys alone" {
   tab.focus(css("#bench"))
   for key in ["left", "]", "]", "[", "shift+r", "b", "enter"] { tab.press(key) }
   expect tab.texts(css(".reading"))[..2] == ["41 mm", "188°"]
-  expect opened_at(tab, 143.0, 105.5) == "pink" and tab.is_disabled("Cut")
+  expect opened_at_daisy(tab) == "pink" and tab.is_disabled("Cut")
   tab.press("ctrl+z")
   expect tab.is_enabled("Cut") and tab.is_enabled("Redo")
 }

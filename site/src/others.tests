@@ -2,7 +2,7 @@ import json
 import test_tabs { BrowserTab, css, role, wait }
 import ./rules/banner { to_runs }
 import ./rules/garland { Garland }
-import ./rules/samples { sheet_with_flap }
+import ./rules/samples { blank_runs, sheet_with_flap }
 import ./steps {
   chosen, cut_button, every_switch, findings, notices, open_page, opened_at, saved_string,
   start_drag, take_chisel, tap_at,
@@ -14,8 +14,8 @@ with test_tabs
 // A pink and a yellow blank sheet, and an orange and a green one with a flap. Pink is chosen.
 fn flaps_and_blanks() -> Garland {
   flap = to_runs(sheet_with_flap().paper)
-  var string = Garland(:pink, [480 * 360])
-  for runs in [flap, [480 * 360], flap] { string.add(runs) }
+  var string = Garland(:pink, blank_runs)
+  for runs in [flap, blank_runs, flap] { string.add(runs) }
   string.choose(0)
   string
 }

@@ -144,6 +144,9 @@ pub fn opened_color(tab: BrowserTab, x: F64, y: F64) -> TestColor {
 // What the open sheet shows at a place: "hole", the name of a mark, or that of its tissue.
 pub fn opened_at(tab: BrowserTab, x: F64, y: F64) -> Text { mark_of(opened_color(tab, x, y)) }
 
+// The same, between two petals of the daisy that the first visit's cut would drop.
+pub fn opened_at_daisy(tab: BrowserTab) -> Text { opened_at(tab, 143.0, 105.5) }
+
 pub fn mark_of(pixel: TestColor) -> Text {
   if pixel.a == 0 { return "hole" }
   if (pixel.r, pixel.g, pixel.b) == (223, 230, 245) { return "blade" }

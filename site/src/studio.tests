@@ -1,6 +1,10 @@
 import random
 import test_tabs { css, wait }
-import ./steps { chosen, middle_of_string, new_banner, notices, open_page, opened_at, order, picture_of, reload }
+import ./rules/samples { save_of }
+import ./steps {
+  chosen, middle_of_string, new_banner, notices, open_page, opened_at, opened_at_daisy, order,
+  picture_of, reload,
+}
 
 with test_tabs
 
@@ -10,9 +14,9 @@ test "undo brings back what a cut dropped, and redo drops it again" {
   expect tab.is_disabled("Undo")
   tab.click("Cut and let it drop")
   tab.click("Undo")
-  expect opened_at(tab, 143.0, 105.5) == "dropping" and tab.is_disabled("Undo")
+  expect opened_at_daisy(tab) == "dropping" and tab.is_disabled("Undo")
   tab.click("Redo")
-  expect opened_at(tab, 143.0, 105.5) == "hole" and tab.is_disabled("Redo")
+  expect opened_at_daisy(tab) == "hole" and tab.is_disabled("Redo")
 }
 
 test "cuts and colors are still there after a reload" {
@@ -23,7 +27,7 @@ test "cuts and colors are still there after a reload" {
   expect middle_of_string(tab) == "purple"
   tab.reload()
   wait(300ms)
-  expect opened_at(tab, 143.0, 105.5) == "hole" and opened_at(tab, 200.0, 120.0) == "purple"
+  expect opened_at_daisy(tab) == "hole" and opened_at(tab, 200.0, 120.0) == "purple"
 }
 
 test "two tabs keep each other's changes, and one can't undo the other's" {
@@ -34,7 +38,7 @@ test "two tabs keep each other's changes, and one can't undo the other's" {
   second.click("Cut and let it drop")
   wait(300ms)
   expect first.is_disabled("Undo")
-  expect opened_at(first, 143.0, 105.5) == "hole" and opened_at(first, 200.0, 120.0) == "green"
+  expect opened_at_daisy(first) == "hole" and opened_at(first, 200.0, 120.0) == "green"
 }
 
 test "the page starts afresh if what's saved is damaged" {
@@ -51,7 +55,7 @@ test "cutting goes on when the browser has no room to save, and the page says so
   tab.set_storage_full(true)
   tab.click("Cut and let it drop")
   wait(2s)
-  expect opened_at(tab, 143.0, 105.5) == "hole"
+  expect opened_at_daisy(tab) == "hole"
   expect tab.screen().contains("save")
 }
 
@@ -100,7 +104,7 @@ test "changes that couldn't be saved build on each other, and are saved once the
   tab.click("Purple")
   tab.reload()
   wait(300ms)
-  expect opened_at(tab, 143.0, 105.5) == "hole" and opened_at(tab, 200.0, 120.0) == "purple"
+  expect opened_at_daisy(tab) == "hole" and opened_at(tab, 200.0, 120.0) == "purple"
 }
 
 // Each has a hole of its own length. Their ids aren't their places.
@@ -113,11 +117,7 @@ const six_banners: List<Text> = [
   `{"id":4,"tissue":"pink","runs":[48100,60,124640]}`,
 ]
 
-fn save_of(banners: [Text], chosen_at: Int) -> Text {
-  `{"banners":[` + banners.join(",") + `],"chosen_at":` + "{chosen_at}}"
-}
-
-fn with_fifth_cut_short() -> Text { save_of(six_banners, 1).replace(",124650", "") }
+fn with_fifth_cut_short() -> Text { save_of(six_banners, chosen_at: 1).replace(",124650", "") }
 
 test "a banner whose paper stops short is lost alone, and its text is kept" {
   set_time_limit(120s)
@@ -129,7 +129,7 @@ test "a banner whose paper stops short is lost alone, and its text is kept" {
   reload(tab)
   expect order(tab) == "Purple Orange Green Yellow Pink" and notices(tab) == []
   expect tab.stored(:local, "garland")
-    == save_of(six_banners[..4] + six_banners[5..], 1).replace("blue", "orange")
+    == save_of(six_banners[..4] + six_banners[5..], chosen_at: 1).replace("blue", "orange")
   expect tab.stored(:local, "garland.unread") == with_fifth_cut_short()
 }
 
@@ -149,7 +149,7 @@ table Harm    | part: Str    | spoiled: Str      | loses_it: Bool {
 test "whatever is wrong with the others, a banner that can be read comes back" {
   set_time_limit(240s)
   colors = ["Purple", "Blue", "Green", "Yellow", "Orange", "Pink"]
-  tab = open_page(saved: save_of(six_banners, 0))
+  tab = open_page(saved: save_of(six_banners, chosen_at: 0))
   pictures = colors.map(color => picture_of(tab, color))
   var dice = random.new(1)
   for chosen_at in -1..=6 {
@@ -157,7 +157,7 @@ test "whatever is wrong with the others, a banner that can be read comes back" {
     var harms = Harm.all.map(harm => harm)
     dice.shuffle(edit harms)
     harmed = List.filled_by(6, i => six_banners[i].replace(harms[i].part, harms[i].spoiled))
-    tab.store(:local, "garland", save_of(harmed, chosen_at), is_heard: false)
+    tab.store(:local, "garland", save_of(harmed, chosen_at: chosen_at), is_heard: false)
     reload(tab)
 
     left = [0, 1, 2, 3, 4, 5].filter(i => not harms[i].loses_it)
@@ -205,10 +205,10 @@ test "an open tab takes the banners that it lacks from a damaged save, and can't
 
 test "an open tab that has all of a damaged save's banners loses none, and mends it" {
   set_time_limit(120s)
-  tab = open_page(saved: save_of(six_banners, 1))
+  tab = open_page(saved: save_of(six_banners, chosen_at: 1))
   tab.store(:local, "garland", each(with_fifth_cut_short(), "hello"))
   tab.click("Green banner")
-  expect tab.stored(:local, "garland") == save_of(six_banners, 2) and notices(tab) == []
+  expect tab.stored(:local, "garland") == save_of(six_banners, chosen_at: 2) and notices(tab) == []
 }
 
 test "the damaged text is still kept if the first saves after it fail" {
@@ -251,7 +251,7 @@ test "it stops asking once a save succeeds" {
 
 test "it doesn't ask while the banners are all saved, even if there's no room" {
   set_time_limit(120s)
-  tab = open_page(saved: save_of(six_banners, 0))
+  tab = open_page(saved: save_of(six_banners, chosen_at: 0))
   tab.click("Blue")
   tab.set_storage_full(true)
   for control in ["Half", "Petal", "Blue", "Green banner"] { tab.click(control) }

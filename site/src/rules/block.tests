@@ -1,10 +1,8 @@
 import ./grid { Cell, Mask }
 import ./point { center_of }
-import ./words
+import ./samples { block_of }
 
 const middle = Point(120.0, 90.0)
-
-pub fn block_of(typed: Str, style: Style) -> Block { Block(words.read(typed).words.lines, style) }
 
 data Bounds { left: F64, top: F64, right: F64, bottom: F64 }
 

@@ -1,9 +1,9 @@
 import ./designs { first_garland }
-import ./samples { random_cuts, sheet_after, slot }
+import ./samples { blank_runs, random_cuts, sheet_after, slot }
 
 fn garland_of(count: Int) -> Garland {
-  var made = Garland(:pink, [480 * 360])
-  for _ in 1..count { made.add([480 * 360]) }
+  var made = Garland(:pink, blank_runs)
+  for _ in 1..count { made.add(blank_runs) }
   made
 }
 
@@ -31,7 +31,7 @@ test "a garland is refused if two banners share an id, since one couldn't be cho
 test "a new banner hangs after the chosen one, in a new color" {
   var string = garland_of(2)
   string.choose(0)
-  string.add([480 * 360])
+  string.add(blank_runs)
   expect ids(string) == [0, 2, 1] and string.chosen().tissue == :yellow
 }
 
@@ -69,7 +69,7 @@ test "one blow does what choosing and cutting each banner in turn does" {
 test "a banner that the blade misses isn't even written another way" {
   // Its top ten rows are paper, in two runs where one would do.
   var string = Garland(:pink, [4000, 0, 800, 168000])
-  string.add([480 * 360])
+  string.add(blank_runs)
   string.cut_all(slot(0.0, 90.0, 240.0, 92.0))
   expect string.banners.map(hung => hung.runs.value) == [[4000, 0, 800, 168000], [86400, 86400]]
 }

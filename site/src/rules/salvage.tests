@@ -1,8 +1,7 @@
 import ./designs { first_garland }
+import ./samples { blank_runs, save_of }
 
 const plain = `{"id":0,"tissue":"blue","runs":[172800]}`
-
-fn save_of(banners: [Text]) -> Text { `{"banners":[` + banners.join(",") + "]}" }
 
 test "a sound save loses nothing" {
   var sound = first_garland()
@@ -18,7 +17,7 @@ test "nothing comes of a save that can't be read as a whole, or has no banner th
 
 test "any value at all can stand beside a banner" (sample: json.Sample) {
   expect salvage(save_of([sample.tree().json(), plain]))
-    == Salvage { garland: Garland(:blue, [172800]), lost: 1 }
+    == Salvage { garland: Garland(:blue, blank_runs), lost: 1 }
 }
 
 test "so can one that a strict reader of JSON would refuse" {

@@ -1,12 +1,17 @@
-// Sheets and cuts that several files of tests use.
+// Sheets, cuts, words and saves that several files of tests use.
 import random
-import ./banner { Banner }
+import ./banner { Banner, Runs }
+import ./block { Block, Style }
 import ./chisel { Angle, Chisel, Shape }
 import ./designs { Design }
 import ./fold { Fold }
 import ./point { Point }
 import ./polygon { rectangle }
 import ./sheet { Cut, Sheet }
+import ./words
+
+// An uncut sheet, as it's saved.
+pub const blank_runs: Runs = [480 * 360]
 
 pub fn slot(left: F64, top: F64, right: F64, bottom: F64, fold: Fold = :flat) -> Cut {
   Cut(fold, rectangle(left, top, right, bottom))
@@ -46,4 +51,13 @@ pub fn random_cuts(seed: u32, count: Size) -> List<Cut> {
   }
 
   cuts
+}
+
+pub fn block_of(typed: Str, style: Style) -> Block { Block(words.read(typed).words.lines, style) }
+
+// The text of a save, from that of each banner. Without `chosen_at`, it doesn't say which is
+// chosen.
+pub fn save_of(banners: [Text], chosen_at: Int? = none) -> Text {
+  choice = if chosen_at is some(at) { `,"chosen_at":` + "{at}" } else { "" }
+  `{"banners":[` + banners.join(",") + "]{choice}}"
 }

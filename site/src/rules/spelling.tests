@@ -3,6 +3,7 @@ import ./designs { first_garland }
 import ./grid { Mask }
 import ./necks { find_necks }
 import ./point { center_of }
+import ./samples { blank_runs }
 import ./words { alphabet }
 
 test "every character is whole in its frame, and at least 3 mm clear of the lace" {
@@ -45,15 +46,15 @@ test "spelling fills the string to the last place, or adds nothing" {
 }
 
 test "no new banner has a neighbor's color, whatever hangs there" (colors: [Tissue; 4], at: u8) {
-  var string = Garland(colors[0], [480 * 360])
+  var string = Garland(colors[0], blank_runs)
   for color in colors[1..] {
-    string.add([480 * 360])
+    string.add(blank_runs)
     string.set_tissue(color)
   }
 
   string.choose(Int(at) % 4)
   count = 1 + Int(at) / 4 % 8
-  string.add_all(List.filled(count, [480 * 360]))
+  string.add_all(List.filled(count, blank_runs))
   tissues = string.banners.map(hung => hung.tissue)
   for i in string.chosen_at..string.chosen_at + count {
     expect tissues[i] != tissues[i - 1] and tissues[i] != tissues[(i + 1) % tissues.size]

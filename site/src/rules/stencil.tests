@@ -1,8 +1,9 @@
 import random
-import ./block { Block, Style, block_of }
+import ./block { Block, Style }
 import ./necks { find_necks }
 import ./point { Point }
 import ./polygon
+import ./samples { block_of }
 import ./sheet { Cut, Outcome, Sheet }
 import ./words { alphabet }
 

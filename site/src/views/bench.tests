@@ -1,7 +1,7 @@
 import test_tabs { css }
 import ../steps {
-  bench_color, desktop, every_switch, open_page, opened_at, start_drag, take_chisel, tap_at,
-  tissue_of, touch_at,
+  bench_color, desktop, every_switch, open_page, opened_at, opened_at_daisy, start_drag,
+  take_chisel, tap_at, tissue_of, touch_at,
 }
 
 with test_tabs
@@ -47,7 +47,7 @@ test "the bench, the open sheet and the pointer all follow a change in the windo
   tab = open_page()
   tab.resize(360, 740)
   expect tissue_of(bench_color(tab, 55.0, 90.0)) == "pink" and bench_color(tab, 97.0, 94.0).a == 0
-  expect opened_at(tab, 143.0, 105.5) == "dropping" and opened_at(tab, 200.0, 120.0) == "pink"
+  expect opened_at_daisy(tab) == "dropping" and opened_at(tab, 200.0, 120.0) == "pink"
   touch_at(tab, 89.0, 83.0)
   expect tab.is_enabled("Undo")
 }

@@ -1,6 +1,6 @@
 import test_tabs { css }
 import ../steps {
-  desktop, middle_of_string, new_banner, open_page, opened_at, order, picture_of, take_down,
+  desktop, middle_of_string, new_banner, open_page, opened_at_daisy, order, picture_of, take_down,
 }
 
 with test_tabs
@@ -15,7 +15,7 @@ test "a copy hangs next to its original, and is cut by itself" {
   tab.click("Cut and let it drop")
   expect picture_of(tab, "Purple") != picture_of(tab, "Pink")
   tab.click("Pink banner")
-  expect opened_at(tab, 143.0, 105.5) == "dropping"
+  expect opened_at_daisy(tab) == "dropping"
 }
 
 test "all but one banner can be taken down, and Undo hangs one up again" {

@@ -1,11 +1,11 @@
 import json
 import test_tabs { BrowserTab, css, wait }
-import ../rules/block { block_of }
 import ../rules/designs { Design, first_garland }
 import ../rules/garland { Garland }
 import ../rules/grid { Mask, cell_at }
 import ../rules/outline { path_of, trace_loops }
 import ../rules/point { Point }
+import ../rules/samples { block_of }
 import ../steps {
   Screen, chosen, cut_button, desktop, every_switch, findings, new_banner, open_page, order, phone,
   picture_of, reload, saved_string, settings, string_of, take_chisel, take_down, tap_at,

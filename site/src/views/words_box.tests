@@ -1,11 +1,12 @@
 import json
 import test_tabs { BrowserTab, css, role, wait }
-import ../rules/block { Block, block_of }
+import ../rules/block { Block }
 import ../rules/designs { Design, first_garland }
 import ../rules/garland { Garland }
 import ../rules/grid { Mask, cell_at }
 import ../rules/outline { path_of }
 import ../rules/point { Point }
+import ../rules/samples { blank_runs, block_of }
 import ../rules/spelling
 import ../steps {
   aim_words, bench_color, chosen, desktop, findings, narrow_window, new_banner, notices, on_bench,
@@ -46,7 +47,7 @@ test "a name is previewed with its ties, cut, printed, and undone in one step" {
   expect is_shown
 
   tab.click("Undo")
-  expect saved_string(tab).chosen().runs.value == [480 * 360]
+  expect saved_string(tab).chosen().runs.value == blank_runs
 }
 
 test "a greeting stands in its windows, and a reload brings it back" {
@@ -75,7 +76,7 @@ fn cannot_cut(tab: BrowserTab) -> Bool {
   tab.press_in(css("#bench"), "enter")
   tab.is_disabled("Cut")
     and tab.is_disabled(spell)
-    and saved_string(tab).chosen().runs.value == [480 * 360]
+    and saved_string(tab).chosen().runs.value == blank_runs
 }
 
 test "typing sets off no shortcut, and words with trouble can't be cut" {

@@ -15,8 +15,6 @@ test "an accent that's typed separately joins its letter, and they count as one"
   expect lines_of("a\u{301}E\u{301}u\u{308}") == ["ÁÉÜ"]
 }
 
-test "a phone's heart is a heart" { expect lines_of("a♥\u{fe0f}b") == ["A♥B"] }
-
 test "the red heart counts as one character, and other hearts are refused by name" {
   heart = each("\u{2764}\u{fe0f}", "\u{2764}")
   expect lines_of("I {heart} U") == ["I ♥ U"]

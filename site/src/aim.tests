@@ -1,7 +1,8 @@
 import test_tabs { BrowserTab, TestColor, becomes_true, css, role, wait }
 import ./steps {
   aim_at_marigold, bench_color, findings, mark_of, new_banner, open_page, opened_at,
-  opened_at_daisy, opened_color, reload, settings, take_chisel, take_down, tap_at,
+  opened_at_daisy, opened_color, past_double_press, reload, settings, take_chisel, take_down,
+  tap_at,
 }
 
 with test_tabs
@@ -18,7 +19,7 @@ test "a cut is previewed in all eight layers, and then made in them" {
   expect findings(tab) == ["Nothing will drop."]
   expect places.all(((x, y)) => opened_at(tab, x, y) == "blade")
 
-  wait(1s)
+  wait(past_double_press)
   tap_at(tab, 70.0, 76.0)
   wait(2s)
   expect places.all(((x, y)) => opened_at(tab, x, y) == "hole")
@@ -72,7 +73,7 @@ test "a bridge that's left keeps the daisy on, even if the chisel is struck twic
   tab.click("Leave bridge 1")
   expect tab.texts(css(".safe")) == ["Nothing will drop."]
   tap_at(tab, 89.0, 83.0)
-  wait(1s)
+  wait(past_double_press)
   tap_at(tab, 89.0, 83.0)
   expect opened_at_daisy(tab) == "pink" and opened_at(tab, 70.0, 90.0) == "hole"
 }
@@ -190,7 +191,7 @@ test "two bridges both hold, whether they're left one by one or together" {
     tab.press("b")
   } else {
     tab.click("Leave bridge 2")
-    wait(1s)
+    wait(past_double_press)
     tab.click("Leave bridge 1")
   }
 

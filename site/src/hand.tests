@@ -1,7 +1,8 @@
 import test_tabs { BrowserTab, css, wait }
 import ./steps {
-  Screen, cut_button, every_switch, findings, hold_at, narrow_window, on_bench, open_page, phone,
-  point_to, rest_finger_at, scroll_to, start_drag, take_chisel, tap_at, touch_at, touch_pixel,
+  Screen, cut_button, every_switch, findings, hold_at, just_past_double_press, narrow_window,
+  on_bench, open_page, past_double_press, phone, point_to, rest_finger_at, scroll_to, start_drag,
+  take_chisel, tap_at, touch_at, touch_pixel,
 }
 
 with test_tabs
@@ -11,7 +12,7 @@ fn with_straight_chisel() -> BrowserTab {
   tab = open_page()
   take_chisel(tab, "Straight", 20)
   tap_at(tab, 50.0, 70.0)
-  wait(1s)
+  wait(past_double_press)
   tab
 }
 
@@ -126,7 +127,7 @@ test "whatever is done while the chisel is held, letting go changes nothing, and
   tab = open_page()
   tab.click("Green")
   tap_at(tab, 60.0, 48.0)  // The wheel is turned here, at the bench's middle.
-  wait(1s)
+  wait(past_double_press)
   hold_at(tab, 60.0, 48.0)
   match each("wheel", "shift+r", "]", "left", "b", "ctrl+z") {
     "wheel" => tab.scroll_by(css("#bench"), 0.0, 100.0)
@@ -138,7 +139,7 @@ test "whatever is done while the chisel is held, letting go changes nothing, and
   is_unchanged = tab.stored(:local, "garland") == before
   expect is_unchanged
 
-  wait(1s)
+  wait(past_double_press)
   tap_at(tab, 60.0, 48.0)
   expect tab.is_disabled("Cut")
 }
@@ -148,7 +149,7 @@ test "a pinch with one finger resting on the chisel doesn't cut, and a tap after
   tab = open_page(screen: phone)
   if each(false, true) { tab.click(every_switch) }
   scroll_to(tab, 0.0)
-  wait(1s)
+  wait(past_double_press)
   (x, y) = on_bench(tab, 89.0, 83.0)
   tab.finger_down(css("#bench"), x, y)
   tab.finger_down(css("#bench"), x - 60.0, y - 40.0, finger: 2)
@@ -157,7 +158,7 @@ test "a pinch with one finger resting on the chisel doesn't cut, and a tap after
   tab.finger_up(finger: 2)
   tab.finger_up()
   expect tab.is_disabled("Undo")
-  wait(1s)
+  wait(past_double_press)
   touch_at(tab, 89.0, 83.0)
   expect tab.is_enabled("Undo")
 }
@@ -183,7 +184,7 @@ test "no touch of two fingers cuts or leaves a bridge, wherever they land and in
         if lands_first != lifts_first { tab.finger_move(target, x - 30.0, y, finger: 2) }
         for finger in [lifts_first, 3 - lifts_first] { tab.finger_up(finger: finger) }
         expect tab.is_disabled("Undo") and findings(tab) == before
-        wait(600ms)
+        wait(just_past_double_press)
       }
     }
   }
@@ -193,14 +194,14 @@ test "a pinch that begins on bare paper leaves the chisel and its bridge where t
   set_time_limit(120s)
   tab = open_page(screen: phone)
   touch_at(tab, 70.5, 75.5)
-  wait(1s)
+  wait(past_double_press)
   rest_finger_at(tab, 40.0, 60.0)
   rest_finger_at(tab, 89.0, 83.0, finger: 2)
   (x, y) = on_bench(tab, 40.0, 60.0)
   tab.finger_move(css("#bench"), x - 90.0, y - 63.0)
   for finger in [1, 2] { tab.finger_up(finger: finger) }
   expect tab.is_disabled("Undo") and tab.is_visible("Take back")
-  wait(1s)
+  wait(past_double_press)
   touch_at(tab, 89.0, 83.0)
   expect tab.is_enabled("Undo")
 }

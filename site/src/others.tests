@@ -4,8 +4,8 @@ import ./rules/banner { to_runs }
 import ./rules/garland { Garland }
 import ./rules/samples { blank_runs, sheet_with_flap }
 import ./steps {
-  chosen, cut_button, every_switch, findings, notices, open_page, opened_at, saved_string,
-  start_drag, take_chisel, tap_at,
+  chosen, cut_button, every_switch, findings, notices, open_page, opened_at, others_check_time,
+  past_double_press, reading_time, saved_string, start_drag, take_chisel, tap_at,
 }
 import ./rules/grid
 
@@ -56,7 +56,7 @@ test "what the other banners would lose is shown before the cut, and is what the
   expect tab.texts(cut_button) == ["Cut every banner and let paper drop"]
 
   striped = tab.attribute(css(".others button:first-of-type .loose"), "d")
-  wait(1s)
+  wait(reading_time)
   tab.click(cut_button)
   struck = saved_string(tab).banners.map(hung => hung.sheet().paper)
   slit = grid.Mask.full().without(struck[0])
@@ -77,7 +77,7 @@ test "a picture brings its banner to the bench, where a bridge can be left for t
   tab.click(pictures(tab)[1])
   expect chosen(tab) == "Green banner" and opened_at(tab, 50.0, 63.0) == "dropping"
   expect pictures(tab) == ["Banner 2, orange: 1 piece will drop (2.8 cm²)"]
-  wait(1s)
+  wait(past_double_press)
   tab.click("Leave bridge 1")
   expect findings(tab)[..2]
     == ["Nothing will drop from this banner.", "Nothing will drop from the others."]
@@ -99,30 +99,30 @@ const waiting = "The others are checked when the chisel rests."
 test "the others wait for a drag to end, or for a pause in sliding" {
   set_time_limit(120s)
   tab = aim_across_flaps(30)
-  wait(1s)
+  wait(past_double_press)
   start_drag(tab, (150.0, 120.0), (50.0, 55.0))
-  wait(1s)
+  wait(others_check_time)
   expect findings(tab) == ["Nothing will drop from this banner.", waiting]
   tab.pointer_up()
   expect findings(tab) == both_flaps_drop
 
   tab.type(role(:field, "Size"), "10")
   expect findings(tab)[1] == waiting and pictures(tab) == []
-  wait(1s)
+  wait(others_check_time)
   expect findings(tab)[1] == "Nothing will drop from the others."
 }
 
 test "a blow that comes before its preview drops nothing, but shows it" {
   set_time_limit(120s)
   tab = aim_across_flaps(30)
-  wait(1s)
+  wait(past_double_press)
   if each(false, true) { start_drag(tab, (150.0, 120.0), (50.0, 55.0)) } else { tab.press("left") }
 
   tab.press("enter")
   expect tab.is_disabled("Undo") and findings(tab) == both_flaps_drop
   expect notices(tab)
     == ["Nothing was cut yet, since paper would drop from other banners. Look, and cut again."]
-  wait(1s)
+  wait(reading_time)
   tab.press("enter")
   expect tab.is_enabled("Undo") and tab.is_disabled(cut_button)
 }
@@ -141,17 +141,17 @@ test "thin necks that only the other banners would get are warned of, at the lim
 
   // This leaves 2.5 mm on each side of a flap.
   tab = aim_across_flaps(15)
-  wait(1s)
+  wait(others_check_time)
   expect tab.texts(css(".neck")) == []
   tab.type(role(:field, "Under"), "3")
-  wait(1s)
+  wait(others_check_time)
   expect tab.texts(css(".neck")) == ["In 2 others it leaves 4 thin necks, down to 2.5 mm."]
   expect pictures(tab) == ["Banner 2, orange: 2 thin necks", "Banner 4, green: 2 thin necks"]
 
   // The warning goes with the switch, and once the necks are no longer this cut's.
   tab.click(each(every_switch, cut_button))
   expect tab.texts(css(".neck")) == [] and pictures(tab) == []
-  wait(1s)
+  wait(others_check_time)
   expect tab.texts(css(".neck")) == []
 }
 
@@ -169,6 +169,6 @@ test "in lace, each banner gets the warnings that it would get on the bench" {
 
   tab.click("Pink banner")
   tab.click(every_switch)
-  wait(1s)
+  wait(others_check_time)
   expect drops.size == 4 and necks.size > 0 and pictures(tab) == drops + necks
 }

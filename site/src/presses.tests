@@ -2,8 +2,8 @@ import test_tabs { BrowserTab, css, role, wait }
 import ./rules/designs { first_garland }
 import ./rules/grid
 import ./steps {
-  Screen, click_pixel, cut_button, desktop, on_bench, open_page, saved_paper, scroll_to,
-  short_phone, take_chisel, tap_at, touch_pixel,
+  Screen, click_pixel, cut_button, desktop, just_past_double_press, on_bench, open_page,
+  past_double_press, saved_paper, scroll_to, short_phone, take_chisel, tap_at, touch_pixel,
 }
 
 with test_tabs
@@ -20,12 +20,12 @@ test "a double tap that closes Help doesn't cut the words under its button" {
   tap_at(tab, 120.0, 90.0)
   take_chisel(tab, "Words", 30)
   tab.type("Your words", "FELIZ")
-  wait(1s)
+  wait(past_double_press)
   expect tab.is_disabled("Undo")
   before = setup(tab)
   scroll_to(tab, 0.0)
   tab.tap("Help")
-  wait(1s)
+  wait(past_double_press)
   tab.scroll_by(css(".help"), 0.0, 9999.0)
   (x, y) = middle_of(tab, back)
   tab.tap(back)
@@ -46,7 +46,7 @@ test "a double click that closes Help, Fiesta or a menu leaves the chisel where 
   scroll_to(tab, 0.0)
   before = setup(tab)
   tab.click(opener)
-  wait(1s)
+  wait(past_double_press)
   if closer != back { tab.point_at(closer, 8.0, 14.0) }
   tab.double_click(closer)
   expect not tab.is_visible(closer) and setup(tab) == before
@@ -96,7 +96,7 @@ test "whatever lies under a press that closes a dialog or a menu, its second hal
   for (opener, places) in [("Help", beside_help), ("Print", beside_help + [hub])] {
     for (x, y) in places {
       tab.click(opener)
-      wait(600ms)
+      wait(just_past_double_press)
       press_at(tab, x, y, is_by_finger)
       wait(150ms)
 
@@ -107,7 +107,7 @@ test "whatever lies under a press that closes a dialog or a menu, its second hal
     }
   }
 
-  wait(1s)
+  wait(past_double_press)
   press_at(tab, hub.0, hub.1, is_by_finger)
   expect tab.is_enabled("Undo")
 }
@@ -138,7 +138,7 @@ test "a press that closes a menu holds back only those that are both near it and
   tab.click("Print")
   press_at(tab, x, y, false)
   expect tab.is_disabled("Undo") and not tab.is_visible("This banner's pattern")
-  wait(1s)
+  wait(past_double_press)
   press_at(tab, x, y, false)
   expect tab.is_enabled("Undo")
 }

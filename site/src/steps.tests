@@ -27,6 +27,21 @@ pub fn open_page(saved: Str? = none, screen: Screen = laptop) -> BrowserTab {
   tab
 }
 
+// What a test waits for. These are spelled out here, and not taken from the code that they check.
+
+// After either of these, a press in the same place is no longer the second half of a double one.
+pub const past_double_press = 1s
+pub const just_past_double_press = 600ms
+
+// The aim has come to rest, and the other banners' losses and necks have been found.
+pub const others_check_time = 1s
+
+// The warning of what would drop from them has had its half second on the screen.
+pub const reading_time = 1s
+
+// A notice has come or gone.
+pub const notice_time = 1s
+
 // A save of these designs, which are pink, orange, yellow and so on. The first is chosen.
 pub fn string_of(designs: [Design]) -> Text {
   var string = Garland(:pink, designs[0].runs())
@@ -56,7 +71,7 @@ pub fn tissue_of(pixel: TestColor) -> Text {
 
 // The tissue at the hem of the banner in the middle of the string.
 pub fn middle_of_string(tab: BrowserTab) -> Text {
-  wait(1s)
+  wait(1s)  // A banner that has just been chosen is still sliding there.
   tissue_of(tab.color_at(css("#sky"), tab.bounding_box(css("#sky")).width / 2.0, 33.0))
 }
 

@@ -2,8 +2,8 @@ import random
 import test_tabs { css, wait }
 import ./rules/samples { save_of }
 import ./steps {
-  chosen, middle_of_string, new_banner, notices, open_page, opened_at, opened_at_daisy, order,
-  picture_of, reload,
+  chosen, middle_of_string, new_banner, notice_time, notices, open_page, opened_at, opened_at_daisy,
+  order, picture_of, reload,
 }
 
 with test_tabs
@@ -177,7 +177,7 @@ test "when the chosen banner is lost too, the first is chosen, and the notice st
   wait(30s)
   expect notices(tab) == ["2 banners couldn't be read. The rest are on your string."]
   tab.click("Dismiss")
-  wait(1s)
+  wait(notice_time)
   expect notices(tab) == []
 }
 
@@ -198,7 +198,7 @@ test "an open tab takes the banners that it lacks from a damaged save, and can't
   is_heard = each(false, true)
   tab.store(:local, "garland", with_fifth_cut_short(), is_heard: is_heard)
   if not is_heard { tab.click("Yellow") }
-  wait(1s)
+  wait(notice_time)
   expect order(tab) == "Purple Blue Green Yellow Pink" and tab.is_disabled("Undo")
   expect notices(tab).has("1 banner couldn't be read. The rest are on your string.")
 }

@@ -6,8 +6,9 @@ import ./rules/garland { Garland }
 import ./rules/point { Point }
 import ./rules/sheet { Cut }
 import ./steps {
-  Screen, cut_button, desktop, every_switch, findings, new_banner, notices, on_bench, open_page,
-  phone, saved_string, scroll_to, short_phone, string_of, take_chisel, tap_at, touch_at,
+  Screen, cut_button, desktop, every_switch, findings, just_past_double_press, new_banner, notices,
+  on_bench, open_page, others_check_time, phone, reading_time, saved_string, scroll_to, short_phone,
+  string_of, take_chisel, tap_at, touch_at,
 }
 
 with test_tabs
@@ -34,7 +35,7 @@ fn aim_beside_ring(frames: Int = 0) -> BrowserTab {
   tab.click(every_switch)
   tab.type(role(:field, "Turn"), "165")
   tab.focus(css("#bench"))
-  wait(1s)
+  wait(others_check_time)
   expect findings(tab)[1] == "Nothing will drop from the others."
   tab
 }
@@ -64,7 +65,7 @@ test "Enter cuts only once the warning has shown for half a second, and the noti
       tab.press_in(css("#bench"), "shift+r")
     }
 
-    wait(1s)
+    wait(reading_time)
   }
 
   tab.press("enter")
@@ -102,7 +103,7 @@ test "a quick click, a double click on Cut and a held Enter are each one blow, w
       expect (way, is_held_back(tab)) == (way, true) and findings(tab)[1] == ring_drops
       tab.click("Dismiss")
       tab.press_in(css("#bench"), "shift+r")
-      wait(600ms)  // Or the next click would be the second half of a double one.
+      wait(just_past_double_press)
     }
   }
 }
@@ -128,7 +129,7 @@ test "however a warning comes to be, having read the one before it doesn't count
     "switch", "bridge", "take back", "choice", "other tab", "size", "nudge", "drag", "fold", "add",
   ]
   for way in ways {
-    wait(1s)
+    wait(reading_time)
     match way {
       "switch" => for _ in 0..2 { tab.click(every_switch) }
       "bridge" => tab.click("Leave bridge 1")
@@ -150,7 +151,7 @@ test "however a warning comes to be, having read the one before it doesn't count
     tab.click("Dismiss")
   }
 
-  wait(1s)
+  wait(reading_time)
   tab.press_in(css("#bench"), "enter")
   expect tab.is_disabled(cut_button)
 }
@@ -172,7 +173,7 @@ test "on a phone, the bench says that the blow cuts every banner, and what the o
   bench = tab.bounding_box(css("#bench"))
   scroll_to(tab, bench.y + bench.height - F64(height))
   touch_at(tab, 70.5, 75.5)
-  wait(1s)
+  wait(reading_time)
   expect ["cuts every banner", "97.0 cm²", "4 others"].all(words => can_read(tab, words, height))
   touch_at(tab, 89.0, 83.0)
   expect changed_count(first_garland(), tab) == 5
@@ -187,12 +188,12 @@ test "however the page is scrolled, a blow cuts if its warning can be read, and 
   tab.focus(css("#bench"))
   for y in [0.0, 350.0, 9999.0] {
     scroll_to(tab, y)
-    wait(1s)
+    wait(reading_time)
     if not can_read(tab, "1 other", height) {
       tab.press("enter")
       wait(200ms)
       expect is_held_back(tab) and can_read(tab, "1 other", height)
-      wait(1s)
+      wait(reading_time)
     }
 
     tab.press("enter")
@@ -231,18 +232,18 @@ test "time that a warning spends covered, scrolled away or in a hidden tab doesn
     match way {
       "covered" => {
         tab.click("Fiesta")
-        wait(1s)
+        wait(reading_time)
         tab.press("escape")
       }
       "scrolled" => {
         scroll_to(tab, 9999.0)
-        wait(1s)
+        wait(reading_time)
         scroll_to(tab, 100.0)
       }
       else => {
         wait(500ms)
         tab.hide()
-        wait(1s)
+        wait(reading_time)
         tab.show()
       }
     }

@@ -1,7 +1,7 @@
 import test_tabs { css, wait }
 import ../steps {
-  chosen, click_pixel, findings, new_banner, notices, open_page, opened_at, order, picture_of,
-  take_chisel, take_down,
+  chosen, click_pixel, findings, new_banner, notices, open_page, opened_at, order,
+  past_double_press, picture_of, take_chisel, take_down,
 }
 
 with test_tabs
@@ -47,7 +47,7 @@ test "a double click on an answer neither moves the chisel under it, nor cuts" {
     (button, bench) = (tab.bounding_box(answer), tab.bounding_box(css("#bench")))
     tab.press("escape")
     click_pixel(tab, css("#bench"), button.x + button.width / 2.0 - bench.x, button.y - bench.y)
-    wait(1s)
+    wait(past_double_press)
   }
 
   before = (findings(tab), opened_at(tab, 89.0, 75.0))

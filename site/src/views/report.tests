@@ -7,8 +7,9 @@ import ../rules/outline { path_of, trace_loops }
 import ../rules/point { Point }
 import ../rules/samples { block_of }
 import ../steps {
-  Screen, chosen, cut_button, desktop, every_switch, findings, new_banner, open_page, order, phone,
-  picture_of, reload, saved_string, settings, string_of, take_chisel, take_down, tap_at,
+  Screen, chosen, cut_button, desktop, every_switch, findings, new_banner, open_page, order,
+  past_double_press, phone, picture_of, reading_time, reload, saved_string, settings, string_of,
+  take_chisel, take_down, tap_at,
 }
 
 with test_tabs
@@ -42,7 +43,7 @@ test "the button, Enter and a tap each cut every banner, as one step to undo" {
   tab.click(every_switch)
   aim_along_top(tab)
   expect tab.texts(cut_button) == ["Cut every banner"]
-  wait(1s)
+  wait(past_double_press)
   match each("button", "enter", "tap") {
     "button" => tab.click(cut_button)
     "enter" => tab.press_in(css("#bench"), "enter")
@@ -192,7 +193,7 @@ test "a tab that slept through another's save doesn't strike a string that it ha
   set_time_limit(120s)
   tab = open_page()
   tab.click(every_switch)
-  wait(1s)
+  wait(reading_time)
   tab.store(:local, "garland", string_of([:blank, :blank]), is_heard: false)
   tab.click(cut_button)
   expect tab.stored(:local, "garland") == string_of([:blank, :blank])

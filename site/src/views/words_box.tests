@@ -10,8 +10,8 @@ import ../rules/samples { blank_runs, block_of }
 import ../rules/spelling
 import ../steps {
   aim_words, bench_color, chosen, desktop, findings, narrow_window, new_banner, notices, on_bench,
-  open_page, opened_at, order, picture_of, reload, rest_finger_at, saved_paper, saved_string,
-  settings, start_drag, take_chisel, tap_at, touch_at,
+  open_page, opened_at, order, past_double_press, picture_of, reload, rest_finger_at, saved_paper,
+  saved_string, settings, start_drag, take_chisel, tap_at, touch_at,
 }
 
 with test_tabs
@@ -136,7 +136,7 @@ test "on a phone, a finger drags the words by any part, and a tap cuts them" {
   to = on_bench(tab, 160.0, 60.0)
   tab.finger_move(css("#bench"), to.0, to.1)
   tab.finger_up()
-  wait(1s)
+  wait(past_double_press)
   touch_at(tab, 160.0, 60.0)
   is_moved = saved_paper(tab) == paper_around(block_of("ANA", :paper), 130.0, 50.0, 30)
   expect is_moved
@@ -174,7 +174,7 @@ test "a fold mirrors the words, with a warning that offers to unfold" {
   tab = open_page()
   aim_words(tab, "LUZ", "Holes", 20)
   tab.click("Half")
-  wait(1s)  // This tap is on the same pixel as the last, and mustn't count as a double one.
+  wait(past_double_press)  // The next tap is on the same pixel as the last.
   tap_at(tab, 60.0, 90.0)
   expect findings(tab) == ["Nothing will drop.", mirror_warning]
   tab.click("Cut")
@@ -268,7 +268,7 @@ test "words are spelled along the string whatever the fold, if they fit, with on
   one = meant.banners[5].sheet().paper
   expect not Point(113.0, 88.0).is_on(one) and Point(113.0, 120.0).is_on(one)
 
-  wait(1s)
+  wait(past_double_press)
   tab.click(spell)
   expect notices(tab) == ["Nothing was added: 6 places are needed on the string, and 1 is free."]
   expect tab.count(css(".thumbnail")) == 11

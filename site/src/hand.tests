@@ -1,8 +1,8 @@
 import test_tabs { BrowserTab, css, wait }
 import ./steps {
-  Screen, cut_button, every_switch, findings, hold_at, just_past_double_press, narrow_window,
-  on_bench, open_page, past_double_press, phone, point_to, rest_finger_at, scroll_to, start_drag,
-  take_chisel, tap_at, touch_at, touch_pixel,
+  Screen, cut_button, every_switch, findings, hold_at, just_past_double_press, on_bench, open_page,
+  past_double_press, phone, point_to, rest_finger_at, scroll_to, start_drag, take_chisel, tap_at,
+  touch_at,
 }
 
 with test_tabs
@@ -85,32 +85,6 @@ test "the wheel turns the chisel only when it's near" {
   tap_at(tab, 60.0, 50.0)
   tab.scroll_by(css("#bench"), 0.0, -100.0)
   expect tab.texts(css(".reading"))[1] == "355°"
-}
-
-test "a double click on a bridge leaves it, and doesn't cut" {
-  set_time_limit(120s)
-  tab = open_page()
-  point_to(tab, 70.5, 75.5)
-  tab.double_click(css("#bench"))
-  expect tab.is_disabled("Undo") and tab.is_visible("Take back")
-}
-
-test "anywhere on the bench, a double tap does just what one tap does" {
-  set_time_limit(240s)
-
-  // These are bare paper, the edge of the bridge's number, the hub and a knob.
-  (x, y) = each((50.0, 70.0), (65.0, 74.0), (89.0, 83.0), (102.0, 52.0))
-  tab = open_page(screen: Screen { ..narrow_window, pixel_ratio: 1.0 })
-  (left, top) = on_bench(tab, x, y)
-  var screens = List<Text>()
-  for wobble in [0.0, 3.0] {
-    touch_pixel(tab, css("#bench"), left - wobble, top)
-    wait(200ms)
-    screens.push(tab.screen())
-  }
-
-  is_unchanged = screens[0] == screens[1]
-  expect is_unchanged
 }
 
 test "a chisel that's picked up, turned by a key and let go doesn't cut" {

@@ -244,3 +244,16 @@ pub fn aim_at_marigold(tab: BrowserTab) {
   tab.type(role(:field, "Under"), "5")
   new_banner(tab, "Marigold")
 }
+
+// Four slits come up from the bottom, and a level cut is aimed across the whole sheet at 160 mm.
+pub fn aim_across_fringe() -> BrowserTab {
+  tab = open_page()
+  new_banner(tab, "Blank sheet")
+  tab.click("Pleats")
+  take_chisel(tab, "Straight", 80)
+  tap_at(tab, 30.0, 180.0)
+  tab.click("Cut")
+  tab.type(role(:field, "Turn"), "90")
+  tap_at(tab, 30.0, 159.0)
+  tab
+}

@@ -1,8 +1,8 @@
 import test_tabs { BrowserTab, css, wait }
 import ./steps {
   Screen, cut_button, every_switch, findings, hold_at, just_past_double_press, on_bench, open_page,
-  past_double_press, phone, point_to, rest_finger_at, scroll_to, start_drag, take_chisel, tap_at,
-  touch_at,
+  past_double_press, phone, point_to, rest_finger_at, scroll_to, settings, start_drag, take_chisel,
+  tap_at, touch_at,
 }
 
 with test_tabs
@@ -75,6 +75,17 @@ test "a key turns a chisel that's being dragged, and Escape puts it back" {
   tab.press("escape")
   tab.pointer_up()
   expect is_blade_at(tab, 50.0, 78.0) and tab.is_disabled("Undo")
+}
+
+test "Escape from a drag brings back the tool that was picked up, though another has been picked" {
+  set_time_limit(120s)
+  tab = with_straight_chisel()
+  start_drag(tab, (50.0, 70.0), (40.0, 70.0))
+  tab.press_in(each("Words", "Petal"), "enter")
+  expect not settings(tab).contains("Straight")
+  tab.press_in(css("#bench"), "escape")
+  tab.pointer_up()
+  expect settings(tab) == "Rosette, Straight, 20 mm, 0°, 2 mm" and is_blade_at(tab, 50.0, 78.0)
 }
 
 test "the wheel turns the chisel only when it's near" {
